@@ -1,0 +1,47 @@
+// Turns, and who wins.
+import ./chart { Side }
+import ./round { Spacing }
+import ./song { Move, Song }
+
+pub data OutOfTurn {}
+
+// Sun always begins.
+pub fn side_of_turn(moves_made: Int) -> Side {
+  if moves_made % 2 == 0 { :sun } else { :moon }
+}
+
+pub type Game { pub readonly song: Song }
+  // The sides take turns, and each plays only its own notes.
+  claim every i, move in @song.moves { move.note.side == side_of_turn(i) }
+
+pub fn Game.new(spacing: Spacing) -> Game { Game { song: Song(spacing) } }
+
+pub fn Game.turn(self) -> Side { side_of_turn(@song.moves.size) }
+
+// Fails with a Conflict if the chart refuses the note.
+pub fn Game.play(edit self, move: Move) {
+  claim succeeds == (move.note.side == old @turn() and (old @song).allows(move))
+  claim if fails { identical(self, old self) } else { @song.moves == old @song.moves + [move] }
+  claim if succeeds { @turn() != old @turn() }
+
+  if move.note.side != @turn() { fail OutOfTurn {} }
+  @song.add(move)
+}
+
+pub fn Game.winner(self) -> Side? {
+  // The game goes on for just as long as the side to move has a note that fits.
+  claim (result is none) == any move: Move { move.note.side == @turn() and @song.allows(move) }
+
+  // The last to place a note wins.
+  claim if result is some(side) { @song.moves.last()?.note.side == side }
+
+  // An empty song has room for any note, so a game that's over has a last move.
+  prove if @song.moves.is_empty() { @song.choices(:sun).has(Move { beat: 0, note: :do }) }
+  if @song.choices(@turn()).is_empty() { @turn().other() } else { none }
+}
+
+// Goes back to just before this side's latest move, if it has made one.
+pub fn Game.take_back(edit self, side: Side) {
+  latest = @song.moves.find_last_where(move => move.note.side == side) else return
+  @song.keep_first(latest)
+}

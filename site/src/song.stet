@@ -1,0 +1,111 @@
+// The song that the players build, and what stops a note from joining it.
+import ./chart { Note, Side, can_leap, can_pair }
+import ./round { Beat, Spacing, are_neighbors, beat_count }
+
+// One note on one beat, whether it has been played or is only being thought about.
+pub data Move { beat: Beat, note: Note }
+
+pub type Trouble = taken | clash | leap | repeat
+
+// Why `tried` was refused. `placed` is the note in the song that it doesn't go with.
+pub data Conflict { trouble: Trouble, tried: Move, placed: Move }
+
+// The rule of the game, which the claims go by.
+pub spec fn fit(spacing: Spacing, a: Move, b: Move) -> Bool {
+  a.beat != b.beat
+    and (if spacing.sound_together(a.beat, b.beat) { can_pair(a.note, b.note) })
+    and (if are_neighbors(a.beat, b.beat) { can_leap(a.note, b.note) })
+}
+
+pub spec fn is_the_trouble(trouble: Trouble, spacing: Spacing, a: Move, b: Move) -> Bool {
+  match trouble {
+    :taken => a.beat == b.beat
+    :clash => spacing.sound_together(a.beat, b.beat) and not can_pair(a.note, b.note)
+    :leap => are_neighbors(a.beat, b.beat) and chart.steps_between(a.note, b.note) > 2
+    :repeat => are_neighbors(a.beat, b.beat) and a.note == b.note
+  }
+}
+
+pub fn trouble_between(spacing: Spacing, a: Move, b: Move) -> Trouble? {
+  claim (result is none) == fit(spacing, a, b)
+  claim if result is some(trouble) { is_the_trouble(trouble, spacing, a, b) }
+
+  if a.beat == b.beat { return :taken }
+  if not can_pair(a.note, b.note) and spacing.sound_together(a.beat, b.beat) { return :clash }
+  if can_leap(a.note, b.note) or not are_neighbors(a.beat, b.beat) { return none }
+  if a.note == b.note { :repeat } else { :leap }
+}
+
+// The moves are in the order that they were played.
+pub type Song { pub readonly spacing: Spacing, pub readonly moves: List<Move> }
+  // Every note fits every other.
+  claim every i, a in @moves {
+    every j, b in @moves { i == j or fit(@spacing, a, b) }
+  }
+
+pub fn Song.new(spacing: Spacing) -> Song { Song { spacing, moves: [] } }
+
+pub spec fn Song.allows(self, move: Move) -> Bool {
+  every placed in @moves { fit(@spacing, move, placed) }
+}
+
+pub fn Song.note_at(self, beat: Beat) -> Note? {
+  claim if result is some(note) { @moves.has(Move { beat, note }) }
+  claim (result is none) == every move in @moves { move.beat != beat }
+
+  @moves.first_where(move => move.beat == beat)?.note
+}
+
+pub fn Song.conflict(self, tried: Move) -> Conflict? {
+  claim (result is none) == @allows(tried)
+  claim if result is some(found) {
+    found.tried == tried
+      and @moves.has(found.placed)
+      and is_the_trouble(found.trouble, @spacing, tried, found.placed)
+  }
+
+  // A full beat is the plainest reason, so it's given ahead of any other.
+  if @note_at(tried.beat) is some(note) {
+    return Conflict { trouble: :taken, tried, placed: Move { beat: tried.beat, note } }
+  }
+
+  for placed in @moves {
+    if trouble_between(@spacing, tried, placed) is some(trouble) {
+      return Conflict { trouble, tried, placed }
+    }
+  }
+
+  none
+}
+
+pub fn Song.add(edit self, move: Move) {
+  claim succeeds == (old self).allows(move)
+  claim if fails { identical(self, old self) } else { @moves == old @moves + [move] }
+  claim @spacing == old @spacing
+
+  if @conflict(move) is some(conflict) { fail conflict }
+  @moves.push(move)
+}
+
+pub fn Song.keep_first(edit self, count: Size) { @moves.truncate(count) }
+
+// The legal notes that a side has left.
+pub fn Song.choices(self, side: Side) -> List<Move> {
+  claim every move: Move {
+    result.has(move) == (move.note.side == side and @allows(move))
+  }
+
+  var choices = List<Move>()
+  for beat in 0..beat_count {
+    invariant every move: Move {
+      choices.has(move) == (move.beat < beat and move.note.side == side and @allows(move))
+    }
+
+    for note in Note.all {
+      move = Move { beat, note }
+      if note.side == side and @conflict(move) is none { choices.push(move) }
+    }
+  }
+
+  choices
+}
