@@ -1,17 +1,6 @@
 import ./chart { Note }
 import ./round { Voice }
-
-// Plays a game in which each number picks one of the legal moves.
-pub fn game_from(spacing: Spacing, picks: [u8]) -> Game {
-  var game = Game(spacing)
-  for pick in picks {
-    choices = game.song.choices(game.turn())
-    if choices.is_empty() { break }
-    game.play(choices[pick % choices.size])
-  }
-
-  game
-}
+import ./sample_games { game_from }
 
 // Judges a tune by singing it through twice. It shares no code with the chart.
 fn sounds_right(spacing: Spacing, moves: [Move]) -> Bool {

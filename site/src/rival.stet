@@ -1,0 +1,77 @@
+// The computer's players. Each judges a move by the legal notes that it leaves to both sides.
+import random
+import ./game { Game }
+import ./round { Spacing }
+import ./song { Move, Song, trouble_between }
+
+// A rival weighs up to `considers` of its moves, and follows each for `foresight` more turns.
+pub table Rival | label: Str | considers: Size | foresight: Size {
+  duckling      | "Duckling" | 3               | 0
+  heron         | "Heron"    | 48              | 0
+  loon          | "Loon"     | 48              | 3
+}
+
+// A win is worth more than any lead in legal notes.
+const win = 1000
+
+// The legal notes of the side that's about to move, and those of the other side.
+data Outlook { spacing: Spacing, mine: List<Move>, theirs: List<Move> }
+
+fn Outlook.of(game: Game) -> Outlook {
+  (song, side) = (game.song, game.turn())
+  Outlook { spacing: song.spacing, mine: song.choices(side), theirs: song.choices(side.other()) }
+}
+
+// How things look to the other side, once this move has been made.
+fn Outlook.after(self, move: Move) -> Outlook {
+  Outlook {
+    spacing: @spacing,
+    mine: still_open(@theirs, @spacing, move),
+    theirs: still_open(@mine, @spacing, move),
+  }
+}
+
+pub fn still_open(choices: [Move], spacing: Spacing, move: Move) -> List<Move> {
+  choices.filter(choice => trouble_between(spacing, choice, move) is none)
+}
+
+// Crossing off what a move rules out leaves just the notes that the longer song allows.
+pub proof fn crossing_off_is_exact(before: Song, after: Song, move: Move, choice: Move) {
+  require after.spacing == before.spacing and after.moves == before.moves + [move]
+  claim still_open(before.choices(choice.note.side), before.spacing, move).has(choice)
+    == after.allows(choice)
+}
+
+// What the position is worth to the side that's about to move. This is an alpha-beta search, so
+// once the answer is known to be outside `floor` and `ceiling`, it isn't worked out exactly.
+fn Outlook.worth(self, turns: Size, floor: Int = -win, ceiling: Int = win) -> Int {
+  if @mine.is_empty() { return -win }
+  if turns == 0 { return @mine.size - @theirs.size }
+
+  var best = floor
+  for move in @mine {
+    best = max(best, -@after(move).worth(turns - 1, floor: -ceiling, ceiling: -best))
+    if best >= ceiling { break }
+  }
+
+  best
+}
+
+// The seed settles ties, and which moves a duckling happens to notice.
+pub fn Rival.choose(self, game: Game, seed: Int) -> Move? {
+  claim if result is some(move) { move.note.side == game.turn() and game.song.allows(move) }
+  claim (result is none) == (game.winner() is not none)
+
+  outlook = Outlook.of(game)
+  var candidates = copy outlook.mine, rng = random.new(seed)
+  rng.shuffle(edit candidates)
+  candidates.truncate(@considers)
+
+  var chosen = try candidates.first(), best = -win
+  for move in candidates {
+    worth = -outlook.after(move).worth(@foresight, ceiling: -best)
+    if worth > best { (chosen, best) = (move, worth) }
+  }
+
+  chosen
+}

@@ -1,0 +1,51 @@
+import ./chart { Side }
+import ./sample_games { game_from }
+
+// What a move is worth, found by playing out every line on a real game.
+fn plain_worth(game: Game, move: Move, turns: Int) -> Int {
+  var next = copy game
+  next.play(move)
+  replies = next.song.choices(next.turn())
+  if replies.is_empty() { return 1000 }
+  if turns == 0 { return next.song.choices(game.turn()).size - replies.size }
+  -(replies.map(reply => plain_worth(next, reply, turns - 1)).max() else panic("no replies"))
+}
+
+fn expect_best_move(rival: Rival, game: Game, turns: Int) {
+  chosen = rival.choose(game, 7) else return
+  best = game.song.choices(game.turn()).map(move => plain_worth(game, move, turns)).max()
+  expect plain_worth(game, chosen, turns) == best
+}
+
+test "Heron wins at once if it can, or else takes the widest lead" (
+  spacing: Spacing,
+  picks: List<u8>,
+) {
+  expect_best_move(:heron, game_from(spacing, picks), 0)
+}
+
+test "Loon finds the move that's best after three more turns" {
+  pick = each(0, 5, 11, 17, 23, 40)
+  expect_best_move(:loon, game_from(each(:calm, :breezy, :choppy), [u8(pick); 7]), 3)
+}
+
+// How many of twelve games the first rival wins, taking each side in turn.
+fn wins(one: Rival, other: Rival) -> Int {
+  var count = 0
+  for seed in 0..12 {
+    side = if seed % 2 == 0 { Side.sun } else { Side.moon }
+    var game = game_from(Spacing.all[seed % 3], [u8(seed), u8(seed * 7)])
+    while (if game.turn() == side { one } else { other }).choose(game, seed) is some(move) {
+      game.play(move)
+    }
+
+    if game.winner() == side { count += 1 }
+  }
+
+  count
+}
+
+test "each rival usually beats the one before it" {
+  expect wins(:heron, :duckling) >= 8
+  expect wins(:loon, :heron) >= 8
+}
