@@ -1,0 +1,42 @@
+.lake { position: relative; isolation: isolate; min-height: 100dvh; overflow: clip; background: none; }
+
+header {
+  display: flex;
+  align-items: start;
+  justify-content: space-between;
+  gap: 0.5rem;
+  height: var(--horizon);
+  padding: 1rem 1.5rem 0;
+}
+
+header, main { max-width: 104rem; margin-inline: auto; }
+
+h1 { font-size: clamp(1.3rem, 2.7vw, 2.4rem); font-style: italic; line-height: 1.1; }
+hgroup p { margin: 0.2rem 0 0; color: #e6defa; font-size: 0.86rem; text-shadow: 0 1px 4px var(--ink); }
+
+main {
+  display: grid;
+  grid-template: "players board chart" / 19rem minmax(0, 1fr) 16.5rem;
+  align-items: center;
+  gap: 1.25rem;
+  padding: 0.6rem 1.5rem;
+}
+
+.players { grid-area: players; display: grid; gap: 0.5rem; }
+
+.board {
+  grid-area: board;
+  justify-self: center;
+  width: min(100%, max(26rem, 100dvh - var(--horizon) - 1.4rem));
+}
+
+@media (max-width: 1100px) {
+  main { grid-template: "players board" "chart chart" / 18rem minmax(0, 1fr); }
+}
+
+@media (max-width: 780px) {
+  header { padding: 0.7rem 0.75rem 0; }
+  main { grid-template: "board" "players" "chart" / minmax(0, 1fr); gap: 0.6rem; padding: 0.5rem; }
+  .players { grid-template-columns: repeat(2, minmax(0, 1fr)); }
+  .players > :global(:not(.hand)) { grid-column: 1 / -1; }
+}

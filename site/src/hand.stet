@@ -1,0 +1,31 @@
+// One side's three notes, and how many legal moves it has left.
+import icons { Icon }
+import ./chart { Side }
+import ./session
+
+pub view Hand(side: Side) {
+  live choices = session.current.song.choices(side)
+  live is_up = session.winner is none and session.turn == side
+  live can_choose = @is_up and session.can_move
+
+  <section class="panel hand {side.name}" class.up={@is_up} aria-label="{side.label}'s notes">
+    <header>
+      <Icon name={if side == :sun { icons.sun } else { icons.moon }}/>
+      <h2>{side.label}</h2>
+      <span class="left">"{@choices.size.with_noun("petal", "petals")} left"</span>
+    </header>
+    <div class="notes">
+      for note in side.notes() {
+        <button
+          aria-label="Choose {note.name}"
+          aria-pressed={@can_choose and session.held_note == note}
+          disabled={not @can_choose}
+          on.click={session.hold(note)}
+        >
+          <b>{note.name}</b>
+          <small>{@choices.count(move => move.note == note).with_noun("beat", "beats")}</small>
+        </button>
+      }
+    </div>
+  </section>
+}

@@ -1,0 +1,49 @@
+.ring { position: relative; aspect-ratio: 1; user-select: none; }
+
+svg { display: block; width: 100%; height: 100%; overflow: visible; pointer-events: none; }
+text { text-anchor: middle; dominant-baseline: central; }
+
+.current { fill: none; stroke: #9fb4ff10; stroke-width: 11; }
+.beat-number { fill: var(--mist); font-size: 2.1px; }
+
+.pad {
+  position: absolute;
+  width: 14.6%;
+  height: 14.6%;
+  min-height: 0;
+  padding: 0;
+  translate: -50% -50%;
+  border-radius: 50%;
+  background: none;
+  opacity: 1;
+  touch-action: manipulation;
+  transition: scale 0.15s;
+}
+
+.pad[aria-disabled="true"] { cursor: default; }
+.pad.fits:hover { scale: 1.07; }
+
+.halo { fill: none; stroke: transparent; stroke-width: 1.6; transition: stroke 0.25s; }
+.fits .halo { stroke: var(--side); }
+.at-fault .halo { stroke: var(--wrong); stroke-width: 4; fill: #ff708830; }
+
+.leaf { fill: #17494f; stroke: #2a6f6b; }
+.heart { fill: #fff6d8; }
+.rest { fill: #9ccbc4; font: italic 22px var(--font-heading); }
+
+.petal { transition: opacity 0.9s, transform 0.9s, visibility 0.9s; }
+.petal path { fill: color-mix(in srgb, var(--side) 84%, #17494f); stroke: #0e3038; transition: fill 0.2s; }
+.petal text { fill: var(--ink); font-size: 14px; font-weight: 600; letter-spacing: -0.5px; }
+.petal.fallen { opacity: 0; visibility: hidden; transform: translateY(-26px) rotate(24deg); }
+
+.lantern { animation: kindle 0.5s ease-out; }
+.lantern text { fill: var(--ink); font: 700 31px var(--font-heading); }
+.pool { fill: var(--side); opacity: 0.22; }
+.paper { fill: var(--side-deep); filter: drop-shadow(0 0 13px var(--side)); }
+.inner { fill: var(--side); }
+.flame { fill: #fffdf0; filter: blur(5px); }
+.frame { fill: #3b2a3c; }
+
+@keyframes kindle { from { opacity: 0; scale: 0.3; } 70% { scale: 1.1; } }
+
+@media (max-width: 600px) { .beat-number { font-size: 2.8px; } }

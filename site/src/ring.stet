@@ -1,0 +1,86 @@
+// The board. An empty beat is a water lily, which has a petal for each note that still fits there.
+// A note that has been placed is a lantern.
+import ./chart { Note }
+import ./geometry { lily_radius, point_at }
+import ./round { Beat, all_beats }
+import ./session
+import ./song { Move }
+
+pub view Ring() {
+  <div class="ring" role="group" aria-label="The ring of sixteen beats">
+    <svg class="underlay" viewBox="0 0 100 100" aria-hidden="true">
+      <circle class="current" cx="50" cy="50" r={lily_radius}/>
+      for beat in all_beats() {
+        label = point_at(beat, 48.6)
+        <text class="beat-number" x={label.x} y={label.y}>"{beat + 1}"</text>
+      }
+    </svg>
+    for beat in all_beats() { <Pad beat={beat}/> }
+  </div>
+}
+
+view Pad(beat: Beat) {
+  live placed = session.current.song.note_at(beat)
+  live open = Note.all.filter(note => session.current.song.conflict(Move { beat, note }) is none)
+  live center = point_at(beat, lily_radius)
+
+  <button
+    id="beat-{beat + 1}"
+    class="plain pad {session.turn.name}"
+    class.fits={session.can_move and @open.has(session.held_note)}
+    class.at-fault={
+      session.refusal is some(it) and (it.tried.beat == beat or it.placed.beat == beat)
+    }
+    style.left="{@center.x}%"
+    style.top="{@center.y}%"
+    aria-label={describe(beat, @placed, @open)}
+    aria-disabled={not session.can_move}
+    on.click={session.place(beat)}
+  >
+    <svg viewBox="-50 -50 100 100" aria-hidden="true">
+      <circle class="halo" r="49"/>
+      if @placed is some(note) { <Lantern note={note}/> } else { <Lily beat={beat} open={@open}/> }
+    </svg>
+  </button>
+}
+
+fn describe(beat: Beat, placed: Note?, open: [Note]) -> Text {
+  if placed is some(note) { return "Beat {beat + 1}: {note.side.label}'s {note.name}" }
+  if open.is_empty() { return "Beat {beat + 1}: a rest" }
+  "Beat {beat + 1}: open to {open.map(note => note.name).join(", ")}"
+}
+
+// Sun's petals climb the left side of a lily, and Moon's climb the right.
+table petal_angle(note: Note) -> Int {
+  :do  => -150
+  :mi  => -90
+  :sol => -30
+  :re  => 150
+  :fa  => 90
+  :la  => 30
+}
+
+view Lily(beat: Beat, open: List<Note>) {
+  <path class="leaf" d="M0-6L8-42A43 43 0 1 1-8-42z" transform="rotate({beat * 120})"/>
+  for note in Note.all {
+    angle = petal_angle(note)
+    <g transform="rotate({angle})">
+      <g class="petal {note.side.name}" class.fallen={not open.has(note)}>
+        <path d="M0-3C-17-17-19-33 0-46C19-33 17-17 0-3z"/>
+        <text transform="translate(0 -26) rotate({-angle})">{note.name}</text>
+      </g>
+    </g>
+  }
+  if open.is_empty() { <text class="rest">"rest"</text> } else { <circle class="heart" r="5"/> }
+}
+
+view Lantern(note: Note) {
+  <g class="lantern {note.side.name}">
+    <ellipse class="pool" cy="36" rx="42" ry="11"/>
+    <path class="paper" d="M-21-34H21C39-20 39 18 21 31H-21C-39 18-39-20-21-34z"/>
+    <ellipse class="inner" cy="-1" rx="27" ry="31"/>
+    <ellipse class="flame" cy="1" rx="17" ry="24"/>
+    <path class="frame" d="M-19-40h38l3 7h-44zM-27 30h54l-5 8h-44z"/>
+    <text y="-1">{note.name}</text>
+  </g>
+}

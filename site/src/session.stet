@@ -1,0 +1,36 @@
+// The game that's being played on this page, and all that the players can do to it.
+import ./chart { Note, Side }
+import ./game { Game, OutOfTurn }
+import ./round { Beat }
+import ./song { Conflict, Move }
+
+pub var current = Game(:calm)
+pub var refusal: Conflict? = none
+
+// Each side keeps hold of the note that it last chose.
+var sun_note = Note.do
+var moon_note = Note.re
+
+pub live turn = @current.turn()
+pub live winner = @current.winner()
+pub live held_note = if @turn == :sun { @sun_note } else { @moon_note }
+pub live can_move = @winner is none
+
+pub fn hold(note: Note) {
+  if note.side == :sun { @sun_note = note } else { @moon_note = note }
+  @refusal = none
+}
+
+pub fn place(beat: Beat) {
+  if @can_move { attempt(Move { beat, note: @held_note }) }
+}
+
+fn attempt(move: Move) {
+  @refusal = none
+  @current.play(move) catch error {
+    match error {
+      Conflict(conflict) => @refusal = conflict
+      OutOfTurn(_) => panic("a side played the other's note")
+    }
+  }
+}
