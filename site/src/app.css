@@ -23,6 +23,7 @@ main {
 }
 
 .players { grid-area: players; display: grid; gap: 0.5rem; }
+aside { grid-area: chart; display: grid; grid-template-columns: repeat(auto-fit, minmax(11.2rem, 1fr)); gap: 0.5rem; }
 
 .board {
   grid-area: board;

@@ -1,3 +1,4 @@
+import ./chart_view { Chart }
 import ./commentary { Commentary }
 import ./hand { Hand }
 import ./ring { Ring }
@@ -19,6 +20,7 @@ view Page() {
         <Commentary/>
       </div>
       <div class="board"><Ring/></div>
+      <aside aria-label="The chart"><Chart/></aside>
     </main>
   </div>
 }

@@ -34,10 +34,14 @@ text { text-anchor: middle; dominant-baseline: central; }
 .petal { transition: opacity 0.9s, transform 0.9s, visibility 0.9s; }
 .petal path { fill: color-mix(in srgb, var(--side) 84%, #17494f); stroke: #0e3038; transition: fill 0.2s; }
 .petal text { fill: var(--ink); font-size: 14px; font-weight: 600; letter-spacing: -0.5px; }
+.petal.held path { fill: color-mix(in srgb, var(--side) 55%, #fff); }
+.petal.loose path { fill: #123a44; stroke: var(--side); stroke-dasharray: 3 2.5; }
+.petal.loose text { fill: var(--side); }
 .petal.fallen { opacity: 0; visibility: hidden; transform: translateY(-26px) rotate(24deg); }
 
 .lantern { animation: kindle 0.5s ease-out; }
-.lantern text { fill: var(--ink); font: 700 31px var(--font-heading); }
+.ghost { opacity: 0.8; scale: 0.85; }
+.lamp text { fill: var(--ink); font: 700 31px var(--font-heading); }
 .pool { fill: var(--side); opacity: 0.22; }
 .paper { fill: var(--side-deep); filter: drop-shadow(0 0 13px var(--side)); }
 .inner { fill: var(--side); }

@@ -4,12 +4,29 @@ import ./chart { Note }
 import ./geometry { lily_radius, point_at }
 import ./round { Beat, all_beats }
 import ./session
-import ./song { Move }
+import ./song { Move, trouble_between }
+import ./threads { Threads }
+
+// The beat under the pointer or the keyboard's focus.
+var aim: Beat? = none
+
+// The move that a press would make now, if it's a legal one.
+live preview = legal_move_on(@aim)
+
+fn legal_move_on(beat: Beat?) -> Move? {
+  move = Move { beat: try beat, note: session.held_note }
+  if session.can_move and session.current.song.conflict(move) is none { move } else { none }
+}
+
+fn would_fall(petal: Move) -> Bool {
+  @preview is some(move) and trouble_between(session.current.song.spacing, petal, move) is not none
+}
 
 pub view Ring() {
   <div class="ring" role="group" aria-label="The ring of sixteen beats">
     <svg class="underlay" viewBox="0 0 100 100" aria-hidden="true">
       <circle class="current" cx="50" cy="50" r={lily_radius}/>
+      <Threads aim={@aim}/>
       for beat in all_beats() {
         label = point_at(beat, 48.6)
         <text class="beat-number" x={label.x} y={label.y}>"{beat + 1}"</text>
@@ -36,10 +53,19 @@ view Pad(beat: Beat) {
     aria-label={describe(beat, @placed, @open)}
     aria-disabled={not session.can_move}
     on.click={session.place(beat)}
+    on.pointerenter={if not event.touch { @aim = beat }}
+    on.pointerleave={@aim = none}
+    on.focus={@aim = beat}
+    on.blur={@aim = none}
   >
     <svg viewBox="-50 -50 100 100" aria-hidden="true">
       <circle class="halo" r="49"/>
-      if @placed is some(note) { <Lantern note={note}/> } else { <Lily beat={beat} open={@open}/> }
+      if @placed is some(note) {
+        <g class="lantern"><Lantern note={note}/></g>
+      } else {
+        <Lily beat={beat} open={@open}/>
+      }
+      if @preview?.beat == beat { <g class="ghost"><Lantern note={session.held_note}/></g> }
     </svg>
   </button>
 }
@@ -65,7 +91,12 @@ view Lily(beat: Beat, open: List<Note>) {
   for note in Note.all {
     angle = petal_angle(note)
     <g transform="rotate({angle})">
-      <g class="petal {note.side.name}" class.fallen={not open.has(note)}>
+      <g
+        class="petal {note.side.name}"
+        class.held={session.can_move and session.held_note == note}
+        class.loose={open.has(note) and would_fall(Move { beat, note })}
+        class.fallen={not open.has(note)}
+      >
         <path d="M0-3C-17-17-19-33 0-46C19-33 17-17 0-3z"/>
         <text transform="translate(0 -26) rotate({-angle})">{note.name}</text>
       </g>
@@ -75,7 +106,7 @@ view Lily(beat: Beat, open: List<Note>) {
 }
 
 view Lantern(note: Note) {
-  <g class="lantern {note.side.name}">
+  <g class="lamp {note.side.name}">
     <ellipse class="pool" cy="36" rx="42" ry="11"/>
     <path class="paper" d="M-21-34H21C39-20 39 18 21 31H-21C-39 18-39-20-21-34z"/>
     <ellipse class="inner" cy="-1" rx="27" ry="31"/>

@@ -1,0 +1,38 @@
+// Page tests of the chart, the threads and the preview.
+import test_tabs { css, open_tab }
+import ./steps { put }
+import ./threads { curve }
+
+with test_tabs
+
+test "the chart shows the allowed pairs and leaps" {
+  tab = open_tab("/")
+  pairs = tab.texts(css(".pairs .square")).chunks(6).map(row => row.join(""))
+  leaps = tab.texts(css(".leaps .square")).chunks(6).map(row => row.join(""))
+  expect pairs == ["✓×✓✓✓✓", "×✓×✓✓✓", "✓×✓×✓✓", "✓✓×✓×✓", "✓✓✓×✓×", "✓✓✓✓×✓"]
+  expect leaps == ["×✓✓×××", "✓×✓✓××", "✓✓×✓✓×", "×✓✓×✓✓", "××✓✓×✓", "×××✓✓×"]
+}
+
+test "a refusal marks its square of the chart, and joins its two beats" {
+  tab = open_tab("/")
+  put(tab, "mi", 1)
+  put(tab, "fa", 13)
+  expect tab.count(css(".square.at-fault")) == 1
+  expect tab.count(css(".pairs tr:nth-child(4) td:nth-of-type(3) .at-fault")) == 1
+  expect tab.attribute(css(".snag"), "d") == curve(12, 0)
+  put(tab, "la", 2)
+  expect tab.count(css(".square.at-fault")) == 1
+  expect tab.count(css(".leaps tr:nth-child(6) td:nth-of-type(3) .at-fault")) == 1
+}
+
+test "aiming at a lily lights its threads, and loosens the petals that would fall" {
+  tab = open_tab("/")
+  tab.click("Choose mi")
+  tab.hover(css("#beat-1"))
+  expect tab.count(css(".thread")) == 24 and tab.count(css(".thread.lit")) == 3
+  expect tab.texts(css("#beat-1 .ghost")) == ["mi"]
+  expect tab.texts(css("#beat-13 .loose")) == ["re", "fa"]
+  expect tab.count(css(".loose.sun")) == 5 and tab.count(css(".loose.moon")) == 11
+  tab.hover(css("h1"))
+  expect tab.count(css(".loose, .ghost, .lit")) == 0
+}

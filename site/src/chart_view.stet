@@ -1,0 +1,58 @@
+// The chart as the players see it. It's drawn from the same functions that judge their moves.
+import ./chart { Note, can_leap, can_pair }
+import ./session
+
+table Part | title: Str | rule: Str {
+  pairs    | "Pairs"    | "Beats on one thread are sung at once. Notes one step apart clash."
+  leaps    | "Leaps"    | "From one beat to the next, the tune moves by one step or two."
+}
+
+fn Part.allows(self, a: Note, b: Note) -> Bool {
+  if self == :pairs { can_pair(a, b) } else { can_leap(a, b) }
+}
+
+// Whether this is the square that refused the latest move.
+fn Part.is_at_fault(self, row: Note, column: Note) -> Bool {
+  conflict = session.refusal else return false
+  if conflict.tried.note != row or conflict.placed.note != column { return false }
+  if self == :pairs { conflict.trouble == :clash } else { conflict.trouble is :leap | :repeat }
+}
+
+pub view Chart() {
+  for part in Part.all {
+    <section class="panel {part.name}">
+      <h2>{part.title}</h2>
+      <p>{part.rule}</p>
+      <Grid part={part}/>
+    </section>
+  }
+}
+
+view Grid(part: Part) {
+  <table aria-label={part.title}>
+    <thead>
+      <tr>
+        <td></td>
+        for note in Note.all { <th scope="col" class={note.side.name}>{note.name}</th> }
+      </tr>
+    </thead>
+    <tbody>
+      for row in Note.all {
+        <tr>
+          <th scope="row" class={row.side.name}>{row.name}</th>
+          for column in Note.all {
+            <td><Square part={part} row={row} column={column}/></td>
+          }
+        </tr>
+      }
+    </tbody>
+  </table>
+}
+
+view Square(part: Part, row: Note, column: Note) {
+  live is_allowed = part.allows(row, column)
+
+  <span class="square" class.allowed={@is_allowed} class.at-fault={part.is_at_fault(row, column)}>
+    if @is_allowed { "✓" } else { "×" }
+  </span>
+}
