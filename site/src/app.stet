@@ -1,8 +1,13 @@
+import icons { Icon }
 import ./chart_view { Chart }
 import ./commentary { Commentary }
+import ./concert
 import ./hand { Hand }
 import ./ring { Ring }
 import ./scenery { Scenery }
+import ./speaker { BrowserSpeaker, Speaker }
+
+with Speaker = BrowserSpeaker {}
 
 view Page() {
   <div class="lake dark">
@@ -12,6 +17,7 @@ view Page() {
         <h1>"A Round Across the Lake"</h1>
         <p>"One song, three voices. The last to add a note wins."</p>
       </hgroup>
+      <Toolbar/>
     </header>
     <main>
       <div class="players">
@@ -22,5 +28,17 @@ view Page() {
       <div class="board"><Ring/></div>
       <aside aria-label="The chart"><Chart/></aside>
     </main>
+  </div>
+}
+
+view Toolbar() {
+  <div class="toolbar">
+    <button
+      class="ghost icon"
+      aria-label={if concert.is_muted { "Unmute" } else { "Mute" }}
+      on.click={concert.toggle_mute()}
+    >
+      <Icon name={if concert.is_muted { icons.volume_x } else { icons.volume_2 }}/>
+    </button>
   </div>
 }

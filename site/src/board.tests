@@ -1,9 +1,10 @@
 // Page tests of the chart, the threads and the preview.
 import test_tabs { css, open_tab }
-import ./steps { put }
+import ./speaker { Speaker }
+import ./steps { SilentSpeaker, put }
 import ./threads { curve }
 
-with test_tabs
+with test_tabs, Speaker = SilentSpeaker {}
 
 test "the chart shows the allowed pairs and leaps" {
   tab = open_tab("/")
@@ -30,9 +31,9 @@ test "aiming at a lily lights its threads, and loosens the petals that would fal
   tab.click("Choose mi")
   tab.hover(css("#beat-1"))
   expect tab.count(css(".thread")) == 24 and tab.count(css(".thread.lit")) == 3
-  expect tab.texts(css("#beat-1 .ghost")) == ["mi"]
+  expect tab.texts(css("#beat-1 .preview")) == ["mi"]
   expect tab.texts(css("#beat-13 .loose")) == ["re", "fa"]
   expect tab.count(css(".loose.sun")) == 5 and tab.count(css(".loose.moon")) == 11
   tab.hover(css("h1"))
-  expect tab.count(css(".loose, .ghost, .lit")) == 0
+  expect tab.count(css(".loose, .preview, .lit")) == 0
 }

@@ -1,14 +1,20 @@
 // The chart as the players see it. It's drawn from the same functions that judge their moves.
 import ./chart { Note, can_leap, can_pair }
+import ./concert
+import ./score { Tone }
 import ./session
 
-table Part | title: Str | rule: Str {
-  pairs    | "Pairs"    | "Beats on one thread are sung at once. Notes one step apart clash."
-  leaps    | "Leaps"    | "From one beat to the next, the tune moves by one step or two."
+table Part | title: Str | joiner: Str | rule: Str {
+  pairs    | "Pairs"    | "with"      | "Beats on one thread are sung at once. Notes one step apart clash."
+  leaps    | "Leaps"    | "then"      | "From one beat to the next, the tune moves by one step or two."
 }
 
 fn Part.allows(self, a: Note, b: Note) -> Bool {
   if self == :pairs { can_pair(a, b) } else { can_leap(a, b) }
+}
+
+fn Part.example(self, a: Note, b: Note) -> List<Tone> {
+  if self == :pairs { score.pair(a, b) } else { score.leap(a, b) }
 }
 
 // Whether this is the square that refused the latest move.
@@ -51,8 +57,15 @@ view Grid(part: Part) {
 
 view Square(part: Part, row: Note, column: Note) {
   live is_allowed = part.allows(row, column)
+  live verdict = if @is_allowed { "allowed" } else { "not allowed" }
 
-  <span class="square" class.allowed={@is_allowed} class.at-fault={part.is_at_fault(row, column)}>
+  <button
+    class="plain square"
+    class.allowed={@is_allowed}
+    class.at-fault={part.is_at_fault(row, column)}
+    aria-label="{row.name} {part.joiner} {column.name}: {@verdict}"
+    on.click={concert.perform(part.example(row, column))}
+  >
     if @is_allowed { "✓" } else { "×" }
-  </span>
+  </button>
 }

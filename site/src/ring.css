@@ -40,7 +40,7 @@ text { text-anchor: middle; dominant-baseline: central; }
 .petal.fallen { opacity: 0; visibility: hidden; transform: translateY(-26px) rotate(24deg); }
 
 .lantern { animation: kindle 0.5s ease-out; }
-.ghost { opacity: 0.8; scale: 0.85; }
+.preview { opacity: 0.8; scale: 0.85; }
 .lamp text { fill: var(--ink); font: 700 31px var(--font-heading); }
 .pool { fill: var(--side); opacity: 0.22; }
 .paper { fill: var(--side-deep); filter: drop-shadow(0 0 13px var(--side)); }

@@ -65,7 +65,7 @@ view Pad(beat: Beat) {
       } else {
         <Lily beat={beat} open={@open}/>
       }
-      if @preview?.beat == beat { <g class="ghost"><Lantern note={session.held_note}/></g> }
+      if @preview?.beat == beat { <g class="preview"><Lantern note={session.held_note}/></g> }
     </svg>
   </button>
 }

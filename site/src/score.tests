@@ -1,7 +1,4 @@
-// Each tone as its voice, its note and its ticks.
-pub fn spelled(tones: [Tone]) -> Text {
-  tones.map(tone => "{tone.voice.number}:{tone.note.name} {tone.start}-{tone.end}").join(", ")
-}
+import ./steps { spelled }
 
 test "every voice sings the same tune, from its own entry" {
   var song = Song(:choppy)

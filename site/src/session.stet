@@ -1,7 +1,9 @@
 // The game that's being played on this page, and all that the players can do to it.
 import ./chart { Note, Side }
+import ./concert
 import ./game { Game, OutOfTurn }
 import ./round { Beat }
+import ./score
 import ./song { Conflict, Move }
 
 pub var current = Game(:calm)
@@ -19,6 +21,7 @@ pub live can_move = @winner is none
 pub fn hold(note: Note) {
   if note.side == :sun { @sun_note = note } else { @moon_note = note }
   @refusal = none
+  concert.perform(score.single(note))
 }
 
 pub fn place(beat: Beat) {
@@ -29,8 +32,15 @@ fn attempt(move: Move) {
   @refusal = none
   @current.play(move) catch error {
     match error {
-      Conflict(conflict) => @refusal = conflict
+      Conflict(conflict) => return refuse(conflict)
       OutOfTurn(_) => panic("a side played the other's note")
     }
   }
+
+  concert.perform(score.arrival(@current.song, move))
+}
+
+fn refuse(conflict: Conflict) {
+  @refusal = conflict
+  concert.perform(score.refusal(@current.song.spacing, conflict))
 }

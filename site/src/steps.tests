@@ -1,6 +1,8 @@
 // What the page tests do, and what they read back. Beats are counted from 1, as the page shows
 // them.
 import test_tabs { BrowserTab, css }
+import ./score { Tone }
+import ./speaker { Speaker }
 
 pub fn put(tab: BrowserTab, note: Str, beat: Int) {
   tab.click("Choose {note}")
@@ -14,3 +16,22 @@ pub fn pad(tab: BrowserTab, beat: Int) -> Text {
 pub fn said(tab: BrowserTab) -> List<Text> { tab.texts(css(".commentary [role=status] > *")) }
 
 pub fn lanterns(tab: BrowserTab) -> List<Text> { tab.texts(css(".lantern")) }
+
+// Each tone as its voice, its note and its ticks.
+pub fn spelled(tones: [Tone]) -> Text {
+  tones.map(tone => "{tone.voice.number}:{tone.note.name} {tone.start}-{tone.end}").join(", ")
+}
+
+// The latest piece that was sent to the speaker.
+pub fn heard() -> Text {
+  call = Speaker.play.calls.last() else panic("nothing was played")
+  spelled(call.args.tones)
+}
+
+pub data SilentSpeaker {}
+
+pub SilentSpeaker is Speaker {
+  fn play(self, _tones: List<Tone>, _echo: F64) {}
+  fn stop(self) {}
+  fn set_muted(self, _is_muted: Bool) {}
+}

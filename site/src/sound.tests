@@ -1,0 +1,53 @@
+// Page tests of what's sent to the speaker.
+import test_tabs { css, open_tab }
+import ./speaker { Speaker }
+import ./steps { SilentSpeaker, heard, put }
+
+with test_tabs, Speaker = SilentSpeaker {}
+
+test "the page is silent until a note is chosen, and sings each note that's placed" {
+  tab = open_tab("/")
+  expect Speaker.play.calls.is_empty()
+  tab.click("Choose mi")
+  expect heard() == "1:mi 0-1"
+  tab.click(css("#beat-1"))
+  put(tab, "la", 9)
+  expect heard() == "1:la 0-3, 3:mi 1-3"
+}
+
+test "each refusal plays its pair, as the round would have had it" {
+  tab = open_tab("/")
+  put(tab, "mi", 1)
+  put(tab, "fa", 13)
+  expect heard() == "2:fa 0-1, 1:mi 1-2, 2:fa 2-5, 1:mi 2-5"
+  put(tab, "la", 16)
+  expect heard() == "1:la 0-1, 1:mi 1-2"
+  put(tab, "la", 2)
+  expect heard() == "1:mi 0-1, 1:la 1-2"
+  put(tab, "re", 1)
+  expect heard() == "1:re 0-1, 1:mi 1-2"
+}
+
+test "a refusal is played each time that it's earned" {
+  tab = open_tab("/")
+  put(tab, "mi", 1)
+  put(tab, "fa", 13)
+  plays = Speaker.play.calls.size
+  tab.click(css("#beat-13"))
+  expect Speaker.play.calls.size == plays + 1
+}
+
+test "any square of the chart can be heard" {
+  tab = open_tab("/")
+  tab.click("mi with fa: not allowed")
+  expect heard() == "1:mi 0-1, 2:fa 1-2, 1:mi 2-5, 2:fa 2-5"
+  tab.click("la then fa: allowed")
+  expect heard() == "1:la 0-1, 1:fa 1-2"
+}
+
+test "the sound can be turned off and on" {
+  tab = open_tab("/")
+  tab.click("Mute")
+  tab.click("Unmute")
+  expect Speaker.set_muted.calls.map(call => call.args.is_muted) == [true, false]
+}
