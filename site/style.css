@@ -26,6 +26,10 @@ h1, h2, h3 {
   margin: 0;
 }
 
+button:where(:not(.plain, .primary, .ghost)) { background: #aab6ff26; }
+button:where(:not(.plain, .primary):enabled:hover) { background: #aab6ff40; }
+button.ghost { color: inherit; }
+
 /* Anything that belongs to a side takes its color from --side. */
 .sun { --side: var(--sun); --side-deep: #e8792b; }
 .moon { --side: var(--moon); --side-deep: #5d86ea; }

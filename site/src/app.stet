@@ -3,6 +3,7 @@ import ./chart_view { Chart }
 import ./commentary { Commentary }
 import ./concert
 import ./hand { Hand }
+import ./parts { Parts }
 import ./ring { Ring }
 import ./scenery { Scenery }
 import ./speaker { BrowserSpeaker, Speaker }
@@ -11,7 +12,7 @@ with Speaker = BrowserSpeaker {}
 
 view Page() {
   <div class="lake dark">
-    <Scenery/>
+    <Scenery is_celebrating={concert.is_finale}/>
     <header>
       <hgroup>
         <h1>"A Round Across the Lake"</h1>
@@ -24,6 +25,7 @@ view Page() {
         <Hand side={:sun}/>
         <Hand side={:moon}/>
         <Commentary/>
+        <Parts/>
       </div>
       <div class="board"><Ring/></div>
       <aside aria-label="The chart"><Chart/></aside>

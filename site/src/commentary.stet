@@ -10,7 +10,7 @@ pub view Commentary() {
         <p>{wording.explain(conflict)}</p>
       } else if session.winner is some(side) {
         <h2>"{side.label} wins"</h2>
-        <p>"{side.other().label} has no note left that fits."</p>
+        <p>"{side.other().label} has no note left that fits, so the round is finished."</p>
       } else {
         <Prompt/>
       }

@@ -31,16 +31,17 @@ text { text-anchor: middle; dominant-baseline: central; }
 .heart { fill: #fff6d8; }
 .rest { fill: #9ccbc4; font: italic 22px var(--font-heading); }
 
-.petal { transition: opacity 0.9s, transform 0.9s, visibility 0.9s; }
+.petal { transition: opacity 0.2s, transform 0.2s, visibility 0.2s; }
 .petal path { fill: color-mix(in srgb, var(--side) 84%, #17494f); stroke: #0e3038; transition: fill 0.2s; }
 .petal text { fill: var(--ink); font-size: 14px; font-weight: 600; letter-spacing: -0.5px; }
 .petal.held path { fill: color-mix(in srgb, var(--side) 55%, #fff); }
 .petal.loose path { fill: #123a44; stroke: var(--side); stroke-dasharray: 3 2.5; }
 .petal.loose text { fill: var(--side); }
-.petal.fallen { opacity: 0; visibility: hidden; transform: translateY(-26px) rotate(24deg); }
+.petal.fallen { opacity: 0; visibility: hidden; transform: translateY(-26px) rotate(24deg); transition-duration: 1s; }
 
 .lantern { animation: kindle 0.5s ease-out; }
 .preview { opacity: 0.8; scale: 0.85; }
+.pad:has(.preview) .petal { opacity: 0; transition-duration: 0.1s; }
 .lamp text { fill: var(--ink); font: 700 31px var(--font-heading); }
 .pool { fill: var(--side); opacity: 0.22; }
 .paper { fill: var(--side-deep); filter: drop-shadow(0 0 13px var(--side)); }
@@ -48,6 +49,25 @@ text { text-anchor: middle; dominant-baseline: central; }
 .flame { fill: #fffdf0; filter: blur(5px); }
 .frame { fill: #3b2a3c; }
 
+.lamp { transition: scale 0.6s, filter 0.6s; }
+.sung .lamp { scale: 1.2; filter: brightness(1.2); transition-duration: 0.08s; }
+
+.ripple {
+  --reach: 2.2;
+  fill: none;
+  stroke: var(--side);
+  stroke-width: 1.5px;
+  vector-effect: non-scaling-stroke;
+  opacity: 0;
+  transform-box: fill-box;
+  transform-origin: center;
+  animation: spread 2.5s ease-out;
+}
+
+.ripple.snippet { animation-duration: 0.85s; }
+.ripple.finale { --reach: 7; }
+
+@keyframes spread { from { opacity: 0.8; } to { scale: var(--reach); } }
 @keyframes kindle { from { opacity: 0; scale: 0.3; } 70% { scale: 1.1; } }
 
 @media (max-width: 600px) { .beat-number { font-size: 2.8px; } }

@@ -1,8 +1,10 @@
 // The board. An empty beat is a water lily, which has a petal for each note that still fits there.
 // A note that has been placed is a lantern.
+import ./boats { Boat }
 import ./chart { Note }
+import ./concert
 import ./geometry { lily_radius, point_at }
-import ./round { Beat, all_beats }
+import ./round { Beat, Voice, all_beats }
 import ./session
 import ./song { Move, trouble_between }
 import ./threads { Threads }
@@ -27,6 +29,8 @@ pub view Ring() {
     <svg class="underlay" viewBox="0 0 100 100" aria-hidden="true">
       <circle class="current" cx="50" cy="50" r={lily_radius}/>
       <Threads aim={@aim}/>
+      <Ripples/>
+      for voice in Voice.all { <Boat voice={voice}/> }
       for beat in all_beats() {
         label = point_at(beat, 48.6)
         <text class="beat-number" x={label.x} y={label.y}>"{beat + 1}"</text>
@@ -34,6 +38,22 @@ pub view Ring() {
     </svg>
     for beat in all_beats() { <Pad beat={beat}/> }
   </div>
+}
+
+// Each note sends out a ripple, which spreads for a few ticks after it.
+view Ripples() {
+  now = concert.performance else return
+
+  for tone in now.tones.filter(it => 0 <= now.tick - it.start < 6)
+      key (tone.voice, tone.start, tone.beat) {
+    center = point_at(tone.beat else continue, lily_radius)
+    <circle
+      class="ripple {tone.note.side.name} {now.occasion.name}"
+      cx={center.x}
+      cy={center.y}
+      r="6"
+    />
+  }
 }
 
 view Pad(beat: Beat) {
@@ -44,6 +64,7 @@ view Pad(beat: Beat) {
   <button
     id="beat-{beat + 1}"
     class="plain pad {session.turn.name}"
+    class.sung={concert.sounding.any(tone => tone.beat == beat)}
     class.fits={session.can_move and @open.has(session.held_note)}
     class.at-fault={
       session.refusal is some(it) and (it.tried.beat == beat or it.placed.beat == beat)

@@ -32,4 +32,16 @@ svg { display: block; width: 100%; height: var(--horizon); }
 .glint { fill: var(--side); }
 .wavelets { position: absolute; inset: 0; height: 100%; fill: #b9c6ff; opacity: 0.11; animation: drift 14s ease-in-out infinite alternate; }
 
+.firefly {
+  position: absolute;
+  width: 4px;
+  height: 4px;
+  border-radius: 50%;
+  background: #fff;
+  box-shadow: 0 0 9px 4px var(--side);
+  opacity: 0;
+  animation: rise ease-in infinite;
+}
+
+@keyframes rise { 20%, 70% { opacity: 0.9; } to { translate: 30px -32vh; } }
 @keyframes drift { from { translate: -14px; } to { translate: 14px; } }

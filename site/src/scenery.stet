@@ -5,6 +5,7 @@ data Speck { x: F64, y: F64, size: F64 }
 
 const stars = scatter(seed: 3, count: 110, top: 0.0, height: 130.0)
 const pines = scatter(seed: 8, count: 190, top: 196.0, height: 4.0)
+const fireflies = scatter(seed: 2, count: 60, top: 30.0, height: 70.0)
 const wavelets = scatter(seed: 5, count: 70, top: 10.0, height: 780.0)
 
 const far_hills =
@@ -26,7 +27,7 @@ fn scatter(seed: Int = 0, count: Size = 0, top: F64 = 0.0, height: F64 = 0.0) ->
   specks
 }
 
-pub view Scenery() {
+pub view Scenery(is_celebrating: Bool) {
   <div class="scenery" aria-hidden="true">
     <svg class="sky" viewBox="0 0 2400 200" preserveAspectRatio="xMidYMax slice">
       for i, star in stars key i {
@@ -48,7 +49,20 @@ pub view Scenery() {
         }
       </svg>
     </div>
+    if is_celebrating { <Fireflies/> }
   </div>
+}
+
+view Fireflies() {
+  for i, fly in fireflies key i {
+    <span
+      class="firefly {if i % 2 == 0 { "sun" } else { "moon" }}"
+      style.left="{fly.x / 24.0}%"
+      style.top="{fly.y}%"
+      style.animation-duration="{4.0 + 4.0 * fly.size}s"
+      style.animation-delay="{i * 90}ms"
+    ></span>
+  }
 }
 
 view Shore() {

@@ -37,10 +37,20 @@ fn attempt(move: Move) {
     }
   }
 
-  concert.perform(score.arrival(@current.song, move))
+  if @winner is none { concert.perform(score.arrival(@current.song, move)) } else { sing_round() }
 }
 
 fn refuse(conflict: Conflict) {
   @refusal = conflict
   concert.perform(score.refusal(@current.song.spacing, conflict))
+}
+
+pub fn toggle_listening() {
+  if concert.round_tick is none { sing_round() } else { concert.hush() }
+}
+
+fn sing_round() {
+  @refusal = none
+  occasion: concert.Occasion = if @winner is none { :rehearsal } else { :finale }
+  concert.perform(score.whole_round(@current.song, occasion.laps), occasion: occasion)
 }

@@ -35,3 +35,11 @@ pub SilentSpeaker is Speaker {
   fn stop(self) {}
   fn set_muted(self, _is_muted: Bool) {}
 }
+
+// Every odd beat gets do or la, and then no note can lead from one to the next. Moon wins.
+pub fn play_short_game(tab: BrowserTab) {
+  for beat in [1, 5, 9, 13] {
+    put(tab, "do", beat)
+    put(tab, "la", beat + 2)
+  }
+}

@@ -1,26 +1,31 @@
 // Threads across the water join the beats that are sung at the same time.
+import ./concert
 import ./geometry { point_at }
 import ./round { Beat, all_beats, are_neighbors }
 import ./session
 
 const inner_edge = 32.4
 
-// The threads of the beat that's being aimed at are lit, or else those of the latest move.
 pub view Threads(aim: Beat?) {
-  live lit = if aim is none { session.current.song.moves.last()?.beat } else { aim }
-
   for from in all_beats() {
     for to in session.current.song.spacing.partners(from).filter(other => other > from) {
-      <path
-        class="thread"
-        class.lit={session.refusal is none and (@lit == from or @lit == to)}
-        d={curve(from, to)}
-      />
+      <path class="thread" class.lit={is_lit([from, to], aim)} d={curve(from, to)}/>
     }
   }
   if session.refusal is some(conflict) and conflict.trouble != :taken {
     <path class="snag" d={curve(conflict.tried.beat, conflict.placed.beat)}/>
   }
+}
+
+// While the round is sung, the lit threads join the voices. Otherwise they're those of the beat
+// that's being aimed at, or of the latest move.
+fn is_lit(ends: [Beat], aim: Beat?) -> Bool {
+  if concert.round_tick is not none {
+    return ends.all(end => concert.sounding.any(tone => tone.beat == end))
+  }
+
+  beat = if aim is none { session.current.song.moves.last()?.beat } else { aim }
+  session.refusal is none and ends.any(end => beat == end)
 }
 
 pub fn curve(from: Beat, to: Beat) -> Text {

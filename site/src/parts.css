@@ -1,0 +1,10 @@
+header { display: flex; align-items: center; justify-content: space-between; margin-bottom: 0.5rem; }
+h2 { font-size: 1.2rem; }
+button { min-width: 5.5rem; }
+
+svg { display: block; width: 100%; }
+text { fill: var(--mist); font: 700 13px var(--font-heading); }
+.staff { fill: #ffffff0d; }
+.entry { fill: var(--mist); }
+.note { fill: var(--side); }
+.playhead { fill: #ffffff33; }
