@@ -28,7 +28,11 @@ h1, h2, h3 {
 
 button:where(:not(.plain, .primary, .ghost)) { background: #aab6ff26; }
 button:where(:not(.plain, .primary):enabled:hover) { background: #aab6ff40; }
+button.primary { background: var(--sun); color: var(--ink); }
+button.primary:hover { background: #ffd38f; }
 button.ghost { color: inherit; }
+
+dialog { width: min(36rem, 100vw - 1rem); max-width: none; border: 1px solid #ffffff26; background: #151c47; }
 
 /* Anything that belongs to a side takes its color from --side. */
 .sun { --side: var(--sun); --side-deep: #e8792b; }

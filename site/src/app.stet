@@ -3,6 +3,7 @@ import ./chart_view { Chart }
 import ./commentary { Commentary }
 import ./concert
 import ./hand { Hand }
+import ./new_game { NewGame }
 import ./parts { Parts }
 import ./ring { Ring }
 import ./scenery { Scenery }
@@ -34,7 +35,14 @@ view Page() {
 }
 
 view Toolbar() {
+  var is_setting_up = false
+
+  if @is_setting_up { <NewGame on.close={@is_setting_up = false}/> }
   <div class="toolbar">
+    <button class="ghost" aria-label="New game" on.click={@is_setting_up = true}>
+      <Icon name={icons.sailboat}/>
+      <span class="wide-only">"New game"</span>
+    </button>
     <button
       class="ghost icon"
       aria-label={if concert.is_muted { "Unmute" } else { "Mute" }}

@@ -1,10 +1,10 @@
-import test_tabs { css, open_tab }
-import ./steps { lanterns, pad, put, said }
+import test_tabs { css }
+import ./steps { lanterns, open_for_two, pad, put, said }
 
 with test_tabs
 
 test "a note becomes a lantern, and the petals that it rules out fall" {
-  tab = open_tab("/")
+  tab = open_for_two()
   expect tab.texts(css(".left")) == ["48 petals left", "48 petals left"]
   put(tab, "mi", 1)
   expect lanterns(tab) == ["mi"] and pad(tab, 1) == "Beat 1: Sun's mi"
@@ -16,7 +16,7 @@ test "a note becomes a lantern, and the petals that it rules out fall" {
 }
 
 test "only the side to move can choose, and the lilies that take its note are ringed" {
-  tab = open_tab("/")
+  tab = open_for_two()
   expect tab.is_disabled("Choose la")
   put(tab, "mi", 1)
   expect tab.is_disabled("Choose mi")
@@ -25,7 +25,7 @@ test "only the side to move can choose, and the lilies that take its note are ri
 }
 
 test "each refusal names its pair, and costs no turn" {
-  tab = open_tab("/")
+  tab = open_for_two()
   put(tab, "mi", 1)
   put(tab, "fa", 13)
   expect said(tab) == [

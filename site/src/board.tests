@@ -1,13 +1,13 @@
 // Page tests of the chart, the threads and the preview.
-import test_tabs { css, open_tab }
+import test_tabs { css }
 import ./speaker { Speaker }
-import ./steps { SilentSpeaker, put }
+import ./steps { SilentSpeaker, open_for_two, put }
 import ./threads { curve }
 
 with test_tabs, Speaker = SilentSpeaker {}
 
 test "the chart shows the allowed pairs and leaps" {
-  tab = open_tab("/")
+  tab = open_for_two()
   pairs = tab.texts(css(".pairs .square")).chunks(6).map(row => row.join(""))
   leaps = tab.texts(css(".leaps .square")).chunks(6).map(row => row.join(""))
   expect pairs == ["✓×✓✓✓✓", "×✓×✓✓✓", "✓×✓×✓✓", "✓✓×✓×✓", "✓✓✓×✓×", "✓✓✓✓×✓"]
@@ -15,7 +15,7 @@ test "the chart shows the allowed pairs and leaps" {
 }
 
 test "a refusal marks its square of the chart, and joins its two beats" {
-  tab = open_tab("/")
+  tab = open_for_two()
   put(tab, "mi", 1)
   put(tab, "fa", 13)
   expect tab.count(css(".square.at-fault")) == 1
@@ -27,7 +27,7 @@ test "a refusal marks its square of the chart, and joins its two beats" {
 }
 
 test "aiming at a lily lights its threads, and loosens the petals that would fall" {
-  tab = open_tab("/")
+  tab = open_for_two()
   tab.click("Choose mi")
   tab.hover(css("#beat-1"))
   expect tab.count(css(".thread")) == 24 and tab.count(css(".thread.lit")) == 3

@@ -1,4 +1,6 @@
 // Says what has just happened, and what to do next.
+import ./chart { Side }
+import ./concert
 import ./session
 import ./wording
 
@@ -9,20 +11,49 @@ pub view Commentary() {
         <h2>{wording.name_trouble(conflict.trouble)}</h2>
         <p>{wording.explain(conflict)}</p>
       } else if session.winner is some(side) {
-        <h2>"{side.label} wins"</h2>
-        <p>"{side.other().label} has no note left that fits, so the round is finished."</p>
+        <Result winner={side}/>
       } else {
         <Prompt/>
       }
     </div>
+    <Actions/>
   </section>
 }
 
+view Result(winner: Side) {
+  (setup, loser) = (session.setup, winner.other())
+
+  <h2 class="result {winner.name}">
+    if setup.is_you(winner) { "You win!" } else { "{setup.name(winner)} wins" }
+  </h2>
+  <p>
+    if setup.is_you(loser) { "You have" } else { "{setup.name(loser)} has" }
+    " no note left that fits, so the round is finished."
+  </p>
+}
+
 view Prompt() {
-  <h2>"{session.turn.label}'s turn"</h2>
+  <h2>{whose_turn()}</h2>
   if session.current.song.moves.last() is some(move) {
-    <p>"{move.note.side.label} put {wording.name_move(move)}."</p>
-  } else {
-    <p>"Choose a note, and put it on a lily. Each petal is a note that still fits there."</p>
+    <p>"{session.setup.name(move.note.side)} put {wording.name_move(move)}."</p>
+  } else if session.can_move {
+    <p>
+      "Choose a note, and put it on a lily. Each petal is a note that still fits there. Make the other side run out first."
+    </p>
   }
+}
+
+fn whose_turn() -> Text {
+  name = session.setup.name(session.turn)
+  if session.setup.is_you(session.turn) { return "Your turn" }
+  if session.can_move { return "{name}'s turn" }
+  if concert.round_tick is none { "{name} is thinking…" } else { "{name} is listening…" }
+}
+
+view Actions() {
+  <div class="actions">
+    if session.winner is not none {
+      <button class="small primary" on.click={session.start(session.setup)}>"Play again"</button>
+    }
+  </div>
 }

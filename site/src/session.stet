@@ -1,12 +1,19 @@
 // The game that's being played on this page, and all that the players can do to it.
+import worker
 import ./chart { Note, Side }
 import ./concert
 import ./game { Game, OutOfTurn }
+import ./rival { Rival }
 import ./round { Beat }
 import ./score
+import ./setup { Setup }
 import ./song { Conflict, Move }
 
-pub var current = Game(:calm)
+// The rival leaves time for the last note to be heard.
+const thinking_time = 1500ms
+
+pub var setup = Setup {}
+pub var current = Game(@setup.spacing)
 pub var refusal: Conflict? = none
 
 // Each side keeps hold of the note that it last chose.
@@ -16,7 +23,30 @@ var moon_note = Note.re
 pub live turn = @current.turn()
 pub live winner = @current.winner()
 pub live held_note = if @turn == :sun { @sun_note } else { @moon_note }
-pub live can_move = @winner is none
+pub live can_move = @winner is none and @setup.rival_on(@turn) is none
+
+pub fn start(chosen: Setup) {
+  @setup = chosen
+  @current = Game(chosen.spacing)
+  @refusal = none
+  concert.hush()
+}
+
+task answer {
+  restart on @current, @setup
+
+  rival = @setup.rival_on(@turn) else return
+  await sleep(thinking_time)
+  move = await think(rival) else return
+  await until concert.round_tick is none
+  attempt(move)
+}
+
+// A deep search would stall the picture, so it's done in a worker if there is one.
+fn think(rival: Rival) -> Move? {
+  (position, seed) = (copy @current, Random.below(1_000_000))
+  await worker.run(() => rival.choose(position, seed)) else rival.choose(position, seed)
+}
 
 pub fn hold(note: Note) {
   if note.side == :sun { @sun_note = note } else { @moon_note = note }

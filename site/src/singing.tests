@@ -1,7 +1,7 @@
 // Page tests of the whole round being sung, and of the picture that follows it.
-import test_tabs { BrowserTab, css, open_tab, wait }
+import test_tabs { BrowserTab, css, wait }
 import ./speaker { Speaker }
-import ./steps { SilentSpeaker, heard, lanterns, pad, play_short_game, put, said }
+import ./steps { SilentSpeaker, heard, lanterns, open_for_two, pad, play_short_game, put, said }
 
 with test_tabs, Speaker = SilentSpeaker {}
 
@@ -10,7 +10,7 @@ fn boat_is_at(tab: BrowserTab, voice: Str, place: Str) -> Bool {
 }
 
 test "the last to place a note wins, and the round is sung back with more echo" {
-  tab = open_tab("/")
+  tab = open_for_two()
   play_short_game(tab)
   expect said(tab)[0] == "Moon wins" and pad(tab, 16) == "Beat 16: a rest"
   finale = Speaker.play.calls.last() else panic("nothing was played")
@@ -29,7 +29,7 @@ test "the last to place a note wins, and the round is sung back with more echo" 
 }
 
 test "the boats set out in turn, and a lantern swells as it's sung" {
-  tab = open_tab("/")
+  tab = open_for_two()
   expect tab.is_disabled("Listen")
   put(tab, "sol", 5)
   tab.click("Listen")
@@ -42,19 +42,20 @@ test "the boats set out in turn, and a lantern swells as it's sung" {
 }
 
 test "Stop silences the round, and a move cuts it short" {
-  tab = open_tab("/")
+  tab = open_for_two()
   put(tab, "sol", 5)
   tab.click("Listen")
+  stops = Speaker.stop.calls.size
   tab.click("Stop")
   wait(2s)
-  expect Speaker.stop.calls.size == 1 and tab.count(css(".moored")) == 3
+  expect Speaker.stop.calls.size == stops + 1 and tab.count(css(".moored")) == 3
   tab.click("Listen")
   put(tab, "la", 6)
   expect tab.is_visible("Listen") and heard() == "1:la 0-3"
 }
 
 test "each voice's part is the tune, moved along by its entry" {
-  tab = open_tab("/")
+  tab = open_for_two()
   put(tab, "mi", 11)
   expect ["first", "second", "third"].map(
     voice => tab.attribute(css(".part.{voice} .note"), "x") else ""

@@ -1,12 +1,12 @@
 // Page tests of what's sent to the speaker.
-import test_tabs { css, open_tab }
+import test_tabs { css }
 import ./speaker { Speaker }
-import ./steps { SilentSpeaker, heard, put }
+import ./steps { SilentSpeaker, heard, open_for_two, put }
 
 with test_tabs, Speaker = SilentSpeaker {}
 
 test "the page is silent until a note is chosen, and sings each note that's placed" {
-  tab = open_tab("/")
+  tab = open_for_two()
   expect Speaker.play.calls.is_empty()
   tab.click("Choose mi")
   expect heard() == "1:mi 0-1"
@@ -16,7 +16,7 @@ test "the page is silent until a note is chosen, and sings each note that's plac
 }
 
 test "each refusal plays its pair, as the round would have had it" {
-  tab = open_tab("/")
+  tab = open_for_two()
   put(tab, "mi", 1)
   put(tab, "fa", 13)
   expect heard() == "2:fa 0-1, 1:mi 1-2, 2:fa 2-5, 1:mi 2-5"
@@ -29,7 +29,7 @@ test "each refusal plays its pair, as the round would have had it" {
 }
 
 test "a refusal is played each time that it's earned" {
-  tab = open_tab("/")
+  tab = open_for_two()
   put(tab, "mi", 1)
   put(tab, "fa", 13)
   plays = Speaker.play.calls.size
@@ -38,7 +38,7 @@ test "a refusal is played each time that it's earned" {
 }
 
 test "any square of the chart can be heard" {
-  tab = open_tab("/")
+  tab = open_for_two()
   tab.click("mi with fa: not allowed")
   expect heard() == "1:mi 0-1, 2:fa 1-2, 1:mi 2-5, 2:fa 2-5"
   tab.click("la then fa: allowed")
@@ -46,7 +46,7 @@ test "any square of the chart can be heard" {
 }
 
 test "the sound can be turned off and on" {
-  tab = open_tab("/")
+  tab = open_for_two()
   tab.click("Mute")
   tab.click("Unmute")
   expect Speaker.set_muted.calls.map(call => call.args.is_muted) == [true, false]

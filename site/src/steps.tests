@@ -1,8 +1,20 @@
 // What the page tests do, and what they read back. Beats are counted from 1, as the page shows
 // them.
-import test_tabs { BrowserTab, css }
+import test_tabs { BrowserTab, css, open_tab }
 import ./score { Tone }
 import ./speaker { Speaker }
+
+pub fn begin(tab: BrowserTab, options: [Str]) {
+  tab.click("New game")
+  for option in options { tab.click(option) }
+  tab.click("Begin")
+}
+
+pub fn open_for_two() -> BrowserTab {
+  tab = open_tab("/")
+  begin(tab, ["A friend"])
+  tab
+}
 
 pub fn put(tab: BrowserTab, note: Str, beat: Int) {
   tab.click("Choose {note}")

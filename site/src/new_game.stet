@@ -1,0 +1,85 @@
+// The dialog that sets up a game. Nothing changes until it's submitted.
+import widgets/dialog { Dialog }
+import ./chart { Side }
+import ./rival { Rival }
+import ./round { Spacing }
+import ./session
+
+table describe_rival(rival: Rival) -> Str {
+  :duckling => "Just paddling"
+  :heron    => "Sharp-eyed"
+  :loon     => "Thinks ahead"
+}
+
+pub view NewGame(on.close) {
+  var draft = session.setup
+
+  <Dialog aria-label="New game" on.close={on.close()}>
+    <form
+      on.submit={
+        session.start(@draft)
+        on.close()
+      }
+    >
+      <h2>"A new round"</h2>
+      <fieldset>
+        <legend>"Play against"</legend>
+        for rival in Rival.all {
+          <Option
+            name="rival"
+            label={rival.label}
+            hint={describe_rival(rival)}
+            checked={@draft.rival == rival}
+            on.change={@draft.rival = rival}
+          />
+        }
+        <Option
+          name="rival"
+          label="A friend"
+          hint="On this screen"
+          checked={@draft.rival is none}
+          on.change={@draft.rival = none}
+        />
+      </fieldset>
+      <fieldset disabled={@draft.rival is none}>
+        <legend>"Your side"</legend>
+        for side in Side.all {
+          notes = side.notes().map(note => note.name).join(", ")
+          hint = "Goes {if side == :sun { "first" } else { "second" }}, with {notes}"
+          <Option
+            name="side"
+            label={side.label}
+            hint={hint}
+            checked={@draft.your_side == side}
+            on.change={@draft.your_side = side}
+          />
+        }
+      </fieldset>
+      <fieldset>
+        <legend>"The water"</legend>
+        for spacing in Spacing.all {
+          hint = "Voices follow {spacing.second} and {spacing.third} beats behind"
+          <Option
+            name="water"
+            label={spacing.label}
+            hint={hint}
+            checked={@draft.spacing == spacing}
+            on.change={@draft.spacing = spacing}
+          />
+        }
+      </fieldset>
+      <footer>
+        <button type="button" on.click={on.close()}>"Cancel"</button>
+        <button class="primary">"Begin"</button>
+      </footer>
+    </form>
+  </Dialog>
+}
+
+view Option(label: Str, hint: Str, ...input) {
+  <label>
+    <input type="radio" aria-label={label} aria-description={hint} .../>
+    <b>{label}</b>
+    <small>{hint}</small>
+  </label>
+}

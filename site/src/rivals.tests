@@ -1,0 +1,75 @@
+// Page tests of games against the computer, and of setting one up.
+import test_tabs { BrowserTab, css, open_tab, wait }
+import ./speaker { Speaker }
+import ./steps { SilentSpeaker, begin, lanterns, pad, put, said }
+
+with test_tabs, Speaker = SilentSpeaker {}
+
+test "the rival answers after a moment, and nobody can move for it" {
+  tab = open_tab("/")
+  put(tab, "mi", 1)
+  expect said(tab) == ["Duckling is thinking…", "You put “mi” on beat 1."]
+  expect tab.is_disabled("Choose re") and tab.is_disabled("Choose do")
+  tab.press_in(css("#beat-7"), "enter")
+  expect lanterns(tab) == ["mi"]
+  wait(10s)
+  expect said(tab)[0] == "Your turn" and lanterns(tab).size == 2
+  expect tab.count(css(".lantern .moon")) == 1
+}
+
+test "the rival begins when you play Moon" {
+  tab = open_tab("/")
+  begin(tab, ["Heron", "Moon", "Choppy"])
+  expect tab.texts(css(".hand h2")) == ["Heron", "You"] and tab.count(css(".thread")) == 40
+  wait(2s)
+  expect tab.count(css(".lantern .sun")) == 1 and not tab.is_disabled("Choose la")
+}
+
+test "a new game drops the answer that the rival was thinking of" {
+  tab = open_tab("/")
+  put(tab, "mi", 1)
+  wait(1s)
+  begin(tab, [])
+  wait(5s)
+  expect lanterns(tab).is_empty() and said(tab)[0] == "Your turn"
+}
+
+test "canceling the dialog changes nothing" {
+  tab = open_tab("/")
+  put(tab, "mi", 1)
+  for label in ["New game", "Loon", "Cancel", "New game"] { tab.click(label) }
+  expect tab.is_checked("Duckling") and lanterns(tab) == ["mi"]
+}
+
+test "the rival doesn't interrupt the round" {
+  tab = open_tab("/")
+  put(tab, "mi", 1)
+  tab.click("Listen")
+  wait(5s)
+  expect lanterns(tab).size == 1 and said(tab)[0] == "Duckling is listening…"
+  tab.click("Stop")
+  wait(1s)
+  expect lanterns(tab).size == 2
+}
+
+fn play_first_choice(tab: BrowserTab) {
+  for beat in 1..=16 {
+    open = pad(tab, beat).cut_text("open to").1 else continue
+    note = ["do", "mi", "sol"].first_where(it => open.contains(it)) else continue
+    return put(tab, note, beat)
+  }
+}
+
+test "Loon beats a careless player, and the round is sung" {
+  tab = open_tab("/")
+  begin(tab, ["Loon"])
+  for _ in 0..8 {
+    play_first_choice(tab)
+    wait(2s)
+  }
+
+  expect said(tab) == ["Loon wins", "You have no note left that fits, so the round is finished."]
+  expect tab.is_visible("Stop")
+  tab.click("Play again")
+  expect lanterns(tab).is_empty() and tab.is_visible("Listen") and tab.is_visible("Loon")
+}

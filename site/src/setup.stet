@@ -1,0 +1,17 @@
+// Who is playing, and on what kind of water.
+import ./chart { Side }
+import ./rival { Rival }
+import ./round { Spacing }
+
+// With no rival, two people share the page, and `your_side` means nothing.
+pub data Setup { rival: Rival? = :duckling, your_side: Side = :sun, spacing: Spacing = :calm }
+
+pub fn Setup.rival_on(self, side: Side) -> Rival? {
+  if side == @your_side { none } else { @rival }
+}
+
+pub fn Setup.is_you(self, side: Side) -> Bool { @rival is not none and side == @your_side }
+
+pub fn Setup.name(self, side: Side) -> Text {
+  if @is_you(side) { "You" } else { @rival_on(side)?.label else side.label }
+}
