@@ -14,8 +14,6 @@ header, main { max-width: 104rem; margin-inline: auto; }
 h1 { font-size: clamp(1.3rem, 2.7vw, 2.4rem); font-style: italic; line-height: 1.1; }
 hgroup p { margin: 0.2rem 0 0; color: #e6defa; font-size: 0.86rem; text-shadow: 0 1px 4px var(--ink); }
 
-.toolbar { display: flex; flex: none; gap: 0.15rem; }
-
 main {
   display: grid;
   grid-template: "players board chart" / 19rem minmax(0, 1fr) 16.5rem;

@@ -1,18 +1,18 @@
-import icons { Icon }
 import ./chart_view { Chart }
+import ./commands
 import ./commentary { Commentary }
 import ./concert
 import ./hand { Hand }
-import ./new_game { NewGame }
 import ./parts { Parts }
 import ./ring { Ring }
 import ./scenery { Scenery }
 import ./speaker { BrowserSpeaker, Speaker }
+import ./toolbar { Toolbar }
 
 with Speaker = BrowserSpeaker {}
 
 view Page() {
-  <div class="lake dark">
+  <div class="lake dark" on.keydown={commands.press(event)}>
     <Scenery is_celebrating={concert.is_finale}/>
     <header>
       <hgroup>
@@ -31,24 +31,5 @@ view Page() {
       <div class="board"><Ring/></div>
       <aside aria-label="The chart"><Chart/></aside>
     </main>
-  </div>
-}
-
-view Toolbar() {
-  var is_setting_up = false
-
-  if @is_setting_up { <NewGame on.close={@is_setting_up = false}/> }
-  <div class="toolbar">
-    <button class="ghost" aria-label="New game" on.click={@is_setting_up = true}>
-      <Icon name={icons.sailboat}/>
-      <span class="wide-only">"New game"</span>
-    </button>
-    <button
-      class="ghost icon"
-      aria-label={if concert.is_muted { "Unmute" } else { "Mute" }}
-      on.click={concert.toggle_mute()}
-    >
-      <Icon name={if concert.is_muted { icons.volume_x } else { icons.volume_2 }}/>
-    </button>
   </div>
 }

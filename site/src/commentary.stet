@@ -10,6 +10,9 @@ pub view Commentary() {
       if session.refusal is some(conflict) {
         <h2>{wording.name_trouble(conflict.trouble)}</h2>
         <p>{wording.explain(conflict)}</p>
+      } else if session.hint is some(move) {
+        <h2>"Loon whispers"</h2>
+        <p>"Try {wording.name_move(move)}."</p>
       } else if session.winner is some(side) {
         <Result winner={side}/>
       } else {
@@ -54,6 +57,11 @@ view Actions() {
   <div class="actions">
     if session.winner is not none {
       <button class="small primary" on.click={session.start(session.setup)}>"Play again"</button>
+    } else {
+      <button class="small" disabled={not session.can_move} on.click={session.suggest()}>
+        "Hint"
+      </button>
     }
+    <button class="small" disabled={not session.can_undo} on.click={session.undo()}>"Undo"</button>
   </div>
 }

@@ -11,11 +11,7 @@ pub view Parts() {
   <section class="panel">
     <header>
       <h2>"The round"</h2>
-      <button
-        class="small"
-        disabled={session.current.song.moves.is_empty()}
-        on.click={session.toggle_listening()}
-      >
+      <button class="small" disabled={not session.can_listen} on.click={session.toggle_listening()}>
         <Icon name={if concert.round_tick is none { icons.play } else { icons.square }}/>
         if concert.round_tick is none { "Listen" } else { "Stop" }
       </button>

@@ -25,6 +25,7 @@ text { text-anchor: middle; dominant-baseline: central; }
 
 .halo { fill: none; stroke: transparent; stroke-width: 1.6; transition: stroke 0.25s; }
 .fits .halo { stroke: var(--side); }
+.hinted .halo { stroke: #fff; stroke-width: 5; filter: drop-shadow(0 0 10px #fff); }
 .at-fault .halo { stroke: var(--wrong); stroke-width: 4; fill: #ff708830; }
 
 .leaf { fill: #17494f; stroke: #2a6f6b; }

@@ -1,5 +1,6 @@
 // The board. An empty beat is a water lily, which has a petal for each note that still fits there.
 // A note that has been placed is a lantern.
+import widgets/list_keys
 import ./boats { Boat }
 import ./chart { Note }
 import ./concert
@@ -65,6 +66,7 @@ view Pad(beat: Beat) {
     id="beat-{beat + 1}"
     class="plain pad {session.turn.name}"
     class.sung={concert.sounding.any(tone => tone.beat == beat)}
+    class.hinted={session.hint?.beat == beat}
     class.fits={session.can_move and @open.has(session.held_note)}
     class.at-fault={
       session.refusal is some(it) and (it.tried.beat == beat or it.placed.beat == beat)
@@ -76,6 +78,7 @@ view Pad(beat: Beat) {
     on.click={session.place(beat)}
     on.pointerenter={if not event.touch { @aim = beat }}
     on.pointerleave={@aim = none}
+    on.keydown={step_round(beat, event)}
     on.focus={@aim = beat}
     on.blur={@aim = none}
   >
@@ -89,6 +92,13 @@ view Pad(beat: Beat) {
       if @preview?.beat == beat { <g class="preview"><Lantern note={session.held_note}/></g> }
     </svg>
   </button>
+}
+
+fn step_round(from: Beat, key: KeyEvent) {
+  step = list_keys.move_for(key.key, :row) else return
+  beat = list_keys.item_after(step, from, round.beat_count, :wrap, _ => true) else return
+  key.prevent_default()
+  Window.focus("beat-{beat + 1}")
 }
 
 fn describe(beat: Beat, placed: Note?, open: [Note]) -> Text {

@@ -11,8 +11,9 @@ pub table Rival | label: Str | considers: Size | foresight: Size {
   loon          | "Loon"     | 48              | 3
 }
 
-// A win is worth more than any lead in legal notes.
+// A win is worth more than any lead in legal notes, and a little more for coming sooner.
 const win = 1000
+const unbounded = 2 * win
 
 // The legal notes of the side that's about to move, and those of the other side.
 data Outlook { spacing: Spacing, mine: List<Move>, theirs: List<Move> }
@@ -44,8 +45,8 @@ pub proof fn crossing_off_is_exact(before: Song, after: Song, move: Move, choice
 
 // What the position is worth to the side that's about to move. This is an alpha-beta search, so
 // once the answer is known to be outside `floor` and `ceiling`, it isn't worked out exactly.
-fn Outlook.worth(self, turns: Size, floor: Int = -win, ceiling: Int = win) -> Int {
-  if @mine.is_empty() { return -win }
+fn Outlook.worth(self, turns: Size, floor: Int = -unbounded, ceiling: Int = unbounded) -> Int {
+  if @mine.is_empty() { return -win - turns }
   if turns == 0 { return @mine.size - @theirs.size }
 
   var best = floor
@@ -67,7 +68,7 @@ pub fn Rival.choose(self, game: Game, seed: Int) -> Move? {
   rng.shuffle(edit candidates)
   candidates.truncate(@considers)
 
-  var chosen = try candidates.first(), best = -win
+  var chosen = try candidates.first(), best = -unbounded
   for move in candidates {
     worth = -outlook.after(move).worth(@foresight, ceiling: -best)
     if worth > best { (chosen, best) = (move, worth) }

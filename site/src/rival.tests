@@ -6,7 +6,7 @@ fn plain_worth(game: Game, move: Move, turns: Int) -> Int {
   var next = copy game
   next.play(move)
   replies = next.song.choices(next.turn())
-  if replies.is_empty() { return 1000 }
+  if replies.is_empty() { return 1000 + turns }
   if turns == 0 { return next.song.choices(game.turn()).size - replies.size }
   -(replies.map(reply => plain_worth(next, reply, turns - 1)).max() else panic("no replies"))
 }

@@ -15,6 +15,7 @@ const thinking_time = 1500ms
 pub var setup = Setup {}
 pub var current = Game(@setup.spacing)
 pub var refusal: Conflict? = none
+pub var hint: Move? = none
 
 // Each side keeps hold of the note that it last chose.
 var sun_note = Note.do
@@ -24,12 +25,37 @@ pub live turn = @current.turn()
 pub live winner = @current.winner()
 pub live held_note = if @turn == :sun { @sun_note } else { @moon_note }
 pub live can_move = @winner is none and @setup.rival_on(@turn) is none
+pub live can_listen = not @current.song.moves.is_empty()
+pub live can_undo = @current.song.moves.any(move => move.note.side == @side_to_undo)
+live side_to_undo = if @setup.rival is none { @turn.other() } else { @setup.your_side }
+
+fn clear_remarks() {
+  @refusal = none
+  @hint = none
+}
 
 pub fn start(chosen: Setup) {
   @setup = chosen
   @current = Game(chosen.spacing)
-  @refusal = none
+  clear_remarks()
   concert.hush()
+}
+
+pub fn undo() {
+  if not @can_undo { return }
+  @current.take_back(@side_to_undo)
+  clear_remarks()
+  concert.hush()
+}
+
+pub action suggest() {
+  restart if running
+
+  asked_about = copy @current
+  move = await think(:loon) else return
+  if @current != asked_about or not @can_move { return }
+  hold(move.note)
+  @hint = move
 }
 
 task answer {
@@ -50,7 +76,7 @@ fn think(rival: Rival) -> Move? {
 
 pub fn hold(note: Note) {
   if note.side == :sun { @sun_note = note } else { @moon_note = note }
-  @refusal = none
+  clear_remarks()
   concert.perform(score.single(note))
 }
 
@@ -59,7 +85,7 @@ pub fn place(beat: Beat) {
 }
 
 fn attempt(move: Move) {
-  @refusal = none
+  clear_remarks()
   @current.play(move) catch error {
     match error {
       Conflict(conflict) => return refuse(conflict)
@@ -76,11 +102,12 @@ fn refuse(conflict: Conflict) {
 }
 
 pub fn toggle_listening() {
+  if not @can_listen { return }
   if concert.round_tick is none { sing_round() } else { concert.hush() }
 }
 
 fn sing_round() {
-  @refusal = none
+  clear_remarks()
   occasion: concert.Occasion = if @winner is none { :rehearsal } else { :finale }
   concert.perform(score.whole_round(@current.song, occasion.laps), occasion: occasion)
 }

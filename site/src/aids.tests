@@ -1,0 +1,64 @@
+// Page tests of undo, hints, the keyboard and the help.
+import test_tabs { css, open_tab, wait }
+import ./speaker { Speaker }
+import ./steps { SilentSpeaker, begin, lanterns, open_for_two, pad, play_short_game, put, said }
+
+with test_tabs, Speaker = SilentSpeaker {}
+
+test "Undo takes back your move, whether or not the rival has answered" {
+  tab = open_tab("/")
+  put(tab, "mi", 1)
+  wait(each(1s, 3s))
+  tab.click("Undo")
+  wait(3s)
+  expect lanterns(tab).is_empty() and tab.is_disabled("Undo")
+}
+
+test "the rival's opening move isn't yours to take back" {
+  tab = open_tab("/")
+  begin(tab, ["Moon"])
+  wait(2s)
+  tab.press("u")
+  expect tab.is_disabled("Undo") and lanterns(tab).size == 1
+}
+
+test "Undo reopens a finished game, and a hint finds the winning note again" {
+  tab = open_for_two()
+  play_short_game(tab)
+  tab.click("Undo")
+  expect said(tab)[0] == "Moon's turn" and tab.is_visible("Listen")
+  tab.click("Choose re")
+  tab.click("Hint")
+  wait(1s)
+  expect said(tab) == ["Loon whispers", "Try “la” on beat 15."]
+  tab.click(css(".hinted"))
+  expect said(tab)[0] == "Moon wins"
+}
+
+test "a hint that comes after the move is dropped" {
+  tab = open_for_two()
+  tab.click("Hint")
+  put(tab, "do", 1)
+  wait(1s)
+  expect said(tab)[0] == "Moon's turn" and tab.count(css(".hinted")) == 0
+}
+
+test "a game can be played by keyboard, across the end of the loop" {
+  tab = open_for_two()
+  tab.press("l")
+  expect tab.is_visible("Listen")
+  tab.focus(css("#beat-1"))
+  for key in ["3", "enter", "2", "left", "enter"] { tab.press(key) }
+  expect pad(tab, 1) == "Beat 1: Sun's sol" and pad(tab, 16) == "Beat 16: Moon's fa"
+  tab.press("u")
+  tab.press("l")
+  expect lanterns(tab) == ["sol"] and tab.is_visible("Stop")
+}
+
+test "the help opens and closes" {
+  tab = open_tab("/")
+  tab.click("How to play")
+  expect tab.count(css("dialog li")) == 3
+  tab.click("To the lake")
+  expect tab.count(css("dialog")) == 0
+}

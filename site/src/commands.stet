@@ -1,0 +1,29 @@
+// The keyboard's shortcuts.
+import widgets/shortcuts { Command, Listener }
+import ./concert
+import ./session
+
+pub type Action = choose(Size) | listen | hint | undo | mute
+
+pub const commands: List<Command<Action>> = [
+  Command { id: Action.choose(0), label: "Choose your low note", keys: "1" },
+  Command { id: Action.choose(1), label: "Choose your middle note", keys: "2" },
+  Command { id: Action.choose(2), label: "Choose your high note", keys: "3" },
+  Command { id: Action.listen, label: "Listen, or stop", keys: "l" },
+  Command { id: Action.hint, label: "Get a hint", keys: "h" },
+  Command { id: Action.undo, label: "Take back a move", keys: "u" },
+  Command { id: Action.mute, label: "Mute or unmute", keys: "m" },
+]
+
+var listener = Listener()
+
+pub fn press(key: KeyEvent) {
+  command = @listener.press(key, commands) else return
+  match command {
+    :choose(index) => if session.can_move { session.hold(session.turn.notes()[index]) }
+    :listen => session.toggle_listening()
+    :hint => session.suggest()
+    :undo => session.undo()
+    :mute => concert.toggle_mute()
+  }
+}

@@ -1,0 +1,35 @@
+import widgets/dialog { Dialog }
+import widgets/shortcuts
+import ./commands
+
+pub view Help(on.close) {
+  <Dialog aria-label="The rules" on.close={on.close()}>
+    <h2 tabindex="-1" autofocus>"A round is a song that chases itself"</h2>
+    <p>
+      "Three boats sail round the ring, singing the same tune a few beats apart. "
+      "So each note is also heard against others far across the water. The threads show which."
+    </p>
+    <ol>
+      <li>
+        <b>"Take turns adding a note. "</b>
+        "Sun has do, mi and sol. Moon has re, fa and la. Use each as often as you like."
+      </li>
+      <li>
+        <b>"Follow the petals. "</b>
+        "A lily has one for each note that the chart still allows there. "
+        "A wrong note costs nothing, and you'll hear why it was refused."
+      </li>
+      <li>
+        <b>"Place the last note to win. "</b>
+        "Knock off the other side's petals, and save the lilies that only you can use."
+      </li>
+    </ol>
+    <p>"Press any square of the chart to hear it."</p>
+    <details>
+      <summary>"Playing by keyboard"</summary>
+      <p>"Tab to the ring, go round it with ← and →, and press Enter to place your note."</p>
+      <shortcuts.Sheet commands={commands.commands}/>
+    </details>
+    <footer><button class="primary" on.click={on.close()}>"To the lake"</button></footer>
+  </Dialog>
+}

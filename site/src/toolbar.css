@@ -1,0 +1,2 @@
+.toolbar { display: flex; flex: none; }
+button { padding-inline: 0.6rem; }
