@@ -1,3 +1,4 @@
+import widgets/toasts { ToastList }
 import ./chart_view { Chart }
 import ./commands
 import ./commentary { Commentary }
@@ -31,5 +32,6 @@ view Page() {
       <div class="board"><Ring/></div>
       <aside aria-label="The chart"><Chart/></aside>
     </main>
+    <ToastList/>
   </div>
 }

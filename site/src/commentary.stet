@@ -2,12 +2,16 @@
 import ./chart { Side }
 import ./concert
 import ./session
+import ./share { ShareButton }
 import ./wording
 
 pub view Commentary() {
   <section class="panel commentary" class.refused={session.refusal is not none}>
     <div role="status">
-      if session.refusal is some(conflict) {
+      if session.is_guest {
+        <h2 class="result sun">"A round for you"</h2>
+        <p>"Two players made this song, while trying to leave each other no room."</p>
+      } else if session.refusal is some(conflict) {
         <h2>{wording.name_trouble(conflict.trouble)}</h2>
         <p>{wording.explain(conflict)}</p>
       } else if session.hint is some(move) {
@@ -19,7 +23,9 @@ pub view Commentary() {
         <Prompt/>
       }
     </div>
-    <Actions/>
+    <div class="actions">
+      if session.is_guest { <GuestActions/> } else { <Actions/> }
+    </div>
   </section>
 }
 
@@ -54,14 +60,18 @@ fn whose_turn() -> Text {
 }
 
 view Actions() {
-  <div class="actions">
-    if session.winner is not none {
-      <button class="small primary" on.click={session.start(session.setup)}>"Play again"</button>
-    } else {
-      <button class="small" disabled={not session.can_move} on.click={session.suggest()}>
-        "Hint"
-      </button>
-    }
-    <button class="small" disabled={not session.can_undo} on.click={session.undo()}>"Undo"</button>
-  </div>
+  if session.winner is none {
+    <button class="small" disabled={not session.can_move} on.click={session.suggest()}>
+      "Hint"
+    </button>
+  } else {
+    <button class="small primary" on.click={session.start(session.setup)}>"Play again"</button>
+    <ShareButton/>
+  }
+  <button class="small" disabled={not session.can_undo} on.click={session.undo()}>"Undo"</button>
+}
+
+view GuestActions() {
+  <button class="small primary" on.click={session.sing_round()}>"Hear it"</button>
+  <button class="small" on.click={session.go_home()}>"Play your own"</button>
 }

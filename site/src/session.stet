@@ -1,8 +1,11 @@
 // The game that's being played on this page, and all that the players can do to it.
 import worker
+import widgets/toasts
 import ./chart { Note, Side }
 import ./concert
 import ./game { Game, OutOfTurn }
+import ./keeping
+import ./notation
 import ./rival { Rival }
 import ./round { Beat }
 import ./score
@@ -17,6 +20,9 @@ pub var current = Game(@setup.spacing)
 pub var refusal: Conflict? = none
 pub var hint: Move? = none
 
+// A guest is hearing a round that came in a link, which is never saved over their own game.
+pub var is_guest = false
+
 // Each side keeps hold of the note that it last chose.
 var sun_note = Note.do
 var moon_note = Note.re
@@ -26,7 +32,10 @@ pub live winner = @current.winner()
 pub live held_note = if @turn == :sun { @sun_note } else { @moon_note }
 pub live can_move = @winner is none and @setup.rival_on(@turn) is none
 pub live can_listen = not @current.song.moves.is_empty()
-pub live can_undo = @current.song.moves.any(move => move.note.side == @side_to_undo)
+
+pub live can_undo =
+  not @is_guest and @current.song.moves.any(move => move.note.side == @side_to_undo)
+
 live side_to_undo = if @setup.rival is none { @turn.other() } else { @setup.your_side }
 
 fn clear_remarks() {
@@ -34,18 +43,40 @@ fn clear_remarks() {
   @hint = none
 }
 
-pub fn start(chosen: Setup) {
-  @setup = chosen
-  @current = Game(chosen.spacing)
+task arrive {
+  (@setup, @current) = keeping.load()
+  text = keeping.linked_text() else return
+  if notation.read(text) is some(sent) and sent.winner() is not none {
+    (@setup, @current) = (Setup { rival: none, spacing: sent.song.spacing }, sent)
+    @is_guest = true
+  } else {
+    toasts.show("That link doesn't hold a finished round.", kind: :warning)
+    keeping.forget_link()
+  }
+}
+
+// Puts another game on the lake, in place of this one and all that's being said or sung about it.
+fn switch_to(chosen: Setup, position: Game) {
+  (@setup, @current) = (chosen, position)
+  keeping.save(@setup, @current)
   clear_remarks()
   concert.hush()
+  if @is_guest { keeping.forget_link() }
+  @is_guest = false
+}
+
+pub fn start(chosen: Setup) { switch_to(chosen, Game(chosen.spacing)) }
+
+pub fn go_home() {
+  (chosen, position) = keeping.load()
+  switch_to(chosen, position)
 }
 
 pub fn undo() {
   if not @can_undo { return }
-  @current.take_back(@side_to_undo)
-  clear_remarks()
-  concert.hush()
+  var earlier = copy @current
+  earlier.take_back(@side_to_undo)
+  switch_to(@setup, earlier)
 }
 
 pub action suggest() {
@@ -93,6 +124,7 @@ fn attempt(move: Move) {
     }
   }
 
+  keeping.save(@setup, @current)
   if @winner is none { concert.perform(score.arrival(@current.song, move)) } else { sing_round() }
 }
 
@@ -106,7 +138,7 @@ pub fn toggle_listening() {
   if concert.round_tick is none { sing_round() } else { concert.hush() }
 }
 
-fn sing_round() {
+pub fn sing_round() {
   clear_remarks()
   occasion: concert.Occasion = if @winner is none { :rehearsal } else { :finale }
   concert.perform(score.whole_round(@current.song, occasion.laps), occasion: occasion)

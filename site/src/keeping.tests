@@ -1,0 +1,64 @@
+import test_tabs { open_tab, wait }
+import ./speaker { Speaker }
+import ./steps { SilentSpeaker, begin, lanterns, open_for_two, play_short_game, put, said }
+
+with test_tabs, Speaker = SilentSpeaker {}
+
+const short_game = "/?round=calm-a1c6e1g6i1k6m1o6"
+
+test "a reload keeps the game, and the rival still answers" {
+  tab = open_tab("/")
+  begin(tab, ["Heron", "Breezy"])
+  put(tab, "sol", 3)
+  tab.reload()
+  expect lanterns(tab) == ["sol"] and said(tab)[0] == "Heron is thinking…"
+  wait(2s)
+  tab.reload()
+  tab.click("New game")
+  expect lanterns(tab).size == 2 and tab.is_checked("Breezy")
+}
+
+test "a reload keeps a game for two, and an undo" {
+  tab = open_for_two()
+  put(tab, "do", 1)
+  put(tab, "re", 2)
+  tab.click("Undo")
+  tab.reload()
+  expect lanterns(tab) == ["do"] and said(tab)[0] == "Moon's turn"
+}
+
+test "a damaged save gives a new game" {
+  tab = open_tab("/")
+  tab.store(:local, "game", each("oops", `{"your_side":"sun","game":"calm-a3e4"}`))
+  tab.reload()
+  expect lanterns(tab).is_empty() and said(tab)[0] == "Your turn"
+}
+
+test "a finished round can be shared" {
+  tab = open_for_two()
+  play_short_game(tab)
+  tab.click("Share")
+  expect (tab.copied() else "").ends_with(short_game)
+}
+
+test "a shared round is sung, and leaves your own game as it was" {
+  tab = open_for_two()
+  put(tab, "mi", 2)
+  tab.visit(short_game)
+  tab.press("u")
+  expect said(tab)[0] == "A round for you" and lanterns(tab).size == 8
+  tab.click("Hear it")
+  expect tab.is_visible("Stop")
+  tab.click("Play your own")
+  expect lanterns(tab) == ["mi"] and tab.address() == "/" and tab.is_visible("Listen")
+}
+
+test "a link that was cut short says so" {
+  tab = open_tab(each("/?round=calm-a1c", "/?round=calm-a1c6"))
+  expect tab.is_visible("That link doesn't hold a finished round.") and lanterns(tab).is_empty()
+}
+
+test "random presses and reloads never break the page" {
+  set_time_limit(120s)
+  open_tab(each("/", short_game)).run_random_steps(60)
+}
