@@ -62,3 +62,15 @@ test "the help opens and closes" {
   tab.click("To the lake")
   expect tab.count(css("dialog")) == 0
 }
+
+test "a note that fits nowhere is swapped for one that does" {
+  tab = open_for_two()
+  for beat in [1, 5, 9] {
+    put(tab, "do", beat)
+    put(tab, "la", beat + 2)
+  }
+
+  put(tab, "do", 13)
+  put(tab, "re", 15)
+  expect tab.is_disabled("Choose do") and tab.attribute("Choose mi", "aria-pressed") == "true"
+}

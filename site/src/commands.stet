@@ -20,7 +20,7 @@ var listener = Listener()
 pub fn press(key: KeyEvent) {
   command = @listener.press(key, commands) else return
   match command {
-    :choose(index) => if session.can_move { session.hold(session.turn.notes()[index]) }
+    :choose(index) => session.hold(session.turn.notes()[index])
     :listen => session.toggle_listening()
     :hint => session.suggest()
     :undo => session.undo()

@@ -16,14 +16,15 @@ pub view Hand(side: Side) {
     </header>
     <div class="notes">
       for note in side.notes() {
+        places = @choices.count(move => move.note == note)
         <button
           aria-label="Choose {note.name}"
           aria-pressed={@can_choose and session.held_note == note}
-          disabled={not @can_choose}
+          disabled={not @can_choose or places == 0}
           on.click={session.hold(note)}
         >
           <b>{note.name}</b>
-          <small>{@choices.count(move => move.note == note).with_noun("beat", "beats")}</small>
+          <small>{places.with_noun("beat", "beats")}</small>
         </button>
       }
     </div>

@@ -29,7 +29,7 @@ var moon_note = Note.re
 
 pub live turn = @current.turn()
 pub live winner = @current.winner()
-pub live held_note = if @turn == :sun { @sun_note } else { @moon_note }
+pub live held_note = playable(if @turn == :sun { @sun_note } else { @moon_note })
 pub live can_move = @winner is none and @setup.rival_on(@turn) is none
 pub live can_listen = not @current.song.moves.is_empty()
 
@@ -37,6 +37,12 @@ pub live can_undo =
   not @is_guest and @current.song.moves.any(move => move.note.side == @side_to_undo)
 
 live side_to_undo = if @setup.rival is none { @turn.other() } else { @setup.your_side }
+
+// Nobody is left holding a note that fits nowhere, if they have another that does.
+fn playable(wanted: Note) -> Note {
+  notes = @current.song.choices(wanted.side).map(move => move.note)
+  if notes.has(wanted) { wanted } else { notes.first() else wanted }
+}
 
 fn clear_remarks() {
   @refusal = none
@@ -106,6 +112,7 @@ fn think(rival: Rival) -> Move? {
 }
 
 pub fn hold(note: Note) {
+  if not @can_move or playable(note) != note { return }
   if note.side == :sun { @sun_note = note } else { @moon_note = note }
   clear_remarks()
   concert.perform(score.single(note))
