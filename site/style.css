@@ -42,7 +42,7 @@ dialog { width: min(36rem, 100vw - 1rem); max-width: none; border: 1px solid #ff
   padding: 0.75rem 0.9rem;
   border: 1px solid #ffffff1c;
   border-radius: 14px;
-  background: #0a1130b8;
+  background: #0b1334e6;
 }
 
 @media (prefers-reduced-motion: reduce) {

@@ -24,6 +24,7 @@ main {
 
 .players { grid-area: players; display: grid; gap: 0.5rem; }
 aside { grid-area: chart; display: grid; grid-template-columns: repeat(auto-fit, minmax(11.2rem, 1fr)); gap: 0.5rem; }
+.players, aside { z-index: 1; }
 
 .board {
   grid-area: board;
@@ -37,7 +38,14 @@ aside { grid-area: chart; display: grid; grid-template-columns: repeat(auto-fit,
 
 @media (max-width: 780px) {
   header { padding: 0.7rem 0.75rem 0; }
+  hgroup p { font-size: 0.78rem; text-wrap: balance; }
   main { grid-template: "board" "players" "chart" / minmax(0, 1fr); gap: 0.6rem; padding: 0.5rem; }
   .players { grid-template-columns: repeat(2, minmax(0, 1fr)); }
   .players > :global(:not(.hand)) { grid-column: 1 / -1; }
+}
+
+/* A short phone has to show the ring, the notes and the reason for a refusal all at once. */
+@media (max-width: 600px) and (max-height: 760px) {
+  .lake { --horizon: 84px; }
+  hgroup p { display: none; }
 }

@@ -45,3 +45,13 @@ test "each refusal names its pair, and costs no turn" {
   expect said(tab)[1] == "You can't have “mi” on beat 2 next to “mi” on beat 1."
   expect lanterns(tab) == ["mi", "la"]
 }
+
+test "the page fits a phone, with a refusal in view" {
+  tab = open_for_two()
+  tab.resize(360, 660)
+  put(tab, "mi", 1)
+  put(tab, "fa", 13)
+  reason = tab.bounding_box(css(".commentary p"))
+  expect reason.y + reason.height <= 660.0
+  expect not tab.overflows_horizontally(css("html")) and not tab.overflows_horizontally(css("main"))
+}

@@ -8,3 +8,5 @@ p { margin: 0.25rem 0 0; color: var(--mist); font-size: 0.86rem; line-height: 1.
 
 .result { color: var(--side); font-size: 1.9rem; font-style: italic; text-shadow: 0 0 18px var(--side-deep); }
 .actions { display: flex; flex-wrap: wrap; gap: 0.35rem; }
+
+@media (max-width: 780px) { .commentary { min-height: 8.8rem; } }

@@ -31,3 +31,10 @@ small { color: inherit; font-size: 0.7rem; }
   .left { flex-basis: 100%; }
   small { font-size: 0.62rem; }
 }
+
+@media (max-width: 600px) and (max-height: 760px) {
+  header { gap: 0.2rem; }
+  h2 { font-size: 0.95rem; }
+  .left { flex-basis: auto; font-size: 0.68rem; }
+  small { display: none; }
+}

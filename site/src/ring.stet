@@ -75,7 +75,10 @@ view Pad(beat: Beat) {
     style.top="{@center.y}%"
     aria-label={describe(beat, @placed, @open)}
     aria-disabled={not session.can_move}
-    on.click={session.place(beat)}
+    on.click={
+      session.place(beat)
+      @aim = none
+    }
     on.pointerenter={if not event.touch { @aim = beat }}
     on.pointerleave={@aim = none}
     on.keydown={step_round(beat, event)}
