@@ -21,6 +21,7 @@ test "only the side to move can choose, and the lilies that take its note are ri
   put(tab, "mi", 1)
   expect tab.is_disabled("Choose mi")
   tab.click("Choose la")
+  expect tab.texts(css("#beat-3 .held")) == ["la"]
   expect tab.count(css(".fits")) == 13 and tab.count(css("#beat-2.fits")) == 0
 }
 
@@ -54,4 +55,11 @@ test "the page fits a phone, with a refusal in view" {
   reason = tab.bounding_box(css(".commentary p"))
   expect reason.y + reason.height <= 660.0
   expect not tab.overflows_horizontally(css("html")) and not tab.overflows_horizontally(css("main"))
+}
+
+test "the beats run clockwise from the top" {
+  tab = open_for_two()
+  [top, right, bottom] = [1, 5, 9].map(beat => tab.bounding_box(css("#beat-{beat}")))
+    else panic("three beats give three boxes")
+  expect (top.x - bottom.x).abs() < 1.0 and right.x > top.x and top.y < right.y < bottom.y
 }

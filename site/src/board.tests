@@ -37,3 +37,10 @@ test "aiming at a lily lights its threads, and loosens the petals that would fal
   tab.hover(css("h1"))
   expect tab.count(css(".loose, .preview, .lit")) == 0
 }
+
+test "the latest move's threads lead to the beats that are sung with it" {
+  tab = open_for_two()
+  put(tab, "mi", 1)
+  put(tab, "la", 3)
+  for partner in [6, 10, 14] { expect tab.count(css(".lit[d='{curve(2, partner)}']")) == 1 }
+}

@@ -73,3 +73,13 @@ test "Loon beats a careless player, and the round is sung" {
   tab.click("Play again")
   expect lanterns(tab).is_empty() and tab.is_visible("Listen") and tab.is_visible("Loon")
 }
+
+test "an answer that's waiting for the round to end is dropped by Undo or a new game" {
+  tab = open_tab("/")
+  put(tab, "mi", 1)
+  tab.click("Listen")
+  wait(3s)
+  if each(true, false) { tab.click("Undo") } else { begin(tab, []) }
+  wait(3s)
+  expect lanterns(tab).is_empty() and said(tab)[0] == "Your turn"
+}

@@ -62,3 +62,12 @@ test "each voice's part is the tune, moved along by its entry" {
   ) == ["162", "226", "34"]
   expect tab.attribute(css(".part.first .note"), "y") == "14"
 }
+
+test "a boat sails the leap that was refused" {
+  tab = open_for_two()
+  put(tab, "do", 4)
+  put(tab, "la", 5)
+  expect boat_is_at(tab, "first", "74px 40.1px")
+  wait(600ms)
+  expect boat_is_at(tab, "first", "76px 50px")
+}
