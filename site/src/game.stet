@@ -1,7 +1,7 @@
 // Turns, and who wins.
 import ./chart { Side }
 import ./round { Spacing }
-import ./song { Move, Song }
+import ./song { Conflict, Move, Song }
 
 pub data OutOfTurn {}
 
@@ -14,7 +14,11 @@ pub type Game { pub readonly song: Song }
   // The sides take turns, and each plays only its own notes.
   claim every i, move in @song.moves { move.note.side == side_of_turn(i) }
 
-pub fn Game.new(spacing: Spacing) -> Game { Game { song: Song(spacing) } }
+pub fn Game.new(spacing: Spacing) -> Game {
+  claim result.song.spacing == spacing and result.song.moves.is_empty() and result.turn() == :sun
+
+  Game { song: Song(spacing) }
+}
 
 pub fn Game.turn(self) -> Side { side_of_turn(@song.moves.size) }
 
@@ -23,6 +27,11 @@ pub fn Game.play(edit self, move: Move) {
   claim succeeds == (move.note.side == old @turn() and (old @song).allows(move))
   claim if fails { identical(self, old self) } else { @song.moves == old @song.moves + [move] }
   claim if succeeds { @turn() != old @turn() }
+  claim @song.spacing == old @song.spacing
+
+  // A side that plays its own note is never refused without being told why.
+  claim (fails OutOfTurn(_)) == (move.note.side != old @turn())
+  claim if fails Conflict(conflict) { @song.refuses_with(move, conflict) }
 
   if move.note.side != @turn() { fail OutOfTurn {} }
   @song.add(move)
@@ -42,6 +51,15 @@ pub fn Game.winner(self) -> Side? {
 
 // Goes back to just before this side's latest move, if it has made one.
 pub fn Game.take_back(edit self, side: Side) {
+  spec before = old @song.moves
+  claim @song.spacing == old @song.spacing and @song.moves.is_prefix_of(before)
+  claim if before.any(move => move.note.side == side) {
+    // It's that side's turn again, and all that has gone is its move and any reply.
+    @turn() == side and 1 <= before.size - @song.moves.size <= 2
+  } else {
+    identical(self, old self)
+  }
+
   latest = @song.moves.find_last_where(move => move.note.side == side) else return
   @song.keep_first(latest)
 }

@@ -56,13 +56,16 @@ pub fn Song.note_at(self, beat: Beat) -> Note? {
   @moves.first_where(move => move.beat == beat)?.note
 }
 
+// The conflict names the note that was tried, one that's really in the song, and a true reason.
+pub spec fn Song.refuses_with(self, tried: Move, conflict: Conflict) -> Bool {
+  conflict.tried == tried
+    and @moves.has(conflict.placed)
+    and is_the_trouble(conflict.trouble, @spacing, tried, conflict.placed)
+}
+
 pub fn Song.conflict(self, tried: Move) -> Conflict? {
   claim (result is none) == @allows(tried)
-  claim if result is some(found) {
-    found.tried == tried
-      and @moves.has(found.placed)
-      and is_the_trouble(found.trouble, @spacing, tried, found.placed)
-  }
+  claim if result is some(found) { @refuses_with(tried, found) }
 
   // A full beat is the plainest reason, so it's given ahead of any other.
   if @note_at(tried.beat) is some(note) {
