@@ -37,8 +37,17 @@ pub fn Spacing.entry(self, voice: Voice) -> Beat {
   }
 }
 
+// On any water, the voices come in one after another.
+claim every spacing: Spacing {
+  spacing.entry(:first) == 0 and 0 < spacing.entry(:second) < spacing.entry(:third)
+}
+
 // Where a voice is at a tick, if it's singing then.
-pub fn Spacing.beat_at(self, voice: Voice, tick: Int) -> Beat { wrap(tick - @entry(voice)) }
+pub fn Spacing.beat_at(self, voice: Voice, tick: Int) -> Beat {
+  claim (tick - @entry(voice) - result) % 16 == 0
+
+  wrap(tick - @entry(voice))
+}
 
 // Whether one voice is ever on `a` while another is on `b`.
 pub fn Spacing.sound_together(self, a: Beat, b: Beat) -> Bool {
