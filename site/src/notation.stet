@@ -5,16 +5,43 @@ import ./game { Game }
 import ./round { Beat, Spacing }
 import ./song { Move }
 
+pub spec fn spells_game(text: [u8], game: Game) -> Bool {
+  (water, some(moves)) = text.cut('-') else return false
+  water == game.song.spacing.name and spells_moves(moves, game.song.moves)
+}
+
+pub spec fn spells_moves(text: [u8], moves: [Move]) -> Bool {
+  text.size == 2 * moves.size and every i, move in moves {
+    text[2 * i] == 'a' + move.beat and text[2 * i + 1] == '1' + Int(move.note)
+  }
+}
+
 pub fn write(game: Game) -> Text {
+  claim spells_game(result, game)
+
   moves = game.song.moves.map(move => "{Char('a' + u8(move.beat))}{Int(move.note) + 1}")
+  prove every i, move in game.song.moves { spells_moves(moves[i], [move]) }
+  prove every count in 0..=moves.size {
+    spells_moves(moves[..count].join(""), game.song.moves[..count])
+  }
+
   "{game.song.spacing.name}-{moves.join("")}"
 }
 
 // The moves are played again one by one, so a text that breaks a rule gives none.
 pub fn read(text: Str) -> Game? {
+  // A text gives the game that it spells, if there is one, and never any other.
+  claim if result is some(found) { spells_game(text, found) }
+  claim every meant: Game {
+    if spells_game(text, meant) { result == meant }
+  }
+
   (water, some(moves)) = text.cut('-') else return none
   var game = Game(try Spacing.from_name(water))
-  for written in moves.bytes.chunks(2) {
+  for at, written in moves.bytes.chunks(2) {
+    invariant game.song.spacing.name == water and game.song.moves.size == at
+    invariant 2 * at <= moves.size and spells_moves(moves.bytes[..2 * at], game.song.moves)
+
     [letter, digit] = written else return none
     move = Move { beat: try Beat.of(Int(letter) - 'a'), note: try Note.all.get(Int(digit) - '1') }
     game.play(move) catch _ { return none }
@@ -22,3 +49,5 @@ pub fn read(text: Str) -> Game? {
 
   game
 }
+
+pub proof fn reads_back(game: Game) { claim read(write(game)) == game }
