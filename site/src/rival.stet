@@ -1,8 +1,9 @@
 // The computer's players. Each judges a move by the legal notes that it leaves to both sides.
 import random
 import ./game { Game }
+import ./position { Position, move_narrows }
 import ./round { Spacing }
-import ./song { Move, Song, trouble_between }
+import ./song { Move, Song, fit, possible_moves, trouble_between }
 
 // A rival weighs up to `considers` of its moves, and follows each for `foresight` more turns.
 pub table Rival | label: Str | considers: Size | foresight: Size {
@@ -16,23 +17,43 @@ const win = 1000
 const unbounded = 2 * win
 
 // The legal notes of the side that's about to move, and those of the other side.
-data Outlook { spacing: Spacing, mine: List<Move>, theirs: List<Move> }
+type Outlook {
+  spacing: Spacing,
+  mine: List<Move>,
+  theirs: List<Move>,
+  position: ProofOnly<Position>,
+}
+  // However far a rival looks ahead, its lists are just those that the rules would give.
+  claim @spacing == @position.spacing
+  claim @mine == @position.mine() and @theirs == @position.theirs()
 
 fn Outlook.of(game: Game) -> Outlook {
   (song, side) = (game.song, game.turn())
-  Outlook { spacing: song.spacing, mine: song.choices(side), theirs: song.choices(side.other()) }
+  Outlook {
+    spacing: song.spacing,
+    mine: song.choices(side),
+    theirs: song.choices(side.other()),
+    position: proof_only(Position.of(game)),
+  }
 }
 
 // How things look to the other side, once this move has been made.
 fn Outlook.after(self, move: Move) -> Outlook {
+  claim result.position == @position.after(move)
+
+  proof move_narrows(@spacing, @position.played, move, possible_moves(@position.turn, 16))
+  proof move_narrows(@spacing, @position.played, move, possible_moves(@position.turn.other(), 16))
   Outlook {
     spacing: @spacing,
     mine: still_open(@theirs, @spacing, move),
     theirs: still_open(@mine, @spacing, move),
+    position: proof_only(@position.after(move)),
   }
 }
 
 pub fn still_open(choices: [Move], spacing: Spacing, move: Move) -> List<Move> {
+  claim result == choices.filter(choice => fit(spacing, choice, move))
+
   choices.filter(choice => trouble_between(spacing, choice, move) is none)
 }
 

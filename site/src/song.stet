@@ -92,17 +92,47 @@ pub fn Song.add(edit self, move: Move) {
 
 pub fn Song.keep_first(edit self, count: Size) { @moves.truncate(count) }
 
+// Each of a side's three notes on each of the first `beats` beats, whether or not it's legal.
+pub spec fn possible_moves(side: Side, beats: Int) -> [Move] {
+  require 0 <= beats <= 16
+  claim result.size == 3 * beats
+
+  if beats == 0 { return [] }
+  (low, middle, high) = if side == :sun {
+    (Note.do, Note.mi, Note.sol)
+  } else {
+    (Note.re, Note.fa, Note.la)
+  }
+
+  beat: Beat = beats - 1
+  possible_moves(side, beat)
+    + [Move { beat, note: low }, Move { beat, note: middle }, Move { beat, note: high }]
+}
+
+pub spec fn fits_all(spacing: Spacing, move: Move, played: [Move]) -> Bool {
+  every placed in played { fit(spacing, move, placed) }
+}
+
+pub spec fn legal_moves(spacing: Spacing, played: [Move], side: Side) -> [Move] {
+  possible_moves(side, 16).filter(move => fits_all(spacing, move, played))
+}
+
 // The legal notes that a side has left.
 pub fn Song.choices(self, side: Side) -> List<Move> {
   claim every move: Move {
     result.has(move) == (move.note.side == side and @allows(move))
   }
 
+  // None is listed twice, so the list's size is the true count.
+  claim result == legal_moves(@spacing, @moves, side)
+
   var choices = List<Move>()
   for beat in 0..beat_count {
     invariant every move: Move {
       choices.has(move) == (move.beat < beat and move.note.side == side and @allows(move))
     }
+
+    invariant choices == possible_moves(side, beat).filter(move => fits_all(@spacing, move, @moves))
 
     for note in Note.all {
       move = Move { beat, note }
