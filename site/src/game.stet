@@ -24,6 +24,8 @@ pub fn Game.turn(self) -> Side { side_of_turn(@song.moves.size) }
 
 // Fails with a Conflict if the chart refuses the note.
 pub fn Game.play(edit self, move: Move) {
+  claim never panics
+  claim terminates
   claim succeeds == (move.note.side == old @turn() and (old @song).allows(move))
   claim if fails { identical(self, old self) } else { @song.moves == old @song.moves + [move] }
   claim if succeeds { @turn() != old @turn() }
@@ -38,6 +40,9 @@ pub fn Game.play(edit self, move: Move) {
 }
 
 pub fn Game.winner(self) -> Side? {
+  claim never panics
+  claim terminates
+
   // The game goes on for just as long as the side to move has a note that fits.
   claim (result is none) == any move: Move { move.note.side == @turn() and @song.allows(move) }
 
@@ -51,6 +56,8 @@ pub fn Game.winner(self) -> Side? {
 
 // Goes back to just before this side's latest move, if it has made one.
 pub fn Game.take_back(edit self, side: Side) {
+  claim never panics
+  claim terminates
   spec before = old @song.moves
   claim @song.spacing == old @song.spacing and @song.moves.is_prefix_of(before)
   claim if before.any(move => move.note.side == side) {

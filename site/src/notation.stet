@@ -17,6 +17,8 @@ pub spec fn spells_moves(text: [u8], moves: [Move]) -> Bool {
 }
 
 pub fn write(game: Game) -> Text {
+  claim never panics
+  claim terminates
   claim spells_game(result, game)
 
   moves = game.song.moves.map(move => "{Char('a' + u8(move.beat))}{Int(move.note) + 1}")
@@ -30,6 +32,9 @@ pub fn write(game: Game) -> Text {
 
 // The moves are played again one by one, so a text that breaks a rule gives none.
 pub fn read(text: Str) -> Game? {
+  claim never panics
+  claim terminates
+
   // A text gives the game that it spells, if there is one, and never any other.
   claim if result is some(found) { spells_game(text, found) }
   claim every meant: Game {

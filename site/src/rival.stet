@@ -1,7 +1,7 @@
 // The computer's players. Each judges a move by the legal notes that it leaves to both sides.
 import random
 import ./game { Game }
-import ./position { Position, move_narrows }
+import ./position { Position, blunders_come_last, move_narrows, wins_come_first }
 import ./round { Spacing }
 import ./song { Move, Song, fit, possible_moves, trouble_between }
 
@@ -67,11 +67,27 @@ pub proof fn crossing_off_is_exact(before: Song, after: Song, move: Move, choice
 // What the position is worth to the side that's about to move. This is an alpha-beta search, so
 // once the answer is known to be outside `floor` and `ceiling`, it isn't worked out exactly.
 fn Outlook.worth(self, turns: Size, floor: Int = -unbounded, ceiling: Int = unbounded) -> Int {
+  proved require -unbounded <= floor < ceiling <= unbounded and turns < win
+  claim result.abs() <= unbounded
+
+  spec exact = @position.worth(turns)
+  claim if exact <= floor {
+    result <= floor
+  } else if exact >= ceiling {
+    result >= ceiling
+  } else {
+    result == exact
+  }
+
   if @mine.is_empty() { return -win - turns }
   if turns == 0 { return @mine.size - @theirs.size }
 
   var best = floor
-  for move in @mine {
+  for at, move in @mine {
+    invariant floor <= best < ceiling and best <= max(floor, exact)
+    invariant every tried in @mine[..at] { @position.merit(tried, turns - 1) <= best }
+
+    prove @position.merit(move, turns - 1) <= exact
     best = max(best, -@after(move).worth(turns - 1, floor: -ceiling, ceiling: -best))
     if best >= ceiling { break }
   }
@@ -81,19 +97,74 @@ fn Outlook.worth(self, turns: Size, floor: Int = -unbounded, ceiling: Int = unbo
 
 // The seed settles ties, and which moves a duckling happens to notice.
 pub fn Rival.choose(self, game: Game, seed: Int) -> Move? {
+  claim never panics except ["deep recursion"]
+  claim terminates
   claim if result is some(move) { move.note.side == game.turn() and game.song.allows(move) }
   claim (result is none) == (game.winner() is not none)
+
+  // Heron and Loon choose a move that no other beats. Duckling's is the best of at least three.
+  spec now = Position.of(game)
+  spec turns = if self == :loon { 3 } else { 0 }
+  claim if result is some(move) and self != :duckling {
+    every other in now.mine() { now.merit(other, turns) <= now.merit(move, turns) }
+  }
+
+  claim if result is some(move) {
+    now.mine().count(other => now.merit(other, turns) <= now.merit(move, turns))
+      >= min(3, now.mine().size)
+  }
 
   outlook = Outlook.of(game)
   var candidates = copy outlook.mine, rng = random.new(seed)
   rng.shuffle(edit candidates)
+  spec shuffled = candidates
   candidates.truncate(@considers)
 
   var chosen = try candidates.first(), best = -unbounded
-  for move in candidates {
+  for at, move in candidates {
+    invariant candidates.has(chosen)
+    invariant best == if at == 0 { -unbounded } else { now.merit(chosen, turns) }
+    invariant every tried in candidates[..at] { now.merit(tried, turns) <= best }
+
     worth = -outlook.after(move).worth(@foresight, ceiling: -best)
     if worth > best { (chosen, best) = (move, worth) }
   }
 
+  prove candidates.count(other => now.merit(other, turns) <= now.merit(chosen, turns))
+    == candidates.size
+  prove shuffled.count(other => now.merit(other, turns) <= now.merit(chosen, turns))
+    >= candidates.size
   chosen
+}
+
+// Heron and Loon never pass up a note that would win at once.
+pub proof fn takes_a_win(rival: Rival, game: Game, seed: Int, winning: Move) {
+  spec now = Position.of(game)
+
+  require rival != :duckling and now.mine().has(winning) and now.is_won_by(winning)
+
+  claim if rival.choose(game, seed) is some(move) { now.is_won_by(move) }
+
+  prove every move: Move { now.is_won_by(move) == (now.merit(move, 0) >= 1000) } by {
+    wins_come_first(now, move, 0)
+  }
+
+  prove every move: Move { now.is_won_by(move) == (now.merit(move, 3) >= 1003) } by {
+    wins_come_first(now, move, 3)
+  }
+}
+
+// Nor does Loon hand the other side a winning reply, unless every move would.
+pub proof fn loon_does_not_blunder(game: Game, seed: Int, safe: Move) {
+  spec now = Position.of(game)
+
+  require now.mine().has(safe) and not now.after(safe).can_be_won_at_once()
+
+  claim if Rival.loon.choose(game, seed) is some(move) { not now.after(move).can_be_won_at_once() }
+
+  prove every move: Move {
+    now.after(move).can_be_won_at_once() == (now.merit(move, 3) <= -1002)
+  } by {
+    blunders_come_last(now, move)
+  }
 }

@@ -29,6 +29,48 @@ test "Loon finds the move that's best after three more turns" {
   expect_best_move(:loon, game_from(each(:calm, :breezy, :choppy), [u8(pick); 7]), 3)
 }
 
+test "Loon agrees with the plain search at every turn, from the opening to the end" {
+  set_time_limit(180s)
+
+  // The plain search is slow on an open ring, so only one game begins with no notes.
+  var game = each(Game(:choppy), game_from(:breezy, [3, 14, 15]), game_from(:calm, [9, 26, 5, 35]))
+  while Rival.loon.choose(game, 7) is some(move) {
+    expect_best_move(:loon, game, 3)
+    game.play(move)
+  }
+}
+
+fn plain_worths(game: Game) -> List<Int> {
+  game.song.choices(game.turn()).map(move => plain_worth(game, move, 0))
+}
+
+test "Duckling's move is the best of at least three" (
+  spacing: Spacing,
+  picks: List<u8>,
+  seed: Int,
+) {
+  game = game_from(spacing, picks)
+  chosen = plain_worth(game, Rival.duckling.choose(game, seed) else return, 0)
+  worths = plain_worths(game)
+  expect worths.count(worth => worth <= chosen) >= min(3, worths.size)
+}
+
+fn triples_among(count: Int) -> F64 { F64(count * (count - 1) * (count - 2) / 6) }
+
+test "Duckling plays as well as the best of three random moves would, and no better" {
+  game = game_from(:choppy, [3, 14, 15, 9])
+  worths = plain_worths(game)
+  chosen = List.filled_by(1000, seed => {
+    plain_worth(game, Rival.duckling.choose(game, seed) else panic("the game is over"), 0)
+  })
+
+  // Weighing two moves or four would shift one of these shares by a tenth.
+  for limit in worths {
+    expected = triples_among(worths.count(worth => worth <= limit)) / triples_among(worths.size)
+    expect (F64(chosen.count(worth => worth <= limit)) / 1000.0 - expected).abs() < 0.04
+  }
+}
+
 // How many of twelve games the first rival wins, taking each side in turn.
 fn wins(one: Rival, other: Rival) -> Int {
   var count = 0

@@ -37,6 +37,8 @@ pub spec fn has_harsh_moment(tones: [Tone]) -> Bool {
 
 // The whole round, in which each voice comes in at its own time and goes round `laps` times.
 pub fn whole_round(song: Song, laps: u8) -> List<Tone> {
+  claim never panics
+  claim terminates
   claim every tone in result { is_from(song, tone) }
 
   // Every voice sings every note on every lap, and is silent before and after its laps.
@@ -105,6 +107,9 @@ pub fn single(note: Note) -> List<Tone> { [Tone { voice: :first, note, start: 0,
 
 // The first voice sings a new note, and the others join in with what they have at that moment.
 pub fn arrival(song: Song, move: Move) -> List<Tone> {
+  claim never panics
+  claim terminates
+
   // The new note is heard alone, and then every voice that has a note is heard at once.
   claim if song.moves.has(move) {
     any tone in result { tone.voice == :first and sings(tone, move) }
@@ -150,6 +155,8 @@ pub fn pair(a: Note, b: Note) -> List<Tone> {
 
 // A refused note, and the one in its way. A clash is sung by the two voices that would meet in it.
 pub fn refusal(spacing: Spacing, conflict: Conflict) -> List<Tone> {
+  claim never panics
+  claim terminates
   claim any tone in result { sings(tone, conflict.tried) }
   claim any tone in result { sings(tone, conflict.placed) }
   claim every tone in result { sings(tone, conflict.tried) or sings(tone, conflict.placed) }
