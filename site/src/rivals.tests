@@ -1,7 +1,7 @@
 // Page tests of games against the computer, and of setting one up.
 import test_tabs { BrowserTab, css, open_tab, wait }
 import ./speaker { Speaker }
-import ./steps { SilentSpeaker, begin, lanterns, pad, put, said }
+import ./steps { SilentSpeaker, begin, heard, lanterns, pad, put, said, skip_to }
 
 with test_tabs, Speaker = SilentSpeaker {}
 
@@ -82,4 +82,68 @@ test "an answer that's waiting for the round to end is dropped by Undo or a new 
   if each(true, false) { tab.click("Undo") } else { begin(tab, []) }
   wait(3s)
   expect lanterns(tab).is_empty() and said(tab)[0] == "Your turn"
+}
+
+// Moon has nine legal notes after these. By the plain search, fa on beat 3 and la on beat 5 tie for
+// the widest lead, and la on beat 6 is the best after three more turns.
+const crossroads = "a3h4j3l6n1"
+
+// The different answers that a rival gives there, when the last move is taken back and made again.
+fn answers_of(rival: Str) -> List<Text> {
+  tab = open_tab("/")
+  begin(tab, [rival, "Choppy"])
+  skip_to(tab, "choppy", crossroads)
+  var answers = List<Text>()
+  for _ in 0..16 {
+    wait(2s)
+    answer = said(tab)[1]
+    if not answers.has(answer) { answers.push(answer) }
+    tab.click("Undo")
+    put(tab, "do", 14)
+  }
+
+  answers.sorted()
+}
+
+test "Duckling answers as Duckling, with more moves than the others would ever choose" {
+  expect answers_of("Duckling").size > 3
+}
+
+test "Heron answers as Heron, and settles a tie either way" {
+  expect answers_of("Heron") == ["Heron put “fa” on beat 3.", "Heron put “la” on beat 5."]
+}
+
+test "Loon answers as Loon" { expect answers_of("Loon") == ["Loon put “la” on beat 6."] }
+
+test "a hint is Loon's move, whoever the rival is" {
+  tab = open_tab("/")
+  begin(tab, ["Moon", each("Duckling", "Heron", "A friend"), "Choppy"])
+  skip_to(tab, "choppy", crossroads)
+  tab.press("h")
+  wait(1s)
+  expect said(tab) == ["Loon whispers", "Try “la” on beat 6."]
+}
+
+test "the keys do nothing for the rival, and its answer is sung and saved" {
+  tab = open_tab("/")
+  begin(tab, ["Loon", "Choppy"])
+  skip_to(tab, "choppy", crossroads)
+  for key in ["h", "1", "2", "3"] { tab.press(key) }
+  wait(1s)
+  expect said(tab)[0] == "Loon is thinking…" and Speaker.play.calls.is_empty()
+  wait(1s)
+  expect heard() == "1:la 0-3, 3:do 1-3"
+  tab.reload()
+  expect pad(tab, 6) == "Beat 6: Moon's la"
+}
+
+test "you win by placing the last note, and Undo takes back only that" {
+  tab = open_tab("/")
+  begin(tab, ["Moon"])
+  skip_to(tab, "calm", "a1c6e1g6i1k6m1")
+  put(tab, "la", 15)
+  wait(30s)
+  expect said(tab) == ["You win!", "Duckling has no note left that fits, so the round is finished."]
+  tab.click("Undo")
+  expect said(tab)[0] == "Your turn" and lanterns(tab).size == 7
 }

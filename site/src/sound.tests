@@ -50,4 +50,6 @@ test "the sound can be turned off and on" {
   tab.click("Mute")
   tab.click("Unmute")
   expect Speaker.set_muted.calls.map(call => call.args.is_muted) == [true, false]
+  tab.press("m")
+  expect Speaker.set_muted.calls.last()?.args.is_muted == true and tab.is_visible("Unmute")
 }

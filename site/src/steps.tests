@@ -16,6 +16,13 @@ pub fn open_for_two() -> BrowserTab {
   tab
 }
 
+// Skips ahead in a game that has just begun, by writing these moves into its save.
+pub fn skip_to(tab: BrowserTab, water: Str, moves: Str) {
+  saved = tab.stored(:local, "game") else panic("no game has begun")
+  tab.store(:local, "game", saved.replace("{water}-", "{water}-{moves}"))
+  tab.reload()
+}
+
 pub fn put(tab: BrowserTab, note: Str, beat: Int) {
   tab.click("Choose {note}")
   tab.click(css("#beat-{beat}"))
