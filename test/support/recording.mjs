@@ -1,0 +1,82 @@
+// Records what the page would send to the loudspeakers, and measures it. Times are in seconds.
+const sampleRate = 24_000
+
+// This runs in the page. It swaps the AudioContext for one that renders to memory, and holds that
+// one's clock still for each press. So a recording is the same however slow the machine is.
+async function recordInPage({ seconds, presses, isDry, sampleRate }) {
+  const context = new OfflineAudioContext(2, Math.round(seconds * sampleRate), sampleRate)
+  const carryOn = context.resume.bind(context)
+
+  // Like a strict browser, this keeps the sound suspended until the page asks for it.
+  let state = "suspended"
+  Object.defineProperty(context, "state", { get: () => state })
+  context.resume = async () => void (state = "running")
+  window.AudioContext = function () {
+    return context
+  }
+
+  // A convolver that has no response gives silence.
+  if (isDry) {
+    window.ConvolverNode = function () {
+      return context.createConvolver()
+    }
+  }
+
+  const pause = () => new Promise((resolve) => setTimeout(resolve, 20))
+  async function press(name) {
+    for (let tries = 0; tries < 500; tries++) {
+      const button = [...document.querySelectorAll("button:enabled, input")].find((it) =>
+        [it.id, it.ariaLabel, it.textContent.trim()].includes(name),
+      )
+      button?.click()
+      await pause()
+      if (button) return
+    }
+    throw new Error(`there's no button "${name}"`)
+  }
+
+  const pressing = presses.map(async ([time, ...names]) => {
+    await context.suspend(time)
+    for (const name of names) await press(name)
+    await carryOn()
+  })
+  const [sound] = await Promise.all([context.startRendering(), ...pressing])
+  if (state !== "running") throw new Error("the page never resumed its sound")
+  return [0, 1].map((ear) => sound.getChannelData(ear).join())
+}
+
+// Each of `presses` is a time, and then the ids or labels of the buttons to press at that time.
+// A dry recording leaves out the lake's echo.
+export async function record(browser, seconds, presses, { address = "/", isDry = false } = {}) {
+  const ears = await browser.visit(address, recordInPage, { seconds, presses, isDry, sampleRate })
+  const [left, right] = ears.map((text) => new Sound(Float32Array.from(text.split(","))))
+  return { left, right }
+}
+
+// What one ear hears. A level of 1 is the most that a loudspeaker can take.
+class Sound {
+  constructor(samples) {
+    if (samples.length === 0) throw new Error("that's outside the recording")
+    this.samples = samples
+  }
+
+  between(start, end) {
+    return new Sound(this.samples.subarray(start * sampleRate, end * sampleRate))
+  }
+
+  peak() {
+    return this.samples.reduce((peak, sample) => Math.max(peak, Math.abs(sample)), 0)
+  }
+
+  // The level of one frequency, by a Fourier sum under a Hann window.
+  levelOf(hertz) {
+    const count = this.samples.length
+    let [real, imaginary] = [0, 0]
+    this.samples.forEach((sample, i) => {
+      const weighted = sample * (1 - Math.cos((2 * Math.PI * i) / count))
+      real += weighted * Math.cos((2 * Math.PI * hertz * i) / sampleRate)
+      imaginary += weighted * Math.sin((2 * Math.PI * hertz * i) / sampleRate)
+    })
+    return (2 * Math.hypot(real, imaginary)) / count
+  }
+}
