@@ -1,7 +1,9 @@
 // Page tests of undo, hints, the keyboard and the help.
 import test_tabs { css, open_tab, wait }
 import ./speaker { Speaker }
-import ./steps { SilentSpeaker, begin, lanterns, open_for_two, pad, play_short_game, put, said }
+import ./steps {
+  SilentSpeaker, begin, heard, lanterns, open_for_two, pad, play_short_game, put, said,
+}
 
 with test_tabs, Speaker = SilentSpeaker {}
 
@@ -33,6 +35,16 @@ test "Undo reopens a finished game, and a hint finds the winning note again" {
   expect said(tab) == ["Loon whispers", "Try “la” on beat 15."]
   tab.click(css(".hinted"))
   expect said(tab)[0] == "Moon wins"
+}
+
+test "a refusal or a hint doesn't outlast an Undo or a new game" {
+  tab = open_for_two()
+  put(tab, "mi", 1)
+  if each(true, false) { put(tab, "fa", 13) } else { tab.click("Hint") }
+  wait(1s)
+  expect tab.count(css(".at-fault, .hinted")) > 0
+  if each(true, false) { tab.click("Undo") } else { begin(tab, []) }
+  expect tab.count(css(".at-fault, .hinted")) == 0 and said(tab)[0] == "Sun's turn"
 }
 
 test "a hint that comes after the move is dropped" {
@@ -73,4 +85,8 @@ test "a note that fits nowhere is swapped for one that does" {
   put(tab, "do", 13)
   put(tab, "re", 15)
   expect tab.is_disabled("Choose do") and tab.attribute("Choose mi", "aria-pressed") == "true"
+
+  // Nor can its key choose it.
+  for key in ["2", "1"] { tab.press(key) }
+  expect heard() == "1:mi 0-1"
 }

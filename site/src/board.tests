@@ -1,7 +1,7 @@
 // Page tests of the chart, the threads and the preview.
 import test_tabs { css }
 import ./speaker { Speaker }
-import ./steps { SilentSpeaker, open_for_two, put }
+import ./steps { SilentSpeaker, begin, open_for_two, put }
 import ./threads { curve }
 
 with test_tabs, Speaker = SilentSpeaker {}
@@ -36,6 +36,20 @@ test "aiming at a lily lights its threads, and loosens the petals that would fal
   expect tab.count(css(".loose.sun")) == 5 and tab.count(css(".loose.moon")) == 11
   tab.hover(css("h1"))
   expect tab.count(css(".loose, .preview, .lit")) == 0
+}
+
+test "on other water, the petals that are loosened are the ones that fall" {
+  tab = open_for_two()
+  begin(tab, ["Choppy"])
+  tab.click("Choose mi")
+  tab.hover(css("#beat-1"))
+  loose = List.filled_by(15, i => tab.texts(css("#beat-{i + 2} .loose")).join(" "))
+  expect loose.join(",") == "mi la,,re fa,,re fa,,,re fa,,,re fa,,re fa,,mi la"
+  tab.click(css("#beat-1"))
+  for i, fallen in loose {
+    expect tab.texts(css("#beat-{i + 2} .petal:not(.fallen)")).join(" ")
+      == ["do", "re", "mi", "fa", "sol", "la"].filter(note => not fallen.contains(note)).join(" ")
+  }
 }
 
 test "the latest move's threads lead to the beats that are sung with it" {

@@ -58,6 +58,14 @@ test "a link that was cut short says so" {
   expect tab.is_visible("That link doesn't hold a finished round.") and lanterns(tab).is_empty()
 }
 
+test "a link that breaks a rule is dropped, and leaves your own game as it was" {
+  tab = open_for_two()
+  put(tab, "mi", 2)
+  tab.visit(short_game + "b3")
+  expect tab.is_visible("That link doesn't hold a finished round.")
+  expect lanterns(tab) == ["mi"] and tab.address() == "/"
+}
+
 test "random presses and reloads never break the page" {
   set_time_limit(120s)
   open_tab(each("/", short_game)).run_random_steps(60)

@@ -1,7 +1,7 @@
 // Page tests of what's sent to the speaker.
 import test_tabs { css }
 import ./speaker { Speaker }
-import ./steps { SilentSpeaker, heard, open_for_two, put }
+import ./steps { SilentSpeaker, begin, heard, open_for_two, put }
 
 with test_tabs, Speaker = SilentSpeaker {}
 
@@ -26,6 +26,14 @@ test "each refusal plays its pair, as the round would have had it" {
   expect heard() == "1:mi 0-1, 1:la 1-2"
   put(tab, "re", 1)
   expect heard() == "1:re 0-1, 1:mi 1-2"
+}
+
+test "on other water, a clash is sung by the voices that meet there" {
+  tab = open_for_two()
+  begin(tab, ["Breezy"])
+  put(tab, "mi", 1)
+  put(tab, "fa", 11)
+  expect heard() == "3:fa 0-1, 2:mi 1-2, 3:fa 2-5, 2:mi 2-5"
 }
 
 test "a refusal is played each time that it's earned" {
