@@ -45,6 +45,8 @@ pub fn read(text: Str) -> Game? {
   var game = Game(try Spacing.from_name(water))
   for at, written in moves.bytes.chunks(2) {
     invariant game.song.spacing.name == water and game.song.moves.size == at
+
+    // The text that has been read spells the moves that have been played.
     invariant 2 * at <= moves.size and spells_moves(moves.bytes[..2 * at], game.song.moves)
 
     [letter, digit] = written else return none

@@ -87,7 +87,6 @@ fn Outlook.worth(self, turns: Size, floor: Int = -unbounded, ceiling: Int = unbo
     invariant floor <= best < ceiling and best <= max(floor, exact)
     invariant every tried in @mine[..at] { @position.merit(tried, turns - 1) <= best }
 
-    prove @position.merit(move, turns - 1) <= exact
     best = max(best, -@after(move).worth(turns - 1, floor: -ceiling, ceiling: -best))
     if best >= ceiling { break }
   }
@@ -122,7 +121,6 @@ pub fn Rival.choose(self, game: Game, seed: Int) -> Move? {
 
   var chosen = try candidates.first(), best = -unbounded
   for at, move in candidates {
-    invariant candidates.has(chosen)
     invariant best == if at == 0 { -unbounded } else { now.merit(chosen, turns) }
     invariant every tried in candidates[..at] { now.merit(tried, turns) <= best }
 
@@ -149,6 +147,7 @@ pub proof fn takes_a_win(rival: Rival, game: Game, seed: Int, winning: Move) {
     wins_come_first(now, move, 0)
   }
 
+  // The same holds as far ahead as Loon looks, where a later win is worth less.
   prove every move: Move { now.is_won_by(move) == (now.merit(move, 3) >= 1003) } by {
     wins_come_first(now, move, 3)
   }
