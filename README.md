@@ -4,10 +4,11 @@ A blockade game for two, in which every move adds a note to one circular song. T
 
 It's written in Stet, whose pages are experimental. It has only been tried in Chromium.
 
-    stet run --watch    # serves it at http://127.0.0.1:8080, with Node 22.15 or later
-    stet test           # runs the tests, some of which need Chromium
-    stet prove          # proves the claims
-    stet release        # writes the site to site/dist
+    stet run --watch     # serves it at http://127.0.0.1:8080, with Node 22.15 or later
+    stet test            # runs the tests, some of which need Chromium
+    stet test --scripts  # also records and measures the sound, with `chromium` or CHROME_PATH
+    stet prove           # proves the claims
+    stet release         # writes the site to site/dist
 
 ## How to play
 
@@ -29,28 +30,58 @@ The third voice sings an octave lower. The chart judges the notes that are sung,
 
 ## What's proved
 
-- Every note in a song fits every other by both charts, including across the end of the loop. A move is accepted exactly when it fits and belongs to the side whose turn it is, and a refused move leaves the game as it was.
-- The beats that count as sung together are exactly those on which two voices meet.
-- The chart of pairs forbids exactly the harsh intervals: seconds, sevenths and tritones. In the score of the whole round, no two overlapping notes make one, on any lap.
-- A refusal identifies a note that's really in the song, and a true reason. Its score has both notes, and no others.
-- A side's list of legal moves has all that fit, and no others. The game ends exactly when the side to move has none, and the winner placed the last note.
-- A rival's choice is legal, and it has none only when the game is over. The way that it crosses off notes as it looks ahead agrees with the rules.
+**The game**
+
+- Every note in a song fits every other by both charts, including across the end of the loop. A move is accepted exactly when it fits and belongs to the side whose turn it is. It adds that note and keeps the spacing, and a refused move leaves the game as it was.
+- The three voices come in one after another. The beats that count as sung together are exactly those on which two voices meet.
+- The chart of pairs forbids exactly the harsh intervals: seconds, sevenths and tritones.
+- When a side's own note is refused, the refusal identifies a note that's really in the song, and a true reason.
+- A side's list of legal moves has each one that fits just once, and no others. The game ends exactly when the side to move has none, and the winner placed the last note.
+- Taking back a side's move removes its latest note and any reply, keeps all else, and makes it that side's turn. If it hasn't moved, nothing changes.
+- A written game reads back the same, and no other text reads as that game.
 - The two sets of notes are mirror images under both charts. That says nothing about the worth of going first.
 
-These claims are about calls that return. They don't rule out a panic.
+**The scores**
+
+- In the whole round, every voice sings every note once on every lap, at its own tick, and nothing else.
+- A note that's just been placed is sung alone, and then joined by exactly the notes that the other voices have at that moment.
+- In neither of those do two overlapping notes make a harsh interval.
+- A refusal has its two notes and no others, first one at a time, with neighbors in the tune's order. A clash is then sung at once, by two voices that would meet on those beats, and is harsh. No other refusal is.
+- In all three, every tone lasts at least a tick, and no voice has two at once.
+
+**The rivals**
+
+- A rival's choice is legal, and it has none only when the game is over.
+- However far it looks ahead, its lists of both sides' legal notes are those that the rules give.
+- Heron and Loon choose a move that no other beats, by the measure in the rules above. Duckling's is the best of at least three legal moves, or of all if there are fewer. The claims take that measure from position.stet, which is a full search with no shortcuts.
+- Heron and Loon never pass up a note that wins at once. Loon never allows a reply that wins at once, unless every move would.
+
+**Where the proofs stop**
+
+- They cover the rules' files, and end at a game, a move, a text or a list of tones. That the page passes them the right game, side and rival, and shows and plays their answers, is only tested.
+- They take the tables of the notes' semitones and the voices' entries as given.
+- Playing, taking back, finding the winner, writing a game, reading any text, making those three scores and choosing a move always end, and never panic. That leaves out running out of memory, or of stack in a rival's search, which is four calls deep. A panic in the rest of the page isn't ruled out.
+- `stet prove` says that five claims assume that `Spacing.beat_at` returns. It could only overflow at a tick near the least Int, and no score has a negative tick.
 
 ## What's only tested
 
-- That Heron and Loon choose the best move by their own measure, compared with a plain search, and that each rival usually beats the one before it.
-- That the score leaves no note out, and the order and timing of a refusal's two notes.
-- All that the page says, draws and sends to the speaker, and its undo, hints, keys, saving and links.
-- The arithmetic of pitch, vowels and echo. Tests run the real audio nodes, but don't hear them. Their pitch and level were measured once in Chromium, and nobody has judged the sound by ear.
+- That Duckling is no better than the best of three random moves, that Heron settles a tie either way, and that each rival usually beats the one before it.
+- That the rival who answers is the one that was chosen, and that hints are Loon's.
+- All that the page says, draws and sends to the speaker, and its Undo button, keys, storage and links. So are the scores for a chosen note and for a square of the chart.
+- The arithmetic of pitch, vowels and echo.
+- The sound itself. test/hearing.mjs presses the built page's buttons in Chromium, renders its audio nodes to memory, and measures the samples. It checks each pitch, each voice's place and octave, a refused clash, every tick of one finished round, the echo, clipping, Mute and Stop. It doesn't check that the vowels can be told apart, or that the picture keeps time with a real sound card. Nobody has judged the sound by ear.
+
+## What's checked at run time
+
+- A saved or linked game is played again move by move, and dropped if it breaks a rule. A link also has to hold a finished game.
+- If the page ever tried the other side's note, that press would end in a panic, and leave the game as it was.
 
 ## The code
 
 | In site/src | Files |
 |-|-|
 | Rules, with no vars or views | chart, round, song, game, rival, score, setup, notation |
+| The model for the rivals' claims, which never runs | position |
 | Sound | timbre, choir, speaker |
 | State | session, concert, keeping, commands |
 | What's shown | app, and the rest |
