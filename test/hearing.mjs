@@ -89,6 +89,17 @@ test("each tick of a finished round has its three voices' notes, and they end wi
   }
 })
 
+// Chromium takes about this long over a node when its processor is slowed to a phone's speed.
+const slowly = { secondsPerNode: 0.001 }
+
+test("a slow device sings a finished round from its first note", async () => {
+  const options = { address, isDry: true, ...slowly }
+  const { left, readyAt } = await record(browser, 3, [[0, "Hear it"]], options)
+  for (const ticks of [0, 1, 2]) {
+    assertSings(during(left, ticks, readyAt), [tune[ticks]], `tick ${ticks}`)
+  }
+})
+
 test("a finished round echoes in both ears, dies away, and is never too loud", async () => {
   const { left, right } = await record(browser, 28, [[0, "Hear it"]], { address })
   const end = lead + 56 * tick

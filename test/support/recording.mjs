@@ -3,7 +3,7 @@ const sampleRate = 24_000
 
 // This runs in the page. It swaps the AudioContext for one that renders to memory, and holds that
 // one's clock still for each press. So a recording is the same however slow the machine is.
-async function recordInPage({ seconds, presses, isDry, sampleRate }) {
+async function recordInPage({ seconds, presses, isDry, secondsPerNode, sampleRate }) {
   const context = new OfflineAudioContext(2, Math.round(seconds * sampleRate), sampleRate)
   const carryOn = context.resume.bind(context)
 
@@ -22,6 +22,19 @@ async function recordInPage({ seconds, presses, isDry, sampleRate }) {
     }
   }
 
+  // A real clock runs on while the page makes its nodes, so this one jumps ahead for each.
+  let now = 0
+  Object.defineProperty(context, "currentTime", { get: () => now })
+  for (const name of Object.getOwnPropertyNames(window)) {
+    if (!/.Node$|^PeriodicWave$|^AudioBuffer$/.test(name)) continue
+    window[name] = new Proxy(window[name], {
+      construct(Kind, args) {
+        now += secondsPerNode
+        return new Kind(...args)
+      },
+    })
+  }
+
   const pause = () => new Promise((resolve) => setTimeout(resolve, 20))
   async function press(name) {
     for (let tries = 0; tries < 500; tries++) {
@@ -37,20 +50,24 @@ async function recordInPage({ seconds, presses, isDry, sampleRate }) {
 
   const pressing = presses.map(async ([time, ...names]) => {
     await context.suspend(time)
+    now = time
     for (const name of names) await press(name)
     await carryOn()
   })
   const [sound] = await Promise.all([context.startRendering(), ...pressing])
   if (state !== "running") throw new Error("the page never resumed its sound")
-  return [0, 1].map((ear) => sound.getChannelData(ear).join())
+  return { ears: [0, 1].map((ear) => sound.getChannelData(ear).join()), readyAt: now }
 }
 
 // Each of `presses` is a time, and then the ids or labels of the buttons to press at that time.
-// A dry recording leaves out the lake's echo.
-export async function record(browser, seconds, presses, { address = "/", isDry = false } = {}) {
-  const ears = await browser.visit(address, recordInPage, { seconds, presses, isDry, sampleRate })
+// A dry recording leaves out the lake's echo, and `secondsPerNode` makes the device a slow one.
+// `readyAt` is when the page had dealt with the last press, which is when its picture sets off.
+export async function record(browser, seconds, presses, options = {}) {
+  const { address = "/", isDry = false, secondsPerNode = 0 } = options
+  const plan = { seconds, presses, isDry, secondsPerNode, sampleRate }
+  const { ears, readyAt } = await browser.visit(address, recordInPage, plan)
   const [left, right] = ears.map((text) => new Sound(Float32Array.from(text.split(","))))
-  return { left, right }
+  return { left, right, readyAt }
 }
 
 // What one ear hears. A level of 1 is the most that a loudspeaker can take.
