@@ -100,6 +100,24 @@ test("a slow device sings a finished round from its first note", async () => {
   }
 })
 
+test("every kind of piece starts with its picture, however long it takes to prepare", async () => {
+  const opening = [0, ...forTwo, "Choose mi", "beat-1", "Choose fa", "Listen", "Stop"]
+  const inGame = ["Choose la", "beat-2", "beat-13", "do with sol: allowed", "Listen"]
+  const pieces = [
+    ...inGame.map((name) => ({ presses: [opening, [1, name]] })),
+    { presses: [[1, "Choose do"]] },
+    { presses: [[1, "Hear it"]], address },
+  ]
+  for (const { presses, address } of pieces) {
+    const options = { address, isDry: true, secondsPerNode: 0.002 }
+    const { left, readyAt } = await record(browser, 3, presses, options)
+    const start = readyAt + lead
+    const [, name] = presses.at(-1)
+    assert(left.between(1, start - 0.001).peak() < silent, `"${name}" starts early`)
+    assert(left.between(start, start + 0.02).peak() > audible, `"${name}" starts late`)
+  }
+})
+
 test("a finished round echoes in both ears, dies away, and is never too loud", async () => {
   const { left, right } = await record(browser, 28, [[0, "Hear it"]], { address })
   const end = lead + 56 * tick
