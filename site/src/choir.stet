@@ -15,63 +15,80 @@ table singer_of(voice: Voice) -> Singer {
   :third  => Singer { pan: 0.0, vibrato: 4.5, brightness: 3200.0 }
 }
 
-// Sings the tones from the time `from`, and returns the node that they all come out of.
-pub fn sing(context: BaseAudioContext, tones: [Tone], from: F64) -> GainNode {
-  choir = GainNode(context)
-  for tone in tones {
-    (start, end) = (from + F64(tone.start) * tick_seconds, from + F64(tone.end) * tick_seconds)
-    singer = singer_of(tone.voice)
-    lips = open_mouth(context, singer, start)
-    breath = breathe(context, start, end)
-    place = StereoPannerNode(context, pan: singer.pan)
-    vibrate(context, tone, start, end).connect(lips)
-    lips.connect(breath)
-    breath.connect(place)
-    place.connect(choir)
-  }
-
-  choir
+// The nodes that sing one tone.
+type Throat {
+  tone: Tone,
+  cords: OscillatorNode,
+  vibrato: OscillatorNode,
+  vibrato_cents: GainNode,
+  lips: BiquadFilterNode,
+  breath: GainNode,
 }
 
-// A singer slides up to the pitch, and then lets a vibrato grow.
-fn vibrate(context: BaseAudioContext, tone: Tone, start: F64, end: F64) -> OscillatorNode {
+// A piece that's ready to be sung. All of its voices come out of `output`.
+pub type Choir { pub readonly output: GainNode, throats: List<Throat> }
+
+// This can take a second on a slow device, so choose the time for `sing` afterward.
+pub fn Choir.new(context: BaseAudioContext, tones: [Tone]) -> Choir {
+  output = GainNode(context)
+  Choir { output, throats: tones.map(tone => Throat(context, tone, output)) }
+}
+
+pub fn Choir.sing(self, from: F64) {
+  for throat in @throats {
+    start = from + F64(throat.tone.start) * tick_seconds
+    end = from + F64(throat.tone.end) * tick_seconds
+    throat.vibrate(start, end)
+    throat.open_mouth(start)
+    throat.breathe(start, end)
+  }
+}
+
+fn Throat.new(context: BaseAudioContext, tone: Tone, output: GainNode) -> Throat {
+  singer = singer_of(tone.voice)
   var strengths = timbre.harmonics(tone)
   strengths.insert(0, 0.0)  // The browser's list begins with a constant term.
   vowel = PeriodicWave(context, imag: strengths, disable_normalization: true)
-  throat = OscillatorNode(context, frequency: timbre.hertz(tone), periodic_wave: vowel)
-  throat.detune.set_value_at_time(-35, start)
-  throat.detune.linear_ramp_to_value_at_time(0, start + 0.06)
 
-  vibrato = OscillatorNode(context, frequency: singer_of(tone.voice).vibrato)
-  cents = GainNode(context)
-  cents.gain.set_value_at_time(3, start)
-  cents.gain.linear_ramp_to_value_at_time(18, start + 0.4)
-  vibrato.connect(cents)
-  cents.connect(throat.detune)
+  cords = OscillatorNode(context, frequency: timbre.hertz(tone), periodic_wave: vowel)
+  vibrato = OscillatorNode(context, frequency: singer.vibrato)
+  vibrato_cents = GainNode(context)
+  lips = BiquadFilterNode(context, type: :lowpass)
+  breath = GainNode(context, gain: 0)
+  place = StereoPannerNode(context, pan: singer.pan)
 
-  for oscillator in [throat, vibrato] {
+  vibrato.connect(vibrato_cents)
+  vibrato_cents.connect(cords.detune)
+  cords.connect(lips)
+  lips.connect(breath)
+  breath.connect(place)
+  place.connect(output)
+  Throat { tone, cords, vibrato, vibrato_cents, lips, breath }
+}
+
+// A singer slides up to the pitch, and then lets a vibrato grow.
+fn Throat.vibrate(self, start: F64, end: F64) {
+  @cords.detune.set_value_at_time(-35, start)
+  @cords.detune.linear_ramp_to_value_at_time(0, start + 0.06)
+  @vibrato_cents.gain.set_value_at_time(3, start)
+  @vibrato_cents.gain.linear_ramp_to_value_at_time(18, start + 0.4)
+  for oscillator in [@cords, @vibrato] {
     oscillator.start(start)
     oscillator.stop(end)
   }
-
-  throat
 }
 
-fn open_mouth(context: BaseAudioContext, singer: Singer, start: F64) -> BiquadFilterNode {
-  lips = BiquadFilterNode(context, type: :lowpass)
-  lips.frequency.set_value_at_time(500, start)
-  lips.frequency.exponential_ramp_to_value_at_time(singer.brightness, start + 0.11)
-  lips
+fn Throat.open_mouth(self, start: F64) {
+  @lips.frequency.set_value_at_time(500, start)
+  @lips.frequency.exponential_ramp_to_value_at_time(singer_of(@tone.voice).brightness, start + 0.11)
 }
 
 // A note is silent by its end, so that it's never sung against a note of the next beat.
-fn breathe(context: BaseAudioContext, start: F64, end: F64) -> GainNode {
-  breath = GainNode(context, gain: 0)
-  breath.gain.set_value_at_time(0, start)
-  breath.gain.linear_ramp_to_value_at_time(0.16, start + 0.05)
-  breath.gain.linear_ramp_to_value_at_time(0.12, end - 0.08)
-  breath.gain.linear_ramp_to_value_at_time(0, end)
-  breath
+fn Throat.breathe(self, start: F64, end: F64) {
+  @breath.gain.set_value_at_time(0, start)
+  @breath.gain.linear_ramp_to_value_at_time(0.16, start + 0.05)
+  @breath.gain.linear_ramp_to_value_at_time(0.12, end - 0.08)
+  @breath.gain.linear_ramp_to_value_at_time(0, end)
 }
 
 // Returns a node that sends the echoes of whatever it's given to `output`.

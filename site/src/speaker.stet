@@ -1,6 +1,6 @@
 // The page's one way to make a sound. It's a port, so that a test can hear what was played.
 import browser
-import ./choir
+import ./choir { Choir }
 import ./score { Tone }
 
 pub port Speaker {
@@ -37,12 +37,13 @@ fn start_singing(tones: [Tone], echo: F64) {
   Stage { context, volume, lake } = @stage else return
   if context.state != :running { wake(context) }
 
-  voices = choir.sing(context, tones, context.current_time + F64(lead_ms) / 1000.0)
+  voices = Choir(context, tones)
   to_lake = GainNode(context, gain: echo)
-  voices.connect(volume)
-  voices.connect(to_lake)
+  voices.output.connect(volume)
+  voices.output.connect(to_lake)
   to_lake.connect(lake)
-  @singing = voices
+  voices.sing(context.current_time + F64(lead_ms) / 1000.0)
+  @singing = voices.output
 }
 
 // Cutting the voices off would click. So they fade, and are unplugged when the next ones stop.
