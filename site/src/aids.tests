@@ -67,6 +67,14 @@ test "a game can be played by keyboard, across the end of the loop" {
   expect lanterns(tab) == ["sol"] and tab.is_visible("Stop")
 }
 
+test "holding U takes back one move, and not the whole game" {
+  tab = open_for_two()
+  play_short_game(tab)
+  tab.key_down("u")
+  for _ in 0..10 { tab.key_repeat("u") }
+  expect lanterns(tab).size == 7
+}
+
 test "the help opens and closes" {
   tab = open_tab("/")
   tab.click("How to play")
