@@ -1,5 +1,6 @@
 // Page tests of undo, hints, the keyboard and the help.
 import test_tabs { css, open_tab, wait }
+import ./commands { commands }
 import ./speaker { Speaker }
 import ./steps {
   SilentSpeaker, begin, heard, lanterns, open_for_two, pad, play_short_game, put, said,
@@ -73,6 +74,26 @@ test "holding U takes back one move, and not the whole game" {
   tab.key_down("u")
   for _ in 0..10 { tab.key_repeat("u") }
   expect lanterns(tab).size == 7
+}
+
+// Every shortcut starts, stops or mutes the sound.
+fn speaker_calls() -> Int {
+  Speaker.play.calls.size + Speaker.stop.calls.size + Speaker.set_muted.calls.size
+}
+
+test "each shortcut acts once for each press, however long it's held" {
+  key = commands[each(0..commands.size)].keys
+  tab = open_for_two()
+  for beat in [1, 3, 6] { tab.click(css("#beat-{beat}")) }
+  for repeats in [3, 0] {
+    before = speaker_calls()
+    tab.key_down(key)
+    wait(500ms)
+    for _ in 0..repeats { tab.key_repeat(key) }
+    tab.key_up(key)
+    wait(500ms)
+    expect speaker_calls() == before + 1
+  }
 }
 
 test "the help opens and closes" {
