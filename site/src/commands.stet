@@ -19,6 +19,7 @@ var listener = Listener()
 
 pub fn press(key: KeyEvent) {
   command = @listener.press(key, commands) else return
+  if key.repeat { return }
   match command {
     :choose(index) => session.hold(session.turn.notes()[index])
     :listen => session.toggle_listening()
