@@ -8,8 +8,9 @@ import { extname, join } from "node:path"
 
 const types = { ".html": "text/html", ".js": "text/javascript", ".svg": "image/svg+xml" }
 
-async function serve(site) {
+async function serve(site, intercept) {
   const server = createServer(async (request, response) => {
+    if (intercept(request, response)) return
     const { pathname } = new URL(request.url, "http://127.0.0.1")
     const file = join(site, pathname === "/" ? "index.html" : pathname)
     const body = await readFile(file).catch(() => null)
@@ -45,8 +46,9 @@ function connect(child) {
   return { messages, send }
 }
 
-export async function launch(site) {
-  const server = await serve(site)
+// If `intercept(request, response)` returns true, the server leaves that request alone.
+export async function launch(site, intercept = () => false) {
+  const server = await serve(site, intercept)
   const profile = await mkdtemp(join(tmpdir(), "lake-"))
   const flags = ["--headless", "--remote-debugging-pipe", "--disable-background-networking"]
 
