@@ -4,17 +4,21 @@ import assert from "node:assert/strict"
 import { after, test } from "node:test"
 import { launch } from "./support/chromium.mjs"
 
-let workerRequests = 0
+// How the running test's worker fails, and how often the page has asked for its script.
+let worker
 
-const browser = await launch(process.env.SITE, (request) => {
+const browser = await launch(process.env.SITE, (request, response) => {
   if (request.headers["sec-fetch-dest"] !== "worker") return false
-  workerRequests++
+  worker.requests++
+  if (worker.fault === "missing") response.writeHead(404).end()
   return true
 })
 after(() => browser.close())
 
 // This runs in the page. It returns what's said once that has the awaited words, or after 20 s.
-async function pressAndWait({ button, awaited }) {
+async function pressAndWait({ fault, button, awaited }) {
+  if (fault === "unsupported") delete window.Worker
+
   async function until(isReady) {
     for (let tries = 0; tries < 400 && !isReady(); tries++) {
       await new Promise((resolve) => setTimeout(resolve, 50))
@@ -28,8 +32,18 @@ async function pressAndWait({ button, awaited }) {
   return said()
 }
 
-test("the rival answers though its worker's script never arrives", async () => {
-  const plan = { button: "#beat-1", awaited: "Duckling put" }
-  assert.match(await browser.visit("/", pressAndWait, plan), /Your turn.*Duckling put/)
-  assert(workerRequests > 0, "the page asked for no worker")
-})
+const searches = {
+  "the rival answers": { button: "#beat-1", awaited: "Duckling put" },
+  "a hint comes": { button: ".commentary button", awaited: "Loon whispers" },
+}
+
+for (const fault of ["stalled", "missing", "unsupported"]) {
+  for (const [outcome, search] of Object.entries(searches)) {
+    test(`${outcome} though the worker is ${fault}`, async () => {
+      worker = { fault, requests: 0 }
+      const said = await browser.visit("/", pressAndWait, { fault, ...search })
+      assert(said.includes(search.awaited), `the page says: ${said}`)
+      assert.equal(worker.requests > 0, fault !== "unsupported")
+    })
+  }
+}
