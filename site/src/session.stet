@@ -15,6 +15,9 @@ import ./song { Conflict, Move }
 // The rival leaves time for the last note to be heard.
 const thinking_time = 1500ms
 
+// A worker's script is fetched when it's first needed, and the connection may have stalled by then.
+const worker_time_limit = 3s
+
 pub var setup = Setup {}
 pub var current = Game(@setup.spacing)
 pub var refusal: Conflict? = none
@@ -108,7 +111,15 @@ task answer {
 // A deep search would stall the picture, so it's done in a worker if there is one.
 fn think(rival: Rival) -> Move? {
   (position, seed) = (copy @current, Random.below(1_000_000))
-  await worker.run(() => rival.choose(position, seed)) else rival.choose(position, seed)
+  from_worker = await race(
+    () => await worker.run(() => rival.choose(position, seed)),
+    () => {
+      await sleep(worker_time_limit)
+      none
+    },
+  )
+
+  from_worker else rival.choose(position, seed)
 }
 
 pub fn hold(note: Note) {
