@@ -58,3 +58,11 @@ test "the latest move's threads lead to the beats that are sung with it" {
   put(tab, "la", 3)
   for partner in [6, 10, 14] { expect tab.count(css(".lit[d='{curve(2, partner)}']")) == 1 }
 }
+
+test "after a refusal, a note that's chosen by key is previewed on the same lily" {
+  tab = open_for_two()
+  put(tab, "mi", 1)
+  put(tab, "la", 2)
+  tab.press("2")
+  expect tab.texts(css("#beat-2 .preview")) == ["fa"]
+}
