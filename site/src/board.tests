@@ -1,7 +1,7 @@
 // Page tests of the chart, the threads and the preview.
-import test_tabs { css }
+import test_tabs { css, open_tab, wait }
 import ./speaker { Speaker }
-import ./steps { SilentSpeaker, begin, open_for_two, put }
+import ./steps { SilentSpeaker, begin, open_for_two, put, skip_to }
 import ./threads { curve }
 
 with test_tabs, Speaker = SilentSpeaker {}
@@ -65,4 +65,24 @@ test "after a refusal, a note that's chosen by key is previewed on the same lily
   put(tab, "la", 2)
   tab.press("2")
   expect tab.texts(css("#beat-2 .preview")) == ["fa"]
+}
+
+test "a press that places nothing leaves the mouse or the keyboard aiming, but not a finger" {
+  tab = open_tab("/")
+  begin(tab, ["Loon", "Choppy"])
+  skip_to(tab, "choppy", "a3h4j3l6n1")
+
+  // The press comes before Loon's answer, or is refused after it. Sol fits there, but mi doesn't.
+  wait(each(0s, 2s))
+  tab.press("2")
+  means = each("mouse", "keyboard", "finger")
+  match means {
+    "mouse" => tab.click(css("#beat-2"))
+    "keyboard" => tab.press_in(css("#beat-2"), "enter")
+    else => tab.tap(css("#beat-2"))
+  }
+
+  wait(2s)
+  tab.press("3")
+  expect tab.texts(css(".preview")).join("") == if means == "finger" { "" } else { "sol" }
 }
