@@ -77,7 +77,7 @@ view Pad(beat: Beat) {
     aria-disabled={not session.can_move}
     on.click={
       session.place(beat)
-      @aim = none
+      if @placed is not none or event.touch { @aim = none }
     }
     on.pointerenter={if not event.touch { @aim = beat }}
     on.pointerleave={@aim = none}
