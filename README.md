@@ -6,15 +6,26 @@ It's written in Stet, whose pages are experimental. It has only been tried in Ch
 
     stet run --watch     # serves it at http://127.0.0.1:8080, with Node 22.15 or later
     stet test            # runs the tests, some of which need Chromium
-    stet test --scripts  # also records and measures the sound, with `chromium` or CHROME_PATH
+    stet test --scripts  # also tests the built page's sound and workers, with `chromium` or CHROME_PATH
     stet prove           # proves the claims
     stet release         # writes the site to site/dist
+
+## Questions for the owner
+
+The spec doesn't settle these. Each says what the page does today.
+
+- **Should a replaced game be recoverable?** Only one game is kept. Play again and New game replace it without asking, even while it's hidden behind a shared round, and Undo has no Redo. The page could ask first, or keep earlier rounds.
+- **Should two tabs share one game?** Each plays its own, so a move in a forgotten tab replaces the newer game's save. The tabs could follow each other.
+- **Should the echo obey the chart?** In a finale, a note's echo can sound against the next note, a step away, at about a quarter of its level. A drier lake would blur less.
+- **Should Play again swap the sides?** It keeps them, and they aren't even. When Loon played itself 60 times on each water, Sun won 47 on Calm, 7 on Breezy and 41 on Choppy.
+- **Should a refused leap mark its square in the tune's order?** The marked row is always the refused note's. So la after mi is sung as mi, la, but marks the square that plays "la then mi".
+- **Should the page fit a phone that's held sideways?** There, a refusal is heard and marked, but you have to scroll to read it or to see the rest of the ring.
 
 ## How to play
 
 Choose one of your notes, and press a lily. **Each petal is a note that still fits there,** so you needn't know any music: knock off the other side's petals, and keep your own. Point at a lily to see which would fall. A refused note costs no turn.
 
-**New game** offers three rivals or a friend on the same screen, either side, and three spacings of the voices. **Listen** sings the round so far, and any square of the chart can be pressed to hear it. **Share** copies a link to a finished round. **How to play** lists the keys. The game is kept across reloads. If two tabs are playing, the one that changed last is kept.
+**New game** offers three rivals or a friend on the same screen, either side, and three spacings of the voices. **Listen** sings the round so far, and any square of the chart can be pressed to hear it. **Share** copies a link to a finished round. **How to play** lists the keys, and holding a shortcut doesn't repeat it. The game is kept across reloads. If two tabs are playing, the one that changed last is kept.
 
 ## The rules
 
@@ -59,7 +70,7 @@ The third voice sings an octave lower. The chart judges the notes that are sung,
 **Where the proofs stop**
 
 - They cover the rules' files, and end at a game, a move, a text or a list of tones. That the page passes them the right game, side and rival, and shows and plays their answers, is only tested.
-- They take the tables of the notes' semitones and the voices' entries as given.
+- They take the tables of the notes' semitones and the voices' entries as given. Which voice sings a refused leap, the third voice's octave, and how long a new note or a clash is held are only tested.
 - Playing, taking back, finding the winner, writing a game, reading any text, making those three scores and choosing a move always end, and never panic. That leaves out running out of memory, or of stack in a rival's search, which is four calls deep. A panic in the rest of the page isn't ruled out.
 - `stet prove` says that five claims assume that `Spacing.beat_at` returns. It could only overflow at a tick near the least Int, and no score has a negative tick.
 
@@ -67,9 +78,10 @@ The third voice sings an octave lower. The chart judges the notes that are sung,
 
 - That Duckling is no better than the best of three random moves, that Heron settles a tie either way, and that each rival usually beats the one before it.
 - That the rival who answers is the one that was chosen, and that hints are Loon's.
+- That answers and hints still come if the browser's worker is missing, or is silent for three seconds (test/thinking.mjs).
 - All that the page says, draws and sends to the speaker, and its Undo button, keys, storage and links. So are the scores for a chosen note and for a square of the chart.
 - The arithmetic of pitch, vowels and echo.
-- The sound itself. test/hearing.mjs presses the built page's buttons in Chromium, renders its audio nodes to memory, and measures the samples. It checks each pitch, each voice's place and octave, a refused clash, every tick of one finished round, the echo, clipping, Mute and Stop. It doesn't check that the vowels can be told apart, or that the picture keeps time with a real sound card. Nobody has judged the sound by ear.
+- The sound itself. test/hearing.mjs presses the built page's buttons in Chromium, renders its audio nodes to memory, and measures the samples. It checks each pitch, each voice's place and octave, a refused clash, every tick of one finished round, the echo, clipping, Mute and Stop, and that a piece starts whole and with its picture on a simulated slow device. It doesn't check that the vowels can be told apart, and the picture doesn't allow for a loudspeaker's own delay. Nobody has judged the sound by ear.
 
 ## What's checked at run time
 
