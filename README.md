@@ -10,22 +10,11 @@ It's written in Stet, whose pages are experimental. It has only been tried in Ch
     stet prove           # proves the claims
     stet release         # writes the site to site/dist
 
-## Questions for the owner
-
-The spec doesn't settle these. Each says what the page does today.
-
-- **Should a replaced game be recoverable?** Only one game is kept. Play again and New game replace it without asking, even while it's hidden behind a shared round, and Undo has no Redo. The page could ask first, or keep earlier rounds.
-- **Should two tabs share one game?** Each plays its own, so a move in a forgotten tab replaces the newer game's save. The tabs could follow each other.
-- **Should the echo obey the chart?** In a finale, a note's echo can sound against the next note, a step away, at about a quarter of its level. A drier lake would blur less.
-- **Should Play again swap the sides?** It keeps them, and they aren't even. When Loon played itself 60 times on each water, Sun won 47 on Calm, 7 on Breezy and 41 on Choppy.
-- **Should a refused leap mark its square in the tune's order?** The marked row is always the refused note's. So la after mi is sung as mi, la, but marks the square that plays "la then mi".
-- **Should the page fit a phone that's held sideways?** There, a refusal is heard and marked, but you have to scroll to read it or to see the rest of the ring.
-
 ## How to play
 
 Choose one of your notes, and press a lily. **Each petal is a note that still fits there,** so you needn't know any music: knock off the other side's petals, and keep your own. Point at a lily to see which would fall. A refused note costs no turn.
 
-**New game** offers three rivals or a friend on the same screen, either side, and three spacings of the voices. **Listen** sings the round so far, and any square of the chart can be pressed to hear it. **Share** copies a link to a finished round. **How to play** lists the keys, and holding a shortcut doesn't repeat it. The game is kept across reloads. If two tabs are playing, the one that changed last is kept.
+**New game** offers three rivals or a friend on the same screen, either side, and three spacings of the voices. **Listen** sings the round so far, and any square of the chart can be pressed to hear it. **Share** copies a link to a finished round. **How to play** lists the keys, and holding a shortcut doesn't repeat it.
 
 ## The rules
 
@@ -37,7 +26,27 @@ Choose one of your notes, and press a lily. **Each petal is a note that still fi
 - Each refusal names and plays the refused note and one that's in its way.
 - A rival judges a move by its own legal notes less yours, and puts a win above any lead. Duckling weighs three moves at random, and Heron weighs them all. Loon, who also gives the hints, looks three turns further.
 
-The third voice sings an octave lower. The chart judges the notes that are sung, and not their fading echoes.
+The third voice sings an octave lower. The chart judges only the notes that are sung, so a fading echo may sound a step away from the next note.
+
+**Keeping games**
+
+- The game is kept across reloads. Play again and New game don't ask first. The game that they replace is kept too, with its rival, side and water.
+- Only one replaced game is kept. A game that holds no note placed by a person is never kept, and nor is a shared round.
+- **Last game** brings the kept game back, silently, and keeps the one that it replaces by the same rule. The button is absent when nothing is kept, and while a shared round is showing.
+- The sides aren't even, so against a rival, Play again swaps them, and keeps the rival and the water. Sun still goes first. Between friends, nothing is swapped.
+
+**Tabs**
+
+- Tabs share one game and one last game. After a move, Undo or change of game in one, the others show it, drop any refusal or hint, and fall silent. A tab that shows a shared round goes on showing it.
+- No tab saves an older game over a newer one.
+- A rival answers each turn once, the same in every tab, even if the tab that you moved in is closed.
+
+**The page**
+
+- A refused leap marks the square that plays its two notes in the order that they're sung, also where the loop joins up. A clash marks the refused note's row.
+- A phone held sideways shows the whole ring, the notes of the side to move, and all of the prompt, refusal or result, without scrolling. The chart is below them.
+- A key that's pressed with Alt, Ctrl or Meta is left to the browser.
+- If the browser refuses the clipboard, Share shows the whole link.
 
 ## What's proved
 
