@@ -62,3 +62,34 @@ pub fn play_short_game(tab: BrowserTab) {
     put(tab, "la", beat + 2)
   }
 }
+
+// A round on Calm that has all six notes. Moon wins it.
+pub const long_game: List<(Text, Int)> = [
+  ("mi", 1), ("re", 8), ("sol", 5), ("fa", 10), ("mi", 15), ("la", 12),
+  ("do", 14), ("la", 3), ("mi", 9), ("fa", 2), ("mi", 7), ("re", 16),
+]
+
+pub const long_game_link = "/?round=calm-a3h2e5j4o3l6n1c6i3b4g3p2"
+pub const long_game_tune = "mi fa la - sol - mi re mi fa - la - do mi re"
+
+pub fn play(tab: BrowserTab, moves: [(Text, Int)]) {
+  for (note, beat) in moves { put(tab, note, beat) }
+}
+
+// The note on each beat, or a dash.
+pub fn tune(tab: BrowserTab) -> Text {
+  notes = List.filled_by(16, i => tab.texts(css("#beat-{i + 1} .lantern")).first() else "-")
+  notes.join(" ")
+}
+
+pub fn players(tab: BrowserTab) -> List<Text> { tab.texts(css(".hand h2")) }
+
+// Each water has its own number of beats before the second voice comes in.
+pub fn water(tab: BrowserTab) -> Text {
+  match tab.attribute(css(".part.second .entry"), "x") else panic("the voice has no entry") {
+    "64" => "Calm"
+    "32" => "Breezy"
+    "48" => "Choppy"
+    else => panic("the voice comes in at an unknown beat")
+  }
+}
