@@ -1,6 +1,6 @@
 // What the page tests do, and what they read back. Beats are counted from 1, as the page shows
 // them.
-import test_tabs { BrowserTab, css, open_tab }
+import test_tabs { BrowserTab, css, open_tab, wait }
 import ./score { Tone }
 import ./speaker { Speaker }
 
@@ -92,4 +92,22 @@ pub fn water(tab: BrowserTab) -> Text {
     "48" => "Choppy"
     else => panic("the voice comes in at an unknown beat")
   }
+}
+
+// Puts the note that's held on the first lily that takes it, if it's a person's turn.
+pub fn put_anywhere(tab: BrowserTab) {
+  if tab.count(css(".fits")) > 0 { tab.click(css(".fits:not(.fits ~ *)")) }
+}
+
+pub fn finish(tab: BrowserTab) {
+  while not tab.is_visible("Play again") {
+    if tab.count(css(".fits")) > 0 { put_anywhere(tab) } else { wait(2s) }
+  }
+}
+
+// All that the page shows of a game.
+pub data Sight { players: List<Text>, water: Text, tune: Text, said: List<Text> }
+
+pub fn look_at(tab: BrowserTab) -> Sight {
+  Sight { players: players(tab), water: water(tab), tune: tune(tab), said: said(tab) }
 }
