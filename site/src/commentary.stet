@@ -69,6 +69,9 @@ view Actions() {
     <ShareButton/>
   }
   <button class="small" disabled={not session.can_undo} on.click={session.undo()}>"Undo"</button>
+  if session.can_bring_back {
+    <button class="small" on.click={session.bring_back()}>"Last game"</button>
+  }
 }
 
 view GuestActions() {

@@ -1,4 +1,4 @@
-// Where a game is kept between visits: in the browser's storage, or in a link.
+// Where games are kept between visits: in the browser's storage, or in a link.
 import browser
 import json { Json }
 import router
@@ -8,21 +8,42 @@ import ./game { Game }
 import ./notation
 import ./rival { Rival }
 import ./setup { Setup }
+import ./shelf { Contest, Shelf }
 
-data Saved { rival: Rival?, your_side: Side, game: Text }
+// Both games are in one value, so that neither is ever saved without the other.
+data Saved { rival: Rival?, your_side: Side, game: Text, last: SavedContest? = none }
+data SavedContest { rival: Rival?, your_side: Side, game: Text }
 Saved is Json
 
 live saved = storage.slot("game", Saved { rival: none, your_side: :sun, game: "" })
 
-pub fn save(setup: Setup, game: Game) {
-  @saved.set(Saved { rival: setup.rival, your_side: setup.your_side, game: notation.write(game) })
+// The games that were last saved here, or else a new one.
+pub live shelf = unpack(@saved.value)
+
+pub fn save(next: Shelf) { @saved.set(pack(next)) }
+
+fn pack(shelf: Shelf) -> Saved {
+  claim unpack(result) == shelf
+
+  SavedContest { rival, your_side, game } = pack_contest(shelf.current)
+  Saved { rival, your_side, game, last: shelf.last.map(pack_contest) }
 }
 
-// The game that was last played here, or else a new one.
-pub fn load() -> (Setup, Game) {
-  found = @saved.value
-  game = notation.read(found.game) else return (Setup {}, Game(Setup {}.spacing))
-  (Setup { rival: found.rival, your_side: found.your_side, spacing: game.song.spacing }, game)
+fn pack_contest(contest: Contest) -> SavedContest {
+  Contest { setup, game } = contest
+  SavedContest { rival: setup.rival, your_side: setup.your_side, game: notation.write(game) }
+}
+
+fn unpack(found: Saved) -> Shelf {
+  Saved { rival, your_side, game, last } = found
+  current = unpack_contest(SavedContest { rival, your_side, game }) else Contest(Setup {})
+  Shelf(current, if last is some(it) { unpack_contest(it) } else { none })
+}
+
+fn unpack_contest(found: SavedContest) -> Contest? {
+  game = try notation.read(found.game)
+  setup = Setup { rival: found.rival, your_side: found.your_side, spacing: game.song.spacing }
+  Contest { setup, game }
 }
 
 pub fn link_to(game: Game) -> Text {

@@ -1,12 +1,10 @@
 // Page tests of the game that's kept when another takes its place.
+import random
 import test_tabs { BrowserTab, css, open_tab, wait }
-import ./chart { Side }
-import ./rival { Rival }
-import ./round { Spacing }
 import ./speaker { Speaker }
 import ./steps {
-  Sight, SilentSpeaker, begin, finish, look_at, players, put_anywhere, lanterns, long_game,
-  long_game_link, long_game_tune, open_for_two, play, put, said, tune, water,
+  Sight, SilentSpeaker, begin, begin_any, pick, finish, look_at, players, put_anywhere, lanterns,
+  long_game, long_game_link, long_game_tune, open_for_two, play, put, said, tune, water,
 }
 
 with test_tabs, Speaker = SilentSpeaker {}
@@ -41,15 +39,39 @@ test "a new game that's begun from a shared round keeps your own game, and not t
   expect tune(tab) == "do - - - - - - - - - - - - - - -" and water(tab) == "Choppy"
 }
 
-type Step =
-  | place
-  | wait_for_rival
-  | undo
-  | play_again
-  | new_game(rival: Rival?, side: Side, water: Spacing, is_from_link: Bool)
-  | last_game
-  | see_link
-  | reload
+test "a game that was saved before there was a last game opens, and can be kept" {
+  tab = open_tab("/")
+  tab.store(:local, "game", `{"rival":"heron","your_side":"moon","game":"breezy-a3h2e5"}`)
+  tab.reload()
+  saved = look_at(tab)
+  expect saved.tune == "mi - - - sol - - re - - - - - - - -" and saved.water == "Breezy"
+  expect saved.players == ["Heron", "You"] and not tab.is_visible("Last game")
+  begin(tab, ["A friend", "Calm"])
+  tab.click("Last game")
+  expect look_at(tab) == saved
+}
+
+test "a saved game that breaks a rule is dropped, and the other one isn't" {
+  (game, last) = each(("calm-a3", "calm-a3e4"), ("calm-a3e4", "calm-a3"))
+  tab = open_tab("/")
+  saved = `{"your_side":"sun","game":"GAME","last":{"your_side":"sun","game":"LAST"}}`
+  tab.store(:local, "game", saved.replace("GAME", game).replace("LAST", last))
+  tab.reload()
+  if last == "calm-a3" { tab.click("Last game") }
+  expect lanterns(tab) == ["mi"] and not tab.is_visible("Last game")
+}
+
+test "games go on, and come back, though the browser can't save them" {
+  tab = open_for_two()
+  tab.set_storage_full(true)
+  play(tab, long_game[..2])
+  begin(tab, [])
+  tab.click("Last game")
+  expect lanterns(tab) == ["mi", "re"]
+  expect tab.is_visible("Your changes couldn't be saved on this device.")
+}
+
+type Step = place | wait_for_rival | undo | play_again | new_game | last_game | see_link | reload
 
 // The game on the page, unless no person has placed a note in it.
 fn worth_keeping(tab: BrowserTab) -> Sight? {
@@ -62,12 +84,14 @@ fn worth_keeping(tab: BrowserTab) -> Sight? {
   if tab.count(css(notes)) > 0 { look_at(tab) } else { none }
 }
 
-test "Last game is always the latest replaced game that a person played in" (steps: [Step; 8]) {
+test "Last game is always the latest replaced game that a person played in" {
   set_time_limit(120s)
+  var rng = random.new(each(0..4))
   tab = open_tab("/")
   put_anywhere(tab)
   var kept: Sight? = none
-  for step in steps {
+  for _ in 0..40 {
+    step = pick(edit rng, Step.all)
     if step == :play_again { finish(tab) }
     (before, replaced) = (look_at(tab), worth_keeping(tab))
     match step {
@@ -78,9 +102,9 @@ test "Last game is always the latest replaced game that a person played in" (ste
         tab.click("Play again")
         kept = replaced
       }
-      :new_game(rival, side, spacing, is_from_link) => {
-        if is_from_link { tab.visit(long_game_link) }
-        begin(tab, ["Duckling", side.label, rival?.label else "A friend", spacing.label])
+      :new_game => {
+        if rng.below(3) == 0 { tab.visit(long_game_link) }
+        begin_any(tab, edit rng)
         if replaced is not none { kept = replaced }
       }
       :last_game => if kept is not none {

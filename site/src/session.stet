@@ -10,6 +10,7 @@ import ./rival { Rival }
 import ./round { Beat }
 import ./score
 import ./setup { Setup }
+import ./shelf { Shelf }
 import ./song { Conflict, Move }
 
 // The rival leaves time for the last note to be heard.
@@ -36,6 +37,8 @@ pub live held_note = playable(if @turn == :sun { @sun_note } else { @moon_note }
 pub live can_move = @winner is none and @setup.rival_on(@turn) is none
 pub live can_listen = not @current.song.moves.is_empty()
 
+pub live can_bring_back = not @is_guest and keeping.shelf.last is not none
+
 pub live can_undo =
   not @is_guest and @current.song.moves.any(move => move.note.side == @side_to_undo)
 
@@ -53,7 +56,7 @@ fn clear_remarks() {
 }
 
 task arrive {
-  (@setup, @current) = keeping.load()
+  (@setup, @current) = (keeping.shelf.current.setup, keeping.shelf.current.game)
   text = keeping.linked_text() else return
   if notation.read(text) is some(sent) and sent.winner() is not none {
     (@setup, @current) = (Setup { rival: none, spacing: sent.song.spacing }, sent)
@@ -65,27 +68,26 @@ task arrive {
 }
 
 // Puts another game on the lake, in place of this one and all that's being said or sung about it.
-fn switch_to(chosen: Setup, position: Game) {
-  (@setup, @current) = (chosen, position)
-  keeping.save(@setup, @current)
+fn switch_to(next: Shelf) {
+  (@setup, @current) = (next.current.setup, next.current.game)
+  keeping.save(next)
   clear_remarks()
   concert.hush()
   if @is_guest { keeping.forget_link() }
   @is_guest = false
 }
 
-pub fn start(chosen: Setup) { switch_to(chosen, Game(chosen.spacing)) }
+pub fn start(chosen: Setup) { switch_to(keeping.shelf.after_new_game(chosen)) }
 
-pub fn go_home() {
-  (chosen, position) = keeping.load()
-  switch_to(chosen, position)
-}
+pub fn bring_back() { switch_to(keeping.shelf.after_last_game()) }
+
+pub fn go_home() { switch_to(keeping.shelf) }
 
 pub fn undo() {
   if not @can_undo { return }
   var earlier = copy @current
   earlier.take_back(@side_to_undo)
-  switch_to(@setup, earlier)
+  switch_to(keeping.shelf.continued(earlier))
 }
 
 pub action suggest() {
@@ -142,7 +144,7 @@ fn attempt(move: Move) {
     }
   }
 
-  keeping.save(@setup, @current)
+  keeping.save(keeping.shelf.continued(@current))
   if @winner is none { concert.perform(score.arrival(@current.song, move)) } else { sing_round() }
 }
 

@@ -1,5 +1,6 @@
 // What the page tests do, and what they read back. Beats are counted from 1, as the page shows
 // them.
+import random { Rng }
 import test_tabs { BrowserTab, css, open_tab, wait }
 import ./score { Tone }
 import ./speaker { Speaker }
@@ -8,6 +9,15 @@ pub fn begin(tab: BrowserTab, options: [Str]) {
   tab.click("New game")
   for option in options { tab.click(option) }
   tab.click("Begin")
+}
+
+pub fn pick<T: Copy>(edit rng: Rng, options: [T]) -> T { options[rng.below(options.size)] }
+
+// A rival is chosen first, since friends can't choose a side.
+pub fn begin_any(tab: BrowserTab, edit rng: Rng) {
+  side = pick(edit rng, ["Sun", "Moon"])
+  rival = pick(edit rng, ["Duckling", "Heron", "Loon", "A friend"])
+  begin(tab, ["Duckling", side, rival, pick(edit rng, ["Calm", "Breezy", "Choppy"])])
 }
 
 pub fn open_for_two() -> BrowserTab {
@@ -78,8 +88,7 @@ pub fn play(tab: BrowserTab, moves: [(Text, Int)]) {
 
 // The note on each beat, or a dash.
 pub fn tune(tab: BrowserTab) -> Text {
-  notes = List.filled_by(16, i => tab.texts(css("#beat-{i + 1} .lantern")).first() else "-")
-  notes.join(" ")
+  tab.texts(css(".lantern, .leaf")).map(note => if note == "" { "-" } else { note }).join(" ")
 }
 
 pub fn players(tab: BrowserTab) -> List<Text> { tab.texts(css(".hand h2")) }
