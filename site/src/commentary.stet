@@ -65,7 +65,7 @@ view Actions() {
       "Hint"
     </button>
   } else {
-    <button class="small primary" on.click={session.start(session.setup)}>"Play again"</button>
+    <button class="small primary" on.click={session.play_again()}>"Play again"</button>
     <ShareButton/>
   }
   <button class="small" disabled={not session.can_undo} on.click={session.undo()}>"Undo"</button>

@@ -25,6 +25,20 @@ test "a finished round comes back silently after Play again and a reload" {
   expect tune(tab) == "mi fa la - sol - mi re mi fa - la - do mi -"
 }
 
+test "Play again swaps sides with a rival, whose opening doesn't displace the finished game" {
+  tab = open_tab("/")
+  begin(tab, ["Heron", "Breezy"])
+  finish(tab)
+  finished = look_at(tab)
+  tab.click("Play again")
+  wait(2s)
+  expect players(tab) == ["Heron", "You"] and water(tab) == "Breezy"
+  expect tab.count(css(".lantern .sun")) == 1 and said(tab)[0] == "Your turn"
+  begin(tab, ["Loon"])
+  tab.click("Last game")
+  expect look_at(tab) == finished and players(tab) == ["You", "Heron"] and water(tab) == "Breezy"
+}
+
 test "a new game that's begun from a shared round keeps your own game, and not that round" {
   tab = open_for_two()
   play(tab, long_game[..3])

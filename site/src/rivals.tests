@@ -1,7 +1,7 @@
 // Page tests of games against the computer, and of setting one up.
 import test_tabs { BrowserTab, css, open_tab, wait }
 import ./speaker { Speaker }
-import ./steps { SilentSpeaker, begin, heard, lanterns, pad, put, said, skip_to }
+import ./steps { SilentSpeaker, begin, heard, lanterns, pad, players, put, said, skip_to }
 
 with test_tabs, Speaker = SilentSpeaker {}
 
@@ -72,6 +72,17 @@ test "Loon beats a careless player, and the round is sung" {
   expect tab.is_visible("Stop")
   tab.click("Play again")
   expect lanterns(tab).is_empty() and tab.is_visible("Listen") and tab.is_visible("Loon")
+}
+
+test "Play again makes Moon into Sun against a rival, and swaps nothing between friends" {
+  is_friend = each(false, true)
+  tab = open_tab("/")
+  begin(tab, ["Moon", if is_friend { "A friend" } else { "Heron" }])
+  skip_to(tab, "calm", "a1c6e1g6i1k6m1o6")
+  tab.click("Play again")
+  expect players(tab) == if is_friend { ["Sun", "Moon"] } else { ["You", "Heron"] }
+  tab.click("New game")
+  expect lanterns(tab).is_empty() and tab.is_checked(if is_friend { "Moon" } else { "Sun" })
 }
 
 test "an answer that's waiting for the round to end is dropped by Undo or a new game" {

@@ -79,6 +79,8 @@ fn switch_to(next: Shelf) {
 
 pub fn start(chosen: Setup) { switch_to(keeping.shelf.after_new_game(chosen)) }
 
+pub fn play_again() { start(@setup.for_rematch()) }
+
 pub fn bring_back() { switch_to(keeping.shelf.after_last_game()) }
 
 pub fn go_home() { switch_to(keeping.shelf) }
