@@ -1,9 +1,10 @@
 // Page tests of several tabs that share one game.
-import test_tabs { open_tab, wait }
+import random
+import test_tabs { BrowserTab, css, open_tab, wait }
 import ./speaker { Speaker }
 import ./steps {
-  SilentSpeaker, lanterns, long_game, long_game_link, long_game_tune, look_at, open_for_two, play,
-  put, put_anywhere, said, tune,
+  SilentSpeaker, begin, begin_any, finish, pick, lanterns, long_game, long_game_link,
+  long_game_tune, look_at, open_for_two, play, put, put_anywhere, said, tune,
 }
 
 with test_tabs, Speaker = SilentSpeaker {}
@@ -40,4 +41,144 @@ test "a rival answers once for both tabs, even if the one that moved is closed" 
   a.close()
   wait(3s)
   expect lanterns(b).size == 4 and said(b)[0] == "Your turn"
+}
+
+type Step =
+  | place
+  | pause
+  | wait_for_rival
+  | undo
+  | new_game
+  | last_game
+  | see_link
+  | reload
+  | reopen
+
+test "whatever is done in any tab, they all show what a new tab would" {
+  set_time_limit(120s)
+  var rng = random.new(each(0..3)), tabs = [open_tab("/"), open_tab("/"), open_tab("/")]
+  for _ in 0..30 {
+    (at, step) = (rng.below(3), pick(edit rng, Step.all[..] + [Step.place, Step.place]))
+    (tab, before) = (tabs[at], look_at(tabs[at]))
+    match step {
+      :place => put_anywhere(tab)
+      :pause => wait(700ms)
+      :wait_for_rival => wait(3s)
+      :undo => tab.press("u")
+      :new_game => begin_any(tab, edit rng)
+      :last_game => if tab.is_visible("Last game") { tab.click("Last game") }
+      :see_link => {
+        tab.visit(long_game_link)
+        tab.click("Play your own")
+      }
+      :reload => tab.reload()
+      :reopen => {
+        tab.close()
+        tabs[at] = open_tab("/")
+      }
+    }
+
+    after = look_at(tabs[at])
+    if step is :see_link | :reload | :reopen { expect after == before }
+    if step == :wait_for_rival { expect not after.said[0].ends_with("is thinking…") }
+    for other in tabs {
+      expect look_at(other) == after
+      expect other.is_visible("Last game") == tabs[at].is_visible("Last game")
+    }
+  }
+}
+
+// A tab that's frozen, or that was left by a link, isn't told what the others save.
+fn miss_a_save(tab: BrowserTab, saved: Str) { tab.store(:local, "game", saved, is_heard: false) }
+
+test "a tab that has missed a save can't lose it, whatever is pressed there" {
+  press = each("#beat-1", "Undo", "Last game", "Play again", "Play your own", "Begin", "nothing")
+  tab = open_tab("/")
+  put(tab, "mi", 1)
+  begin(tab, ["Heron"])
+  put(tab, "do", 3)
+  match press {
+    "nothing" => {}
+    "Play again" => finish(tab)
+    "Play your own" => tab.visit(long_game_link)
+    else => wait(2s)
+  }
+
+  if press == "Begin" { tab.click("New game") }
+  miss_a_save(tab, `{"your_side":"sun","game":"choppy-c3e2g1"}`)
+  match press {
+    "nothing" => {}
+    "#beat-1" => put_anywhere(tab)
+    else => tab.click(press)
+  }
+
+  wait(5s)
+  if press == "Begin" { tab.click("Last game") }
+  for shown in [tab, open_tab("/")] {
+    expect tune(shown) == "- - mi - re - do - - - - - - - - -" and said(shown)[0] == "Moon's turn"
+  }
+}
+
+test "tabs that can't hear each other give the same answer, and save the same text" {
+  (a, b) = (open_tab("/"), open_tab("/", browser: "apart"))
+  begin(a, [each("Duckling", "Heron", "Loon"), "Moon"])
+  for _ in 0..3 {
+    b.store(:local, "game", a.stored(:local, "game"))
+    wait(5s)
+    expect not said(a)[0].ends_with("is thinking…") and look_at(b) == look_at(a)
+    expect b.stored(:local, "game") == a.stored(:local, "game")
+    put_anywhere(a)
+  }
+}
+
+test "any change in another tab ends a refusal, a hint and the singing" {
+  (a, b) = (open_for_two(), open_tab("/"))
+  put(a, "sol", 2)
+  begin(a, [])
+  put(a, "mi", 1)
+  match each("refusal", "hint", "hint on its way", "round") {
+    "refusal" => put(b, "fa", 13)
+    "hint" => {
+      b.click("Hint")
+      wait(100ms)
+    }
+    "hint on its way" => b.click("Hint")
+    else => b.click("Listen")
+  }
+
+  (stops, change) = (Speaker.stop.calls.size, each("move", "Undo", "Last game", "New game"))
+  match change {
+    "move" => put_anywhere(a)
+    "New game" => begin(a, [])
+    else => a.click(change)
+  }
+
+  // A move is sung in its own tab, and the other changes stop the sound there too.
+  plays = Speaker.play.calls.size
+  wait(100ms)
+  expect Speaker.stop.calls.size == stops + if change == "move" { 1 } else { 2 }
+  expect Speaker.play.calls.size == plays and b.count(css(".moored")) == 3
+  expect b.count(css(".at-fault, .hinted")) == 0 and look_at(b) == look_at(a)
+}
+
+test "the rival's answer is sung once, in the tab that moved" {
+  tabs = [open_tab("/"), open_tab("/"), open_tab("/")]
+  for tab in tabs {
+    put_anywhere(tab)
+    plays = Speaker.play.calls.size
+    wait(1700ms)
+    for other in tabs { expect (other.count(css(".sung")) > 0) == (other == tab) }
+    wait(5s)
+    expect Speaker.play.calls.size == plays + 1
+  }
+}
+
+test "a shared round sings on while another tab plays, and leaving it disturbs nobody" {
+  (guest, other) = (open_tab(long_game_link), open_for_two())
+  guest.click("Hear it")
+  put(other, "mi", 1)
+  put(other, "fa", 13)
+  expect guest.is_visible("Stop") and tune(guest) == long_game_tune
+  guest.click("Play your own")
+  expect lanterns(guest) == ["mi"] and said(other)[0] == "Those two clash"
 }
