@@ -4,6 +4,7 @@ import ./commands
 import ./commentary { Commentary }
 import ./concert
 import ./hand { Hand }
+import ./keeping
 import ./parts { Parts }
 import ./ring { Ring }
 import ./scenery { Scenery }
@@ -11,6 +12,9 @@ import ./speaker { BrowserSpeaker, Speaker }
 import ./toolbar { Toolbar }
 
 with Speaker = BrowserSpeaker {}
+
+// Every save goes through the check that it isn't replacing a newer one.
+claim never uses Storage.set except [keeping.save]
 
 view Page() {
   <div class="lake dark" on.keydown={commands.press(event)}>

@@ -7,26 +7,48 @@ import ./chart { Side }
 import ./game { Game }
 import ./notation
 import ./rival { Rival }
+import ./session
 import ./setup { Setup }
 import ./shelf { Contest, Shelf }
 
 // Both games are in one value, so that neither is ever saved without the other.
-data Saved { rival: Rival?, your_side: Side, game: Text, last: SavedContest? = none }
+data Saved { rival: Rival?, your_side: Side, game: Text, last: SavedContest? = none, seed: Int = 0 }
 data SavedContest { rival: Rival?, your_side: Side, game: Text }
 Saved is Json
 
-live saved = storage.slot("game", Saved { rival: none, your_side: :sun, game: "" })
+data Outdated {}
 
-// The games that were last saved here, or else a new one.
+live saved = storage.slot(
+  "game",
+  Saved { rival: none, your_side: :sun, game: "" },
+  on.outside_change: session.follow(),
+)
+
+// The games that were last saved here, by any tab, or else a new one.
 pub live shelf = unpack(@saved.value)
 
-pub fn save(next: Shelf) { @saved.set(pack(next)) }
+// This settles the rival's next answer. A browser has no lock on its storage, so two tabs may
+// answer at the same moment, and then they have to save the same thing.
+pub live seed = @saved.value.seed
 
-fn pack(shelf: Shelf) -> Saved {
-  claim unpack(result) == shelf
+// A tab that's been frozen may have missed a save. Then this saves nothing, takes the newer games
+// and returns false.
+pub fn save(next: Shelf, next_seed: Int) -> Bool {
+  (seen, wanted) = (copy @saved.value, pack(next, next_seed))
+  @saved.change(it => if it == seen { it = copy wanted } else { fail Outdated {} }) catch _ {
+    return false
+  }
+
+  true
+}
+
+pub fn catch_up() { @saved.read_again() }
+
+fn pack(shelf: Shelf, seed: Int) -> Saved {
+  claim unpack(result) == shelf and result.seed == seed
 
   SavedContest { rival, your_side, game } = pack_contest(shelf.current)
-  Saved { rival, your_side, game, last: shelf.last.map(pack_contest) }
+  Saved { rival, your_side, game, last: shelf.last.map(pack_contest), seed }
 }
 
 fn pack_contest(contest: Contest) -> SavedContest {
@@ -35,7 +57,7 @@ fn pack_contest(contest: Contest) -> SavedContest {
 }
 
 fn unpack(found: Saved) -> Shelf {
-  Saved { rival, your_side, game, last } = found
+  Saved { rival, your_side, game, last, .. } = found
   current = unpack_contest(SavedContest { rival, your_side, game }) else Contest(Setup {})
   Shelf(current, if last is some(it) { unpack_contest(it) } else { none })
 }

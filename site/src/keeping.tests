@@ -70,12 +70,3 @@ test "random presses and reloads never break the page" {
   set_time_limit(120s)
   open_tab(each("/", short_game)).run_random_steps(60)
 }
-
-test "two tabs play their own games, and the later move is the one that's kept" {
-  (one, other) = (open_for_two(), open_tab("/"))
-  put(one, "do", 1)
-  put(other, "sol", 1)
-  expect lanterns(one) == ["do"] and lanterns(other) == ["sol"]
-  one.reload()
-  expect lanterns(one) == ["sol"]
-}

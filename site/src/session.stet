@@ -10,27 +10,36 @@ import ./rival { Rival }
 import ./round { Beat }
 import ./score
 import ./setup { Setup }
-import ./shelf { Shelf }
+import ./shelf { Contest, Shelf }
 import ./song { Conflict, Move }
 
 // The rival leaves time for the last note to be heard.
 const thinking_time = 1500ms
 
+// The tab that moved gets this long to answer, so that it's the one that sings. It may have closed.
+const head_start = 1s
+
 // A worker's script is fetched when it's first needed, and the connection may have stalled by then.
 const worker_time_limit = 3s
 
-pub var setup = Setup {}
-pub var current = Game(@setup.spacing)
 pub var refusal: Conflict? = none
 pub var hint: Move? = none
 
 // A guest is hearing a round that came in a link, which is never saved over their own game.
-pub var is_guest = false
+var shared_round: Contest? = none
+
+// Whether the latest change to the game was made in another tab.
+var is_following = false
 
 // Each side keeps hold of the note that it last chose.
 var sun_note = Note.do
 var moon_note = Note.re
 
+live showing = @shared_round else keeping.shelf.current
+
+pub live setup = @showing.setup
+pub live current = @showing.game
+pub live is_guest = @shared_round is not none
 pub live turn = @current.turn()
 pub live winner = @current.winner()
 pub live held_note = playable(if @turn == :sun { @sun_note } else { @moon_note })
@@ -56,34 +65,60 @@ fn clear_remarks() {
 }
 
 task arrive {
-  (@setup, @current) = (keeping.shelf.current.setup, keeping.shelf.current.game)
   text = keeping.linked_text() else return
   if notation.read(text) is some(sent) and sent.winner() is not none {
-    (@setup, @current) = (Setup { rival: none, spacing: sent.song.spacing }, sent)
-    @is_guest = true
+    @shared_round = Contest { setup: Setup { rival: none, spacing: sent.song.spacing }, game: sent }
   } else {
     toasts.show("That link doesn't hold a finished round.", kind: :warning)
     keeping.forget_link()
   }
 }
 
-// Puts another game on the lake, in place of this one and all that's being said or sung about it.
-fn switch_to(next: Shelf) {
-  (@setup, @current) = (next.current.setup, next.current.game)
-  keeping.save(next)
+fn fall_quiet() {
+  suggest.stop()
   clear_remarks()
   concert.hush()
-  if @is_guest { keeping.forget_link() }
-  @is_guest = false
 }
 
-pub fn start(chosen: Setup) { switch_to(keeping.shelf.after_new_game(chosen)) }
+// Another tab has changed the game.
+pub fn follow() {
+  @is_following = true
+  if not @is_guest { fall_quiet() }
+}
 
-pub fn play_again() { start(@setup.for_rematch()) }
+fn save(next: Shelf, next_seed: Int) -> Bool {
+  is_saved = keeping.save(next, next_seed)
+  @is_following = not is_saved
+  is_saved
+}
+
+// Puts the saved game on the lake, and drops all that's being said or sung.
+fn show_own_game() {
+  fall_quiet()
+  if @is_guest { keeping.forget_link() }
+  @shared_round = none
+}
+
+fn switch_to(next: Shelf) {
+  if save(next, new_seed()) { show_own_game() }
+}
+
+// A new game is wanted whatever has been played meanwhile, so it replaces the newest.
+pub fn start(chosen: Setup) {
+  keeping.catch_up()
+  switch_to(keeping.shelf.after_new_game(chosen))
+}
+
+pub fn play_again() {
+  switch_to(keeping.shelf.after_new_game(@setup.for_rematch()))
+}
 
 pub fn bring_back() { switch_to(keeping.shelf.after_last_game()) }
 
-pub fn go_home() { switch_to(keeping.shelf) }
+pub fn go_home() {
+  keeping.catch_up()
+  show_own_game()
+}
 
 pub fn undo() {
   if not @can_undo { return }
@@ -96,25 +131,27 @@ pub action suggest() {
   restart if running
 
   asked_about = copy @current
-  move = await think(:loon) else return
+  move = await think(:loon, new_seed()) else return
   if @current != asked_about or not @can_move { return }
   hold(move.note)
   @hint = move
 }
 
 task answer {
-  restart on @current, @setup
+  restart on @showing, keeping.seed
 
   rival = @setup.rival_on(@turn) else return
-  await sleep(thinking_time)
-  move = await think(rival) else return
+  await sleep(if @is_following { thinking_time + head_start } else { thinking_time })
+  move = await think(rival, keeping.seed) else return
   await until concert.round_tick is none
-  attempt(move)
+  attempt(move, keeping.seed)
 }
 
+fn new_seed() -> Int { Random.below(1_000_000) }
+
 // A deep search would stall the picture, so it's done in a worker if there is one.
-fn think(rival: Rival) -> Move? {
-  (position, seed) = (copy @current, Random.below(1_000_000))
+fn think(rival: Rival, seed: Int) -> Move? {
+  position = copy @current
   from_worker = await race(
     () => await worker.run(() => rival.choose(position, seed)),
     () => {
@@ -134,19 +171,20 @@ pub fn hold(note: Note) {
 }
 
 pub fn place(beat: Beat) {
-  if @can_move { attempt(Move { beat, note: @held_note }) }
+  if @can_move { attempt(Move { beat, note: @held_note }, new_seed()) }
 }
 
-fn attempt(move: Move) {
+fn attempt(move: Move, next_seed: Int) {
   clear_remarks()
-  @current.play(move) catch error {
+  var game = copy @current
+  game.play(move) catch error {
     match error {
       Conflict(conflict) => return refuse(conflict)
       OutOfTurn(_) => panic("a side played the other's note")
     }
   }
 
-  keeping.save(keeping.shelf.continued(@current))
+  if not save(keeping.shelf.continued(game), next_seed) { return }
   if @winner is none { concert.perform(score.arrival(@current.song, move)) } else { sing_round() }
 }
 

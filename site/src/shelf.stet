@@ -20,7 +20,7 @@ pub type Shelf { pub readonly current: Contest, pub readonly last: Contest? }
   claim if @last is some(kept) { kept.is_worth_keeping() }
 
 // `last` is left out if it isn't worth keeping.
-pub fn Shelf.new(current: Contest, last: Contest?) -> Shelf {
+pub fn Shelf.new(take current: Contest, take last: Contest?) -> Shelf {
   Shelf { current, last: if last is some(it) and it.is_worth_keeping() { last } else { none } }
 }
 
