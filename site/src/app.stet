@@ -13,8 +13,8 @@ import ./toolbar { Toolbar }
 
 with Speaker = BrowserSpeaker {}
 
-// Every save goes through the check that it isn't replacing a newer one.
-claim never uses Storage.set except [keeping.save]
+// Every save of a game goes through the check that it isn't replacing a newer one.
+claim never uses Storage.set except [keeping.save, keeping.ask_others_to_wait]
 
 view Page() {
   <div class="lake dark" on.keydown={commands.press(event)}>

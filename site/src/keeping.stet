@@ -44,6 +44,14 @@ pub fn save(next: Shelf, next_seed: Int) -> Bool {
 
 pub fn catch_up() { @saved.read_again() }
 
+// One tab flips this to ask the others to wait, and they count how often they've been asked.
+live flag = storage.slot("wait", false, shows_notice: false, on.outside_change: note_request())
+pub var requests_to_wait = 0
+
+fn note_request() { @requests_to_wait += 1 }
+
+pub fn ask_others_to_wait() { @flag.set(not @flag.value) }
+
 fn pack(shelf: Shelf, seed: Int) -> Saved {
   claim unpack(result) == shelf and result.seed == seed
 

@@ -138,13 +138,22 @@ pub action suggest() {
 }
 
 task answer {
-  restart on @showing, keeping.seed
+  restart on @showing, keeping.seed, keeping.requests_to_wait
 
   rival = @setup.rival_on(@turn) else return
   await sleep(if @is_following { thinking_time + head_start } else { thinking_time })
   move = await think(rival, keeping.seed) else return
   await until concert.round_tick is none
   attempt(move, keeping.seed)
+}
+
+// The rival doesn't interrupt the round from another tab either. This asks again at every tick, so
+// the wait ends soon after this tab is closed.
+task delay_other_answers {
+  run while concert.round_tick is not none and not @is_following
+  restart on concert.round_tick
+
+  if @setup.rival_on(@turn) is not none and @winner is none { keeping.ask_others_to_wait() }
 }
 
 fn new_seed() -> Int { Random.below(1_000_000) }

@@ -173,6 +173,18 @@ test "the rival's answer is sung once, in the tab that moved" {
   }
 }
 
+test "another tab doesn't answer while you listen, but does once you've stopped or gone" {
+  (a, b) = (open_tab("/"), open_tab("/"))
+  put(a, "mi", 1)
+  wait(1s)
+  a.click("Listen")
+  wait(8s)
+  expect lanterns(b) == ["mi"] and said(a)[0] == "Duckling is listening…"
+  if each(true, false) { a.click("Stop") } else { a.close() }
+  wait(3s)
+  expect lanterns(b).size == 2
+}
+
 test "a shared round sings on while another tab plays, and leaving it disturbs nobody" {
   (guest, other) = (open_tab(long_game_link), open_for_two())
   guest.click("Hear it")
