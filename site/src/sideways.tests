@@ -1,7 +1,7 @@
 // Page tests of a phone that's held sideways.
-import test_tabs { BoundingBox, BrowserTab, css }
+import test_tabs { BoundingBox, BrowserTab, css, open_blank_tab, wait }
 import ./speaker { Speaker }
-import ./steps { SilentSpeaker, open_for_two, put, said }
+import ./steps { SilentSpeaker, begin, long_game_link, open_for_two, put, said, skip_to }
 
 with test_tabs, Speaker = SilentSpeaker {}
 
@@ -36,4 +36,44 @@ test "a phone held sideways shows the ring, Moon's notes and the whole refusal" 
   put(tab, "la", 1)
   expect said(tab)[0] == "Too far to leap"
   expect_game_in_view(tab, "moon", width, height)
+}
+
+test "on any sideways phone, the game is in view whatever is being said" {
+  set_time_limit(120s)
+  (width, height) = each((640, 360), (667, 375), (740, 360), (844, 390), (956, 440))
+  tab = open_blank_tab()
+  tab.add_touch_screen()
+  tab.visit(long_game_link)
+  tab.resize(width, height)
+  expect_game_in_view(tab, "sun", width, height)
+  tab.click("Play your own")
+  expect_game_in_view(tab, "sun", width, height)
+  put(tab, "sol", 1)
+  expect said(tab)[0] == "Duckling is thinking…"
+  expect_game_in_view(tab, "moon", width, height)
+
+  // From here on there's a Last game button too.
+  begin(tab, ["Moon"])
+  skip_to(tab, "calm", "a1c6e1g6i1k6m1o6")
+  expect said(tab)[0] == "You win!"
+  expect_game_in_view(tab, "sun", width, height)
+  begin(tab, ["A friend"])
+  put(tab, "sol", 16)
+  put(tab, "la", 12)
+  expect said(tab)[0] == "Those two clash"
+  expect_game_in_view(tab, "moon", width, height)
+  put(tab, "re", 1)
+  expect said(tab)[0] == "Too far to leap"
+  expect_game_in_view(tab, "moon", width, height)
+  put(tab, "re", 10)
+  for (beat, trouble) in [(1, "The tune has to move"), (10, "That beat is taken")] {
+    put(tab, "sol", beat)
+    expect said(tab)[0] == trouble
+    expect_game_in_view(tab, "sun", width, height)
+  }
+
+  tab.click("Hint")
+  wait(1s)
+  expect said(tab)[0] == "Loon whispers"
+  expect_game_in_view(tab, "sun", width, height)
 }
