@@ -49,3 +49,22 @@ aside { grid-area: chart; display: grid; grid-template-columns: repeat(auto-fit,
   .lake { --horizon: 84px; }
   hgroup p { display: none; }
 }
+
+/* So does a phone that's held sideways. A ring of 19rem has lilies that are 44px wide. */
+@media (560px <= width <= 1000px) and (max-height: 500px) {
+  .lake { --horizon: 48px; }
+  header { align-items: center; padding: 0 0.75rem; }
+  hgroup p { display: none; }
+
+  main {
+    --ring: max(19rem, min(55vw, 100dvh - var(--horizon) - 0.5rem));
+    grid-template: "board players" "chart chart" / var(--ring) minmax(0, 1fr);
+    align-items: start;
+    gap: 0.6rem;
+    padding: 0.25rem 0.5rem;
+  }
+
+  .board { width: 100%; }
+  .players { grid-template-columns: repeat(2, minmax(0, 1fr)); }
+  .players > :global(:not(.hand)) { grid-column: 1 / -1; }
+}
