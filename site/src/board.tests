@@ -1,5 +1,5 @@
 // Page tests of the chart, the threads and the preview.
-import test_tabs { css, open_tab, wait }
+import test_tabs { BrowserTab, css, open_tab, wait }
 import ./speaker { Speaker }
 import ./steps { SilentSpeaker, begin, open_for_two, put, skip_to }
 import ./threads { curve }
@@ -24,6 +24,23 @@ test "a refusal marks its square of the chart, and joins its two beats" {
   put(tab, "la", 2)
   expect tab.count(css(".square.at-fault")) == 1
   expect tab.count(css(".leaps tr:nth-child(6) td:nth-of-type(3) .at-fault")) == 1
+}
+
+fn marked_square(tab: BrowserTab) -> Text { tab.name_of(css(".square.at-fault")) }
+
+test "a refused leap marks its square in the order that's sung, and a clash the refused note's" {
+  (mi_beat, note, beat, square) = each(
+    (1, "la", 2, "mi then la"),
+    (2, "la", 1, "la then mi"),
+    (16, "la", 1, "mi then la"),
+    (1, "la", 16, "la then mi"),
+    (1, "re", 5, "re with mi"),
+  )
+
+  tab = open_for_two()
+  put(tab, "mi", mi_beat)
+  put(tab, note, beat)
+  expect marked_square(tab) == "{square}: not allowed"
 }
 
 test "aiming at a lily lights its threads, and loosens the petals that would fall" {
