@@ -1,7 +1,7 @@
 // Page tests of the chart, the threads and the preview.
 import test_tabs { BrowserTab, css, open_tab, wait }
 import ./speaker { Speaker }
-import ./steps { SilentSpeaker, begin, open_for_two, put, skip_to }
+import ./steps { SilentSpeaker, begin, heard, open_for_two, put, skip_to }
 import ./threads { curve }
 
 with test_tabs, Speaker = SilentSpeaker {}
@@ -41,6 +41,19 @@ test "a refused leap marks its square in the order that's sung, and a clash the 
   put(tab, "mi", mi_beat)
   put(tab, note, beat)
   expect marked_square(tab) == "{square}: not allowed"
+}
+
+test "all round the ring, the square that a refused leap marks plays what the refusal did" {
+  beat = each(0..16)
+  (placed, tried) = [("do", "fa"), ("sol", "re"), ("mi", "la"), ("do", "la")][beat % 4]
+  tab = open_for_two()
+  put(tab, placed, beat + 1)
+  for neighbor in [beat + 1, beat + 15] {
+    put(tab, tried, neighbor % 16 + 1)
+    (refusal, plays) = (heard(), Speaker.play.calls.size)
+    tab.click(css(".square.at-fault"))
+    expect Speaker.play.calls.size == plays + 1 and heard() == refusal
+  }
 }
 
 test "aiming at a lily lights its threads, and loosens the petals that would fall" {
