@@ -23,7 +23,7 @@ test "a refusal marks its square of the chart, and joins its two beats" {
   expect tab.attribute(css(".snag"), "d") == curve(12, 0)
   put(tab, "la", 2)
   expect tab.count(css(".square.at-fault")) == 1
-  expect tab.count(css(".leaps tr:nth-child(6) td:nth-of-type(3) .at-fault")) == 1
+  expect tab.count(css(".leaps tr:nth-child(3) td:nth-of-type(6) .at-fault")) == 1
 }
 
 fn marked_square(tab: BrowserTab) -> Text { tab.name_of(css(".square.at-fault")) }

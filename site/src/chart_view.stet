@@ -20,7 +20,8 @@ fn Part.example(self, a: Note, b: Note) -> List<Tone> {
 // Whether this is the square that refused the latest move.
 fn Part.is_at_fault(self, row: Note, column: Note) -> Bool {
   conflict = session.refusal else return false
-  if conflict.tried.note != row or conflict.placed.note != column { return false }
+  (first, second) = conflict.in_sung_order()
+  if first.note != row or second.note != column { return false }
   if self == :pairs { conflict.trouble == :clash } else { conflict.trouble is :leap | :repeat }
 }
 

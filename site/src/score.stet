@@ -190,9 +190,7 @@ pub fn refusal(spacing: Spacing, conflict: Conflict) -> List<Tone> {
     every tone in result { tone.end <= 2 } and not has_harsh_moment(result)
   }
 
-  // Neighbors are sung in the order that the tune would have them.
-  (tried, placed) = (conflict.tried, conflict.placed)
-  (a, b) = if round.wrap(placed.beat + 1) == tried.beat { (placed, tried) } else { (tried, placed) }
+  (a, b) = conflict.in_sung_order()
   (one, other) = spacing.voices_on(a.beat, b.beat) else (Voice.first, Voice.first)
   lead = Tone { voice: one, note: a.note, beat: a.beat, start: 0, end: 1 }
   reply = Tone { voice: other, note: b.note, beat: b.beat, start: 1, end: 2 }

@@ -10,6 +10,18 @@ pub type Trouble = taken | clash | leap | repeat
 // Why `tried` was refused. `placed` is the note in the song that it doesn't go with.
 pub data Conflict { trouble: Trouble, tried: Move, placed: Move }
 
+// Neighbors come in the order that the tune would have them. Otherwise the refused note is first.
+pub fn Conflict.in_sung_order(self) -> (Move, Move) {
+  claim result == (@tried, @placed) or result == (@placed, @tried)
+  claim if are_neighbors(@tried.beat, @placed.beat) {
+    result.1.beat == (result.0.beat + 1) % 16
+  } else {
+    result.0 == @tried
+  }
+
+  if round.wrap(@placed.beat + 1) == @tried.beat { (@placed, @tried) } else { (@tried, @placed) }
+}
+
 // The rule of the game, which the claims go by.
 pub spec fn fit(spacing: Spacing, a: Move, b: Move) -> Bool {
   a.beat != b.beat
