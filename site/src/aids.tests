@@ -68,6 +68,14 @@ test "a game can be played by keyboard, across the end of the loop" {
   expect lanterns(tab) == ["sol"] and tab.is_visible("Stop")
 }
 
+test "Left steps round the ring, but not with Alt" {
+  tab = open_for_two()
+  tab.press_in(css("#beat-5"), "alt+left")
+  expect tab.is_focused(css("#beat-5"))
+  tab.press("left")
+  expect tab.is_focused(css("#beat-4"))
+}
+
 test "holding U takes back one move, and not the whole game" {
   tab = open_for_two()
   play_short_game(tab)
