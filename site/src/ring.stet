@@ -98,6 +98,7 @@ view Pad(beat: Beat) {
 }
 
 fn step_round(from: Beat, key: KeyEvent) {
+  if key.alt or key.ctrl or key.meta { return }
   step = list_keys.move_for(key.key, :row) else return
   beat = list_keys.item_after(step, from, round.beat_count, :wrap, _ => true) else return
   key.prevent_default()
