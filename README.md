@@ -6,7 +6,7 @@ It's written in Stet, whose pages are experimental. It has only been tried in Ch
 
     stet run --watch     # serves it at http://127.0.0.1:8080, with Node 22.15 or later
     stet test            # runs the tests, some of which need Chromium
-    stet test --scripts  # also tests the built page's sound and workers, with `chromium` or CHROME_PATH
+    stet test --scripts  # also tests the built page's sound, workers, keys and Share, with `chromium` or CHROME_PATH
     stet prove           # proves the claims
     stet release         # writes the site to site/dist
 
@@ -38,8 +38,9 @@ The third voice sings an octave lower. The chart judges only the notes that are 
 **Tabs**
 
 - Tabs share one game and one last game. After a move, Undo or change of game in one, the others show it, drop any refusal or hint, and fall silent. A tab that shows a shared round goes on showing it.
-- No tab saves an older game over a newer one.
-- A rival answers each turn once, the same in every tab, even if the tab that you moved in is closed.
+- No tab saves an older game over a newer one. If a tab has missed a change, as a frozen one may, a move, Undo, Play again or Last game there only brings it up to date. New game replaces the newest game, and keeps that one.
+- A rival answers each turn once, the same in every tab, even if the tab that you moved in is closed. That tab sings the answer, and while you listen there, the rival waits. If it's gone, another tab answers about a second later than it would have.
+- If the browser won't save, the page says so and plays on. That tab then stops following the others, and never erases what they save.
 
 **The page**
 
@@ -61,12 +62,20 @@ The third voice sings an octave lower. The chart judges only the notes that are 
 - A written game reads back the same, and no other text reads as that game.
 - The two sets of notes are mirror images under both charts. That says nothing about the worth of going first.
 
+**Keeping games**
+
+- A new game keeps the one that it replaces exactly when a person has placed a note in it. Otherwise the kept game stays. A move or an Undo leaves it alone.
+- Last game gives back the kept game, with its moves, rival, side and water, and keeps the replaced one by the same rule. So a game that a person has played in can be brought back after one new game, or after two with no play in between.
+- Both games read back the same from the record that's saved.
+- The setup for playing again has the same rival and water, and the other side exactly when there's a rival.
+
 **The scores**
 
 - In the whole round, every voice sings every note once on every lap, at its own tick, and nothing else.
 - A note that's just been placed is sung alone, and then joined by exactly the notes that the other voices have at that moment.
 - In neither of those do two overlapping notes make a harsh interval.
 - A refusal has its two notes and no others, first one at a time, with neighbors in the tune's order. A clash is then sung at once, by two voices that would meet on those beats, and is harsh. No other refusal is.
+- The chart is given a refusal's two notes in that same order. Marking their square is only tested.
 - In all three, every tone lasts at least a tick, and no voice has two at once.
 
 **The rivals**
@@ -78,7 +87,7 @@ The third voice sings an octave lower. The chart judges only the notes that are 
 
 **Where the proofs stop**
 
-- They cover the rules' files, and end at a game, a move, a text or a list of tones. That the page passes them the right game, side and rival, and shows and plays their answers, is only tested.
+- They cover the rules' files, and end at a game, a move, a text, a record to save or a list of tones. That the page passes them the right game, side and rival, and shows and plays their answers, is only tested.
 - They take the tables of the notes' semitones and the voices' entries as given. Which voice sings a refused leap, the third voice's octave, and how long a new note or a clash is held are only tested.
 - Playing, taking back, finding the winner, writing a game, reading any text, making those three scores and choosing a move always end, and never panic. That leaves out running out of memory, or of stack in a rival's search, which is four calls deep. A panic in the rest of the page isn't ruled out.
 - `stet prove` says that five claims assume that `Spacing.beat_at` returns. It could only overflow at a tick near the least Int, and no score has a negative tick.
@@ -87,6 +96,10 @@ The third voice sings an octave lower. The chart judges only the notes that are 
 
 - That Duckling is no better than the best of three random moves, that Heron settles a tie either way, and that each rival usually beats the one before it.
 - That the rival who answers is the one that was chosen, and that hints are Loon's.
+- That tabs follow each other, that one which has missed a save can't lose it, and that they all give the rival's same answer, once. The compiler checks that a game is saved only by the function that looks for a newer save. A browser has no lock on its storage, so if a press in one tab comes within a few milliseconds of another tab's save, one of the two changes may be lost.
+- That a shared round is never kept, and that saves from before Last game still open.
+- The layout of a sideways phone, at five sizes from 640 by 360 to 956 by 440. A window that's under 360 pixels high keeps its lilies 44 wide, and may need scrolling.
+- That keys with Alt, Ctrl or Meta are left alone (test/keys.mjs), and that Share shows the whole link if the clipboard is refused (test/sharing.mjs).
 - That answers and hints still come if the browser's worker is missing, or is silent for three seconds (test/thinking.mjs).
 - All that the page says, draws and sends to the speaker, and its Undo button, keys, storage and links. So are the scores for a chosen note and for a square of the chart.
 - The arithmetic of pitch, vowels and echo.
@@ -95,13 +108,14 @@ The third voice sings an octave lower. The chart judges only the notes that are 
 ## What's checked at run time
 
 - A saved or linked game is played again move by move, and dropped if it breaks a rule. A link also has to hold a finished game.
+- A saved last game is dropped if no person has placed a note in it.
 - If the page ever tried the other side's note, that press would end in a panic, and leave the game as it was.
 
 ## The code
 
 | In site/src | Files |
 |-|-|
-| Rules, with no vars or views | chart, round, song, game, rival, score, setup, notation |
+| Rules, with no vars or views | chart, round, song, game, rival, score, setup, shelf, notation |
 | The model for the rivals' claims, which never runs | position |
 | Sound | timbre, choir, speaker |
 | State | session, concert, keeping, commands |
