@@ -35,6 +35,19 @@ The third voice sings an octave lower. The chart judges only the notes that are 
 - **Last game** brings the kept game back, silently, and keeps the one that it replaces by the same rule. The button is absent when nothing is kept, and while a shared round is showing.
 - The sides aren't even, so against a rival, Play again swaps them, and keeps the rival and the water. Sun still goes first. Between friends, nothing is swapped.
 
+**Looking back**
+
+- A finished game and a shared round have a **Look back** button, which shows the ring after any number of notes. Petals, their counts and Listen follow that step. Lilies place nothing, and Hint and Undo do nothing.
+- **Earlier** and **Later** step one note, and stop at the ends. The list of notes jumps to just before any of them. **Done** or Escape returns to the finished game.
+- Later sings what placing its note did, which for the last note is the whole round. Opening, Earlier, a jump and leaving fall silent.
+- Each step says which side can force a win, exactly. Every petal after which the side to move still can is marked, and no other. The marks are named in words, and can be told without their color.
+- A note is a **slip** if its side could force a win before it, and can't after it. The list marks every slip, and the last one is the **turning point**. Look back opens just before that, or on the empty ring if there's no slip.
+- Until it has worked the game out, the page says so, shows the finished ring with no verdict, and answers presses. If you step in that time, it stays at your step. On a laptop it takes ten seconds at most.
+- At any step but the last, **Try from here** begins a game with the notes that are showing, and the same rival, side and water. From a shared round, it's a game between friends. It replaces the newest game as New game does.
+- The copied notes can be undone, but don't count as placed by a person, even after a reload. A note that's placed where one was undone does count.
+- Looking back saves nothing, and other tabs don't follow it. A reload, New game or Last game ends it. So does a change of game or an Undo in another tab, unless this tab shows a shared round.
+- At 375 by 667 and at 667 by 375, the whole ring, who can force a win, Earlier and Later show together without scrolling.
+
 **Tabs**
 
 - Tabs share one game and one last game. After a move, Undo or change of game in one, the others show it, drop any refusal or hint, and fall silent. A tab that shows a shared round goes on showing it.
@@ -44,6 +57,7 @@ The third voice sings an octave lower. The chart judges only the notes that are 
 
 **The page**
 
+- The threads between beats that are sung at once are plain to see, lit or not.
 - A refused leap marks the square that plays its two notes in the order that they're sung, also where the loop joins up. A clash marks the refused note's row.
 - A phone held sideways shows the whole ring, the notes of the side to move, and all of the prompt, refusal or result, without scrolling. The chart is below them.
 - A key that's pressed with Alt, Ctrl or Meta is left to the browser.
