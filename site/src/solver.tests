@@ -1,0 +1,37 @@
+import ./sample_games { game_from, named, written }
+
+fn marks(text: Str) -> Text { named(winning_moves(written(text))) }
+
+test marks {
+  "calm-a3h2e5j4o3"               => "la 4"
+  "calm-a3h2e5j4o3l6"             => "do 2, do 3"
+  "calm-a3h2e5j4o3l6n1"           => "fa 2, la 3"
+  "calm-a3h2e5j4o3l6n1c6"         => ""
+  "calm-a3h2e5j4o3l6n1c6i3b4g3p2" => ""
+  "calm-d5"                       => "fa 1, fa 7, fa 9, fa 11, fa 13, fa 15"
+  "breezy-a3m4j3f4"               => "do 4"
+  "choppy-m3i4k3o4e3c6a1"         => "fa 7, la 8"
+}
+
+test "on the empty ring, mi wins on every beat, and so does sol unless the water is calm" {
+  spacing = each(Spacing.calm, Spacing.breezy, Spacing.choppy)
+  game = Game(spacing)
+  expect winning_moves(game) == game.song.choices(:sun)
+    .filter(move => { move.note == :mi or (move.note == :sol and spacing != :calm) })
+}
+
+// Plays out every line on a real game.
+fn plainly_wins(game: Game, move: Move) -> Bool {
+  var next = copy game
+  next.play(move)
+  not next.song.choices(next.turn()).any(reply => plainly_wins(next, reply))
+}
+
+test "the solver agrees with a plain search, from the fifth note to the end" (
+  spacing: Spacing,
+  picks: [u8; 5],
+  more: List<u8>,
+) {
+  game = game_from(spacing, picks[..] + more)
+  expect winning_moves(game) == game.song.choices(game.turn()).filter(it => plainly_wins(game, it))
+}
