@@ -70,3 +70,13 @@ pub fn Game.take_back(edit self, side: Side) {
   latest = @song.moves.find_last_where(move => move.note.side == side) else return
   @song.keep_first(latest)
 }
+
+// The game as it stood after its first `count` notes.
+pub fn Game.as_of(self, count: Size) -> Game {
+  require count <= @song.moves.size
+  claim result.song.spacing == @song.spacing and result.song.moves == @song.moves[..count]
+
+  var earlier = copy self
+  earlier.song.keep_first(count)
+  earlier
+}
