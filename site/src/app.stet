@@ -5,6 +5,8 @@ import ./commentary { Commentary }
 import ./concert
 import ./hand { Hand }
 import ./keeping
+import ./lookback
+import ./lookback_view { NoteList, Stepper }
 import ./parts { Parts }
 import ./ring { Ring }
 import ./scenery { Scenery }
@@ -28,9 +30,10 @@ view Page() {
     </header>
     <main>
       <div class="players">
+        if lookback.look is some(look) { <Stepper look={look}/> }
         <Hand side={:sun}/>
         <Hand side={:moon}/>
-        <Commentary/>
+        if lookback.look is some(look) { <NoteList look={look}/> } else { <Commentary/> }
         <Parts/>
       </div>
       <div class="board"><Ring/></div>

@@ -1,9 +1,10 @@
 // The keyboard's shortcuts.
 import widgets/shortcuts { Command, Listener }
 import ./concert
+import ./lookback
 import ./session
 
-pub type Action = choose(Size) | listen | hint | undo | mute
+pub type Action = choose(Size) | listen | hint | undo | mute | done
 
 pub const commands: List<Command<Action>> = [
   Command { id: Action.choose(0), label: "Choose your low note", keys: "1" },
@@ -15,10 +16,15 @@ pub const commands: List<Command<Action>> = [
   Command { id: Action.mute, label: "Mute or unmute", keys: "m" },
 ]
 
+pub const while_looking_back: List<Command<Action>> = [
+  Command { id: Action.done, label: "Stop looking back", keys: "escape" },
+]
+
 var listener = Listener()
 
 pub fn press(key: KeyEvent) {
-  command = @listener.press(key, commands) else return
+  available = if lookback.is_open { commands + while_looking_back } else { commands }
+  command = @listener.press(key, available) else return
   if key.repeat { return }
   match command {
     :choose(index) => session.hold(session.turn.notes()[index])
@@ -26,5 +32,6 @@ pub fn press(key: KeyEvent) {
     :hint => session.suggest()
     :undo => session.undo()
     :mute => concert.toggle_mute()
+    :done => lookback.leave()
   }
 }

@@ -1,6 +1,7 @@
 // Says what has just happened, and what to do next.
 import ./chart { Side }
 import ./concert
+import ./lookback_view { LookBackButton }
 import ./session
 import ./share { ShareButton }
 import ./wording
@@ -66,6 +67,7 @@ view Actions() {
     </button>
   } else {
     <button class="small primary" on.click={session.play_again()}>"Play again"</button>
+    <LookBackButton/>
     <ShareButton/>
   }
   <button class="small" disabled={not session.can_undo} on.click={session.undo()}>"Undo"</button>
@@ -76,5 +78,6 @@ view Actions() {
 
 view GuestActions() {
   <button class="small primary" on.click={session.sing_round()}>"Hear it"</button>
+  <LookBackButton/>
   <button class="small" on.click={session.go_home()}>"Play your own"</button>
 }

@@ -4,8 +4,8 @@ import ./chart { Side }
 import ./session
 
 pub view Hand(side: Side) {
-  live choices = session.current.song.choices(side)
-  live is_up = session.winner is none and session.turn == side
+  live choices = session.shown.song.choices(side)
+  live is_up = session.shown.winner() is none and session.shown.turn() == side
   live can_choose = @is_up and session.can_move
 
   <section class="panel hand {side.name}" class.up={@is_up} aria-label="{side.label}'s notes">

@@ -37,7 +37,7 @@ fn describe_entries() -> Text {
 }
 
 view Part(voice: Voice) {
-  song = session.current.song
+  song = session.shown.song
 
   <g class="part {voice.name}" transform="translate(0 {Int(voice) * row_height})">
     <text x="-13" y="18">"{voice.number}"</text>

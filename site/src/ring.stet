@@ -58,8 +58,8 @@ view Ripples() {
 }
 
 view Pad(beat: Beat) {
-  live placed = session.current.song.note_at(beat)
-  live open = Note.all.filter(note => session.current.song.conflict(Move { beat, note }) is none)
+  live placed = session.shown.song.note_at(beat)
+  live open = Note.all.filter(note => session.shown.song.conflict(Move { beat, note }) is none)
   live center = point_at(beat, lily_radius)
 
   <button

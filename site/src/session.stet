@@ -5,6 +5,7 @@ import ./chart { Note, Side }
 import ./concert
 import ./game { Game, OutOfTurn }
 import ./keeping
+import ./lookback
 import ./notation
 import ./rival { Rival }
 import ./round { Beat }
@@ -39,17 +40,22 @@ live showing = @shared_round else keeping.shelf.current
 
 pub live setup = @showing.setup
 pub live current = @showing.game
+
+// What's on the ring, which is an earlier step of the game while you look back.
+pub live shown = lookback.game else @current
+
 pub live is_guest = @shared_round is not none
 pub live turn = @current.turn()
 pub live winner = @current.winner()
 pub live held_note = playable(if @turn == :sun { @sun_note } else { @moon_note })
 pub live can_move = @winner is none and @setup.rival_on(@turn) is none
-pub live can_listen = not @current.song.moves.is_empty()
+pub live can_listen = not @shown.song.moves.is_empty()
 
 pub live can_bring_back = not @is_guest and keeping.shelf.last is not none
 
-pub live can_undo =
-  not @is_guest and @current.song.moves.any(move => move.note.side == @side_to_undo)
+pub live can_undo = not @is_guest
+  and not lookback.is_open
+  and @current.song.moves.any(move => move.note.side == @side_to_undo)
 
 live side_to_undo = if @setup.rival is none { @turn.other() } else { @setup.your_side }
 
@@ -74,7 +80,9 @@ task arrive {
   }
 }
 
+// The game has been changed, so all that was about the old one ends.
 fn fall_quiet() {
+  lookback.close()
   suggest.stop()
   clear_remarks()
   concert.hush()
@@ -118,6 +126,10 @@ pub fn bring_back() { switch_to(keeping.shelf.after_last_game()) }
 pub fn go_home() {
   keeping.catch_up()
   show_own_game()
+}
+
+pub fn look_back() {
+  if @winner is not none { lookback.open(@showing) }
 }
 
 pub fn undo() {
@@ -193,8 +205,15 @@ fn attempt(move: Move, next_seed: Int) {
     }
   }
 
-  if not save(keeping.shelf.continued(game), next_seed) { return }
-  if @winner is none { concert.perform(score.arrival(@current.song, move)) } else { sing_round() }
+  if save(keeping.shelf.continued(game), next_seed) { sing_arrival(move) }
+}
+
+pub fn sing_arrival(move: Move) {
+  if @shown.winner() is none {
+    concert.perform(score.arrival(@shown.song, move))
+  } else {
+    sing_round()
+  }
 }
 
 fn refuse(conflict: Conflict) {
@@ -209,6 +228,6 @@ pub fn toggle_listening() {
 
 pub fn sing_round() {
   clear_remarks()
-  occasion: concert.Occasion = if @winner is none { :rehearsal } else { :finale }
-  concert.perform(score.whole_round(@current.song, occasion.laps), occasion: occasion)
+  occasion: concert.Occasion = if @shown.winner() is none { :rehearsal } else { :finale }
+  concert.perform(score.whole_round(@shown.song, occasion.laps), occasion: occasion)
 }

@@ -91,6 +91,25 @@ pub fn tune(tab: BrowserTab) -> Text {
   tab.texts(css(".lantern, .leaf")).map(note => if note == "" { "-" } else { note }).join(" ")
 }
 
+// Two friends have just played the long game.
+pub fn open_finished() -> BrowserTab {
+  tab = open_for_two()
+  skip_to(tab, "calm", long_game_link.cut('-').1 else panic("the link has no moves"))
+  tab
+}
+
+pub fn look_back(tab: BrowserTab) {
+  tab.click("Look back")
+  wait(1s)
+}
+
+pub fn is_looking_back(tab: BrowserTab) -> Bool { tab.is_visible("Earlier") }
+
+// Goes to just before the note that was placed at this step.
+pub fn jump_to(tab: BrowserTab, step: Int) {
+  tab.click(css(".note-list li:nth-child({step + 1}) button"))
+}
+
 pub fn players(tab: BrowserTab) -> List<Text> { tab.texts(css(".hand h2")) }
 
 // Each water has its own number of beats before the second voice comes in.

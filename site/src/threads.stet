@@ -24,7 +24,7 @@ fn is_lit(ends: [Beat], aim: Beat?) -> Bool {
     return ends.all(end => concert.sounding.any(tone => tone.beat == end))
   }
 
-  beat = if aim is none { session.current.song.moves.last()?.beat } else { aim }
+  beat = if aim is none { session.shown.song.moves.last()?.beat } else { aim }
   session.refusal is none and ends.any(end => beat == end)
 }
 

@@ -1,0 +1,35 @@
+.stepper { display: grid; gap: 0.5rem; }
+header { display: flex; align-items: start; justify-content: space-between; gap: 0.4rem; }
+h2 { font-size: 1.25rem; outline: none; }
+p { margin: 0.15rem 0 0; color: var(--mist); font-size: 0.86rem; line-height: 1.4; }
+.actions { display: flex; flex-wrap: wrap; gap: 0.35rem; }
+
+.note-list {
+  display: grid;
+  grid-template-columns: repeat(4, minmax(0, 1fr));
+  gap: 0.25rem;
+  margin: 0;
+  padding: 0;
+  list-style: none;
+}
+
+.note-list li { margin: 0; }
+
+.note-list button {
+  display: grid;
+  place-content: center;
+  width: 100%;
+  height: 2.25rem;
+  min-height: 0;
+  padding: 0;
+  border: 1px solid transparent;
+  border-radius: 7px;
+  background: color-mix(in srgb, var(--side) 22%, transparent);
+  color: var(--side);
+  font: 700 0.95rem/1.1 var(--font-heading);
+  text-align: center;
+}
+
+.note-list .to-come { border-color: color-mix(in srgb, var(--side) 30%, transparent); background: none; }
+.note-list button:hover { border-color: var(--side); }
+.note-list [aria-current="step"] { border-color: #fff; box-shadow: 0 0 0 1px #fff; }
