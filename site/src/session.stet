@@ -1,6 +1,6 @@
 // The game that's being played on this page, and all that the players can do to it.
-import worker
 import widgets/toasts
+import ./background
 import ./chart { Note, Side }
 import ./concert
 import ./game { Game, OutOfTurn }
@@ -19,9 +19,6 @@ const thinking_time = 1500ms
 
 // The tab that moved gets this long to answer, so that it's the one that sings. It may have closed.
 const head_start = 1s
-
-// A worker's script is fetched when it's first needed, and the connection may have stalled by then.
-const worker_time_limit = 3s
 
 pub var refusal: Conflict? = none
 pub var hint: Move? = none
@@ -170,18 +167,9 @@ task delay_other_answers {
 
 fn new_seed() -> Int { Random.below(1_000_000) }
 
-// A deep search would stall the picture, so it's done in a worker if there is one.
 fn think(rival: Rival, seed: Int) -> Move? {
   position = copy @current
-  from_worker = await race(
-    () => await worker.run(() => rival.choose(position, seed)),
-    () => {
-      await sleep(worker_time_limit)
-      none
-    },
-  )
-
-  from_worker else rival.choose(position, seed)
+  (await background.ask(() => rival.choose(position, seed))) else rival.choose(position, seed)
 }
 
 pub fn hold(note: Note) {
