@@ -22,6 +22,9 @@ main {
   padding: 0.6rem 1.5rem;
 }
 
+/* The ring stays in view, and still, however long the panels beside it are. */
+.looking-back { align-items: start; }
+
 .players { grid-area: players; display: grid; gap: 0.5rem; }
 aside { grid-area: chart; display: grid; grid-template-columns: repeat(auto-fit, minmax(11.2rem, 1fr)); gap: 0.5rem; }
 .players, aside { z-index: 1; }

@@ -1,8 +1,12 @@
 .stepper { display: grid; gap: 0.5rem; }
 header { display: flex; align-items: start; justify-content: space-between; gap: 0.4rem; }
-h2 { font-size: 1.25rem; outline: none; }
+h2 { color: var(--side, inherit); font-size: 1.25rem; outline: none; }
 p { margin: 0.15rem 0 0; color: var(--mist); font-size: 0.86rem; line-height: 1.4; }
 .actions { display: flex; flex-wrap: wrap; gap: 0.35rem; }
+.caption { margin-top: 0.4rem; font-size: 0.75rem; }
+
+/* There's room for two lines, so that the list below seldom moves from under the pointer. */
+.marks { min-height: 2.8em; }
 
 .note-list {
   display: grid;
@@ -18,6 +22,7 @@ p { margin: 0.15rem 0 0; color: var(--mist); font-size: 0.86rem; line-height: 1.
 .note-list button {
   display: grid;
   place-content: center;
+  gap: 0;
   width: 100%;
   height: 2.25rem;
   min-height: 0;
@@ -30,6 +35,7 @@ p { margin: 0.15rem 0 0; color: var(--mist); font-size: 0.86rem; line-height: 1.
   text-align: center;
 }
 
+.note-list small { color: #ffb3c0; font: 600 0.68rem/1 var(--font-sans); }
 .note-list .to-come { border-color: color-mix(in srgb, var(--side) 30%, transparent); background: none; }
 .note-list button:hover { border-color: var(--side); }
 .note-list [aria-current="step"] { border-color: #fff; box-shadow: 0 0 0 1px #fff; }

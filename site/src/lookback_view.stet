@@ -1,7 +1,10 @@
 // The panels that take the commentary's place while you look back at a game.
 import ./game
 import ./lookback { Look }
+import ./review { Review, Verdict }
 import ./session
+import ./setup { Setup }
+import ./wording
 
 pub view LookBackButton() {
   <button id="look-back" class="small" on.click={session.look_back()}>"Look back"</button>
@@ -9,11 +12,14 @@ pub view LookBackButton() {
 
 pub view Stepper(look: Look) {
   last_step = look.contest.game.song.moves.size
+  favorite = lookback.verdict?.favorite()
 
   <section class="panel stepper" aria-label="Looking back">
     <header>
       <div role="status">
-        <h2 tabindex="-1" autofocus>"Looking back"</h2>
+        <h2 class={favorite?.name} tabindex="-1" autofocus>
+          if favorite is some(side) { "{side.label} can force a win" } else { "Working it out…" }
+        </h2>
         <p>{describe_step(look.step, last_step)}</p>
       </div>
       <button class="small" on.click={lookback.leave()}>"Done"</button>
@@ -30,6 +36,10 @@ pub view Stepper(look: Look) {
         <button class="small" on.click={session.bring_back()}>"Last game"</button>
       }
     </div>
+    <div class="findings" role="status">
+      if lookback.review is some(review) { <p>{describe_turn(review, look.contest.setup)}</p> }
+      if lookback.verdict is some(verdict) { <p class="marks">{describe_marks(verdict)}</p> }
+    </div>
   </section>
 }
 
@@ -40,9 +50,30 @@ fn describe_step(step: Size, last_step: Size) -> Text {
   "After {step.with_noun("note", "notes")}, it's {side}'s move."
 }
 
+fn describe_marks(verdict: Verdict) -> Text {
+  side = verdict.game.turn().label
+  if verdict.marked.is_empty() { return "Nothing is marked, since no note wins for {side}." }
+  "Marked ★ to keep the win: {wording.name_moves(verdict.marked)}."
+}
+
+fn describe_turn(review: Review, setup: Setup) -> Text {
+  if review.turning_point() is some(step) {
+    move = review.game.song.moves[step]
+    side = move.note.side
+    return "The turning point was {side.label}'s {wording.name_move(move)}.{name_sides(setup)}"
+  }
+
+  winner = review.game.turn().other()
+  "{winner.label} never gave {winner.other().label} a chance.{name_sides(setup)}"
+}
+
+fn name_sides(setup: Setup) -> Text {
+  if setup.rival is none { "" } else { " You were {setup.your_side.label}." }
+}
+
 pub view NoteList(look: Look) {
   <section class="panel">
-    <ol class="note-list" aria-label="The notes in order. Choose one to go to just before it.">
+    <ol class="note-list" aria-label="The notes in order">
       for step, move in look.contest.game.song.moves key step {
         <li>
           <button
@@ -52,9 +83,15 @@ pub view NoteList(look: Look) {
             on.click={lookback.go_to(step)}
           >
             "{move.note.name} {move.beat + 1}"
+            if lookback.review is some(review) and review.is_slip(step) {
+              <small>
+                if review.turning_point() == step { " last slip" } else { " slip" }
+              </small>
+            }
           </button>
         </li>
       }
     </ol>
+    <p class="caption">"Press a note to go to just before it. A slip gave away a forced win."</p>
   </section>
 }

@@ -36,9 +36,11 @@ text { text-anchor: middle; dominant-baseline: central; }
 .petal path { fill: color-mix(in srgb, var(--side) 84%, #17494f); stroke: #0e3038; transition: fill 0.2s; }
 .petal text { fill: var(--ink); font-size: 14px; font-weight: 600; letter-spacing: -0.5px; }
 .petal.held path { fill: color-mix(in srgb, var(--side) 55%, #fff); }
+.petal.marked path { fill: #fff; stroke: var(--ink); stroke-width: 2.5; }
 .petal.loose path { fill: #123a44; stroke: var(--side); stroke-dasharray: 3 2.5; }
 .petal.loose text { fill: var(--side); }
 .petal.fallen { opacity: 0; visibility: hidden; transform: translateY(-26px) rotate(24deg); transition-duration: 1s; }
+.star { fill: #fff; stroke: var(--ink); stroke-width: 5; stroke-linejoin: round; paint-order: stroke; }
 
 .lantern { animation: kindle 0.5s ease-out; }
 .preview { opacity: 0.8; scale: 0.85; }

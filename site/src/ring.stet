@@ -5,6 +5,7 @@ import ./boats { Boat }
 import ./chart { Note }
 import ./concert
 import ./geometry { lily_radius, point_at }
+import ./lookback
 import ./round { Beat, Voice, all_beats }
 import ./session
 import ./song { Move, trouble_between }
@@ -24,6 +25,8 @@ fn legal_move_on(beat: Beat?) -> Move? {
 fn would_fall(petal: Move) -> Bool {
   @preview is some(move) and trouble_between(session.current.song.spacing, petal, move) is not none
 }
+
+fn is_marked(petal: Move) -> Bool { lookback.verdict is some(it) and it.marked.has(petal) }
 
 pub view Ring() {
   <div class="ring" role="group" aria-label="The ring of sixteen beats">
@@ -60,6 +63,7 @@ view Ripples() {
 view Pad(beat: Beat) {
   live placed = session.shown.song.note_at(beat)
   live open = Note.all.filter(note => session.shown.song.conflict(Move { beat, note }) is none)
+  live marked = Note.all.filter(note => is_marked(Move { beat, note }))
   live center = point_at(beat, lily_radius)
 
   <button
@@ -73,7 +77,7 @@ view Pad(beat: Beat) {
     }
     style.left="{@center.x}%"
     style.top="{@center.y}%"
-    aria-label={describe(beat, @placed, @open)}
+    aria-label={describe(beat, @placed, @open, @marked)}
     aria-disabled={not session.can_move}
     on.click={
       session.place(beat)
@@ -90,7 +94,7 @@ view Pad(beat: Beat) {
       if @placed is some(note) {
         <g class="lantern"><Lantern note={note}/></g>
       } else {
-        <Lily beat={beat} open={@open}/>
+        <Lily beat={beat} open={@open} marked={@marked}/>
       }
       if @preview?.beat == beat { <g class="preview"><Lantern note={session.held_note}/></g> }
     </svg>
@@ -105,10 +109,11 @@ fn step_round(from: Beat, key: KeyEvent) {
   Window.focus("beat-{beat + 1}")
 }
 
-fn describe(beat: Beat, placed: Note?, open: [Note]) -> Text {
+fn describe(beat: Beat, placed: Note?, open: [Note], marked: [Note]) -> Text {
   if placed is some(note) { return "Beat {beat + 1}: {note.side.label}'s {note.name}" }
   if open.is_empty() { return "Beat {beat + 1}: a rest" }
-  "Beat {beat + 1}: open to {open.map(note => note.name).join(", ")}"
+  names = open.map(note => if marked.has(note) { "{note.name} (marked)" } else { "{note.name}" })
+  "Beat {beat + 1}: open to {names.join(", ")}"
 }
 
 // Sun's petals climb the left side of a lily, and Moon's climb the right.
@@ -121,7 +126,10 @@ table petal_angle(note: Note) -> Int {
   :la  => 30
 }
 
-view Lily(beat: Beat, open: List<Note>) {
+// A marked petal has this at its tip.
+const star = "M0-16L4.7-6.5L15.2-4.9L7.6 2.5L9.4 12.9L0 8L-9.4 12.9L-7.6 2.5L-15.2-4.9L-4.7-6.5z"
+
+view Lily(beat: Beat, open: List<Note>, marked: List<Note>) {
   <path class="leaf" d="M0-6L8-42A43 43 0 1 1-8-42z" transform="rotate({beat * 120})"/>
   for note in Note.all {
     angle = petal_angle(note)
@@ -130,12 +138,20 @@ view Lily(beat: Beat, open: List<Note>) {
         class="petal {note.side.name}"
         class.held={session.can_move and session.held_note == note}
         class.loose={open.has(note) and would_fall(Move { beat, note })}
+        class.marked={marked.has(note)}
         class.fallen={not open.has(note)}
       >
         <path d="M0-3C-17-17-19-33 0-46C19-33 17-17 0-3z"/>
         <text transform="translate(0 -26) rotate({-angle})">{note.name}</text>
       </g>
     </g>
+  }
+  for note in marked {
+    <path
+      class="star"
+      transform="rotate({petal_angle(note)}) translate(0 -43) scale(0.62)"
+      d={star}
+    />
   }
   if open.is_empty() { <text class="rest">"rest"</text> } else { <circle class="heart" r="5"/> }
 }

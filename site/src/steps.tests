@@ -2,6 +2,7 @@
 // them.
 import random { Rng }
 import test_tabs { BrowserTab, css, open_tab, wait }
+import ./round { all_beats }
 import ./score { Tone }
 import ./speaker { Speaker }
 
@@ -104,6 +105,20 @@ pub fn look_back(tab: BrowserTab) {
 }
 
 pub fn is_looking_back(tab: BrowserTab) -> Bool { tab.is_visible("Earlier") }
+
+// Who can force a win, and whose move it is.
+pub fn verdict(tab: BrowserTab) -> List<Text> {
+  tab.texts(css(".stepper header [role=status] > *"))
+}
+
+// The petals that are marked, each with its beat.
+pub fn marked(tab: BrowserTab) -> Text {
+  all_beats()
+    .flat_map(beat => {
+      tab.texts(css("#beat-{beat + 1} .marked")).map(note => "{note} {beat + 1}")
+    })
+    .join(", ")
+}
 
 // Goes to just before the note that was placed at this step.
 pub fn jump_to(tab: BrowserTab, step: Int) {

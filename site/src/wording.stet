@@ -1,7 +1,26 @@
 // What the page says about the game, in words that need no musical training.
+import ./chart { Note }
+import ./round { beat_count }
 import ./song { Conflict, Move, Trouble }
 
 pub fn name_move(move: Move) -> Text { "“{move.note.name}” on beat {move.beat + 1}" }
+
+// Each note is named once, with all of its beats.
+pub fn name_moves(moves: [Move]) -> Text {
+  Note.all
+    .filter_map(note => {
+      beats = moves.filter(move => move.note == note).map(move => "{move.beat + 1}")
+      some("“{note.name}” on {try name_beats(beats)}")
+    })
+    .join("; ")
+}
+
+fn name_beats(beats: [Text]) -> Text? {
+  last = try beats.last()
+  if beats.size == 1 { return "beat {last}" }
+  if beats.size == beat_count { return "every beat" }
+  "beats {beats[..beats.size - 1].join(", ")} and {last}"
+}
 
 pub table name_trouble(trouble: Trouble) -> Str {
   :taken  => "That beat is taken"
