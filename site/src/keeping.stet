@@ -12,8 +12,16 @@ import ./setup { Setup }
 import ./shelf { Contest, Shelf }
 
 // Both games are in one value, so that neither is ever saved without the other.
-data Saved { rival: Rival?, your_side: Side, game: Text, last: SavedContest? = none, seed: Int = 0 }
-data SavedContest { rival: Rival?, your_side: Side, game: Text }
+data Saved {
+  rival: Rival?,
+  your_side: Side,
+  game: Text,
+  last: SavedContest? = none,
+  seed: Int = 0,
+  copied: Int = 0,
+}
+
+data SavedContest { rival: Rival?, your_side: Side, game: Text, copied: Int = 0 }
 Saved is Json
 
 data Outdated {}
@@ -55,25 +63,31 @@ pub fn ask_others_to_wait() { @flag.set(not @flag.value) }
 fn pack(shelf: Shelf, seed: Int) -> Saved {
   claim unpack(result) == shelf and result.seed == seed
 
-  SavedContest { rival, your_side, game } = pack_contest(shelf.current)
-  Saved { rival, your_side, game, last: shelf.last.map(pack_contest), seed }
+  SavedContest { rival, your_side, game, copied } = pack_contest(shelf.current)
+  Saved { rival, your_side, game, last: shelf.last.map(pack_contest), seed, copied }
 }
 
 fn pack_contest(contest: Contest) -> SavedContest {
-  Contest { setup, game } = contest
-  SavedContest { rival: setup.rival, your_side: setup.your_side, game: notation.write(game) }
+  Contest { setup, game, copied } = contest
+  SavedContest {
+    rival: setup.rival,
+    your_side: setup.your_side,
+    game: notation.write(game),
+    copied,
+  }
 }
 
 fn unpack(found: Saved) -> Shelf {
-  Saved { rival, your_side, game, last, .. } = found
-  current = unpack_contest(SavedContest { rival, your_side, game }) else Contest(Setup {})
+  Saved { rival, your_side, game, last, copied, .. } = found
+  current = unpack_contest(SavedContest { rival, your_side, game, copied }) else Contest(Setup {})
   Shelf(current, if last is some(it) { unpack_contest(it) } else { none })
 }
 
 fn unpack_contest(found: SavedContest) -> Contest? {
   game = try notation.read(found.game)
   setup = Setup { rival: found.rival, your_side: found.your_side, spacing: game.song.spacing }
-  Contest { setup, game }
+  if not (0 <= found.copied <= game.song.moves.size) { return none }
+  Contest { setup, game, copied: found.copied }
 }
 
 pub fn link_to(game: Game) -> Text {

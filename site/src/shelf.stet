@@ -1,19 +1,29 @@
 // The two games that are kept: the one that's being played, and the last one that was replaced.
-import ./game { Game }
+import ./game { Game, side_of_turn }
 import ./setup { Setup }
 
-// A game, and who is playing it.
-pub data Contest { setup: Setup, game: Game } where setup.spacing == game.song.spacing
+// A game, and who is playing it. Its first `copied` notes came from another game, by Try from here.
+pub data Contest { setup: Setup, game: Game, copied: Size = 0 }
+  where setup.spacing == game.song.spacing and copied <= game.song.moves.size
 
 pub fn Contest.new(setup: Setup) -> Contest { Contest { setup, game: Game(setup.spacing) } }
 
-// Whether a person has placed any of its notes.
-pub fn Contest.is_worth_keeping(self) -> Bool {
-  // Only a rival who plays Sun can place a note before anyone else has.
-  spec rival_opens = @setup.rival is not none and @setup.your_side == :moon
-  claim result == (@game.song.moves.size >= if rival_opens { 2 } else { 1 })
+// Another try at this game, from just after its first `count` notes.
+pub fn Contest.tried_from(self, count: Size) -> Contest {
+  require count <= @game.song.moves.size
+  claim result.setup == @setup and result.game.song.moves == @game.song.moves[..count]
+  claim result.copied == count and not result.is_worth_keeping()
 
-  @game.song.moves.any(move => @setup.rival_on(move.note.side) is none)
+  Contest { setup: @setup, game: @game.as_of(count), copied: count }
+}
+
+// Whether a person has placed any of its notes. Those that were copied don't count.
+pub fn Contest.is_worth_keeping(self) -> Bool {
+  // Only a rival whose turn it was at the start can place a note before anyone else has.
+  spec rival_opens = @setup.rival is not none and @setup.your_side != side_of_turn(@copied)
+  claim result == (@game.song.moves.size - @copied >= if rival_opens { 2 } else { 1 })
+
+  @game.song.moves[@copied..].any(move => @setup.rival_on(move.note.side) is none)
 }
 
 pub type Shelf { pub readonly current: Contest, pub readonly last: Contest? }
@@ -30,14 +40,26 @@ pub fn Shelf.continued(self, game: Game) -> Shelf {
   claim result.current.game == game and result.current.setup == @current.setup
   claim result.last == @last
 
-  Shelf { ..self, current: Contest { ..@current, game } }
+  // A copied note that's been taken back is gone, so one that's placed there is the player's own.
+  claim result.current.copied == min(@current.copied, game.song.moves.size)
+
+  copied = min(@current.copied, game.song.moves.size)
+  Shelf { ..self, current: Contest { ..@current, game, copied } }
+}
+
+// A new game or a try takes the current game's place.
+pub fn Shelf.after_starting(self, take next: Contest) -> Shelf {
+  claim result.current == next
+  claim result.last == if @current.is_worth_keeping() { some(@current) } else { @last }
+
+  Shelf(next, if @current.is_worth_keeping() { @current } else { @last })
 }
 
 pub fn Shelf.after_new_game(self, setup: Setup) -> Shelf {
   claim result.current.setup == setup and result.current.game.song.moves.is_empty()
   claim result.last == if @current.is_worth_keeping() { some(@current) } else { @last }
 
-  Shelf(Contest(setup), if @current.is_worth_keeping() { @current } else { @last })
+  @after_starting(Contest(setup))
 }
 
 pub fn Shelf.after_last_game(self) -> Shelf {
@@ -58,4 +80,24 @@ pub proof fn can_be_brought_back(before: Shelf, first: Setup, second: Setup) {
   spec once = before.after_new_game(first)
   claim once.after_last_game().current == before.current
   claim once.after_new_game(second).after_last_game().current == before.current
+}
+
+// Nor does a try. While no person has added to it, whatever a rival has, the game that it replaced
+// outlasts a new game, and Last game brings that back without keeping the try.
+pub proof fn untouched_try_displaces_nothing(
+  before: Shelf,
+  source: Contest,
+  count: Size,
+  now: Game,
+  setup: Setup,
+) {
+  require before.current.is_worth_keeping() and count <= source.game.song.moves.size
+  require now.song.spacing == source.setup.spacing
+  require every at, move in now.song.moves {
+    at < count or source.setup.rival_on(move.note.side) is not none
+  }
+
+  spec trying = before.after_starting(source.tried_from(count)).continued(now)
+  claim trying.after_last_game().current == before.current and trying.after_last_game().last is none
+  claim trying.after_new_game(setup).after_last_game().current == before.current
 }

@@ -1,0 +1,29 @@
+import ./sample_games { written }
+
+const finished = Contest {
+  setup: Setup { rival: none },
+  game: written("calm-a3h2e5j4o3l6n1c6i3b4g3p2"),
+}
+
+fn trying(count: Size, rival: Bool = false) -> Shelf {
+  source = if rival { Contest { ..finished, setup: Setup { rival: :heron } } } else { finished }
+  Shelf(source, none).after_starting(source.tried_from(count))
+}
+
+fn is_kept_after(take shelf: Shelf, steps: [Size]) -> Bool {
+  for step in steps { shelf = shelf.continued(finished.game.as_of(step)) }
+  shelf.current.is_worth_keeping()
+}
+
+test "a try is worth keeping just while it holds a note that a person placed" {
+  expect not is_kept_after(trying(6), []) and is_kept_after(trying(6), [7])
+  expect not is_kept_after(trying(6), [7, 6]) and not is_kept_after(trying(6), [5])
+
+  // The same note counts once it has been taken back and placed again.
+  expect is_kept_after(trying(6), [5, 6])
+}
+
+test "a rival's answer to a try doesn't make it worth keeping, but yours does" {
+  expect not is_kept_after(trying(3, rival: true), [4])
+    and is_kept_after(trying(3, rival: true), [4, 5])
+}
