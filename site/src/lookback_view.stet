@@ -32,6 +32,14 @@ pub view Stepper(look: Look) {
       <button class="small" aria-disabled={look.step == last_step} on.click={lookback.later()}>
         "Later"
       </button>
+      if look.step < last_step {
+        <button
+          class="small primary"
+          on.click={session.start_try(look.contest.tried_from(look.step))}
+        >
+          "Try from here"
+        </button>
+      }
       if session.can_bring_back {
         <button class="small" on.click={session.bring_back()}>"Last game"</button>
       }

@@ -114,6 +114,12 @@ pub fn start(chosen: Setup) {
   switch_to(keeping.shelf.after_new_game(chosen))
 }
 
+// So does a try.
+pub fn start_try(take next: Contest) {
+  keeping.catch_up()
+  switch_to(keeping.shelf.after_starting(next))
+}
+
 pub fn play_again() {
   switch_to(keeping.shelf.after_new_game(@setup.for_rematch()))
 }
