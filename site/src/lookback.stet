@@ -28,6 +28,8 @@ pub live verdict: Verdict? = if @review is some(it) and @look is some(now) {
 }
 
 pub fn open(contest: Contest) {
+  claim never uses Storage
+
   concert.hush()
   @look = Look { contest, step: contest.game.song.moves.size }
   @review = none
@@ -62,16 +64,22 @@ pub fn close() {
 }
 
 pub fn go_to(step: Size) {
+  claim never uses Storage
+
   concert.hush()
   @look = @look.map(it => Look { ..it, step })
   @has_stepped = true
 }
 
 pub fn earlier() {
+  claim never uses Storage
+
   if @look?.step is some(step) and step > 0 { go_to(step - 1) }
 }
 
 pub fn later() {
+  claim never uses Storage
+
   Look { contest, step } = @look else return
   move = contest.game.song.moves.get(step) else return
   go_to(step + 1)
@@ -79,6 +87,8 @@ pub fn later() {
 }
 
 pub fn leave() {
+  claim never uses Storage
+
   concert.hush()
   close()
   Window.focus("look-back")

@@ -3,8 +3,9 @@ import random
 import test_tabs { BrowserTab, css, open_tab, wait }
 import ./speaker { Speaker }
 import ./steps {
-  SilentSpeaker, begin, begin_any, finish, pick, lanterns, long_game, long_game_link,
-  long_game_tune, look_at, open_for_two, play, put, put_anywhere, said, tune,
+  SilentSpeaker, begin, begin_any, finish, is_looking_back, jump_to, look_back, marked,
+  open_finished, pick, lanterns, long_game, long_game_link, long_game_tune, look_at, open_for_two,
+  play, put, put_anywhere, said, tune,
 }
 
 with test_tabs, Speaker = SilentSpeaker {}
@@ -193,4 +194,51 @@ test "a shared round sings on while another tab plays, and leaving it disturbs n
   expect guest.is_visible("Stop") and tune(guest) == long_game_tune
   guest.click("Play your own")
   expect lanterns(guest) == ["mi"] and said(other)[0] == "Those two clash"
+}
+
+test "an Undo in another tab ends a look back at your own game, but not at a shared round" {
+  (a, b, c) = (open_finished(), open_tab("/"), open_tab(long_game_link))
+  for tab in [a, c] { look_back(tab) }
+  expect lanterns(a).size == 6 and lanterns(b).size == 12 and not is_looking_back(b)
+  b.click("Undo")
+  expect not is_looking_back(a) and lanterns(a).size == 11 and not a.is_visible("Look back")
+  expect lanterns(c).size == 6 and marked(c) == "do 2, do 3"
+
+  // The look doesn't come back with the same last note.
+  put(b, "re", 16)
+  expect tune(a) == long_game_tune and not is_looking_back(a) and a.is_visible("Look back")
+}
+
+test "a change of game in another tab ends a look back, even one that's still being worked out" {
+  (a, b) = (open_finished(), open_tab("/"))
+  change = each("Play again", "Try from here")
+  if change == "Try from here" { look_back(b) }
+  a.click("Look back")
+  if each(true, false) { wait(1s) }
+  b.click(change)
+  wait(1s)
+  expect not is_looking_back(a) and look_at(a) == look_at(b) and marked(a) == ""
+  expect lanterns(a).size == if change == "Try from here" { 6 } else { 0 }
+}
+
+test "a try in a tab that has missed a save keeps the newest game" {
+  tab = open_finished()
+  if each(true, false) { tab.visit(long_game_link) }
+  tab.click("Look back")
+  jump_to(tab, 2)
+  miss_a_save(tab, `{"your_side":"sun","game":"choppy-c3e2g1"}`)
+  tab.click("Try from here")
+  expect tune(tab) == "mi - - - - - - re - - - - - - - -"
+  tab.click("Last game")
+  expect tune(tab) == "- - mi - re - do - - - - - - - - -"
+}
+
+test "Last game ends a look back in a tab that has missed a save, and only brings it up to date" {
+  tab = open_finished()
+  tab.click("Play again")
+  put(tab, "do", 1)
+  for button in ["Last game", "Look back"] { tab.click(button) }
+  miss_a_save(tab, `{"your_side":"sun","game":"choppy-c3e2g1"}`)
+  tab.click("Last game")
+  expect not is_looking_back(tab) and tune(tab) == "- - mi - re - do - - - - - - - - -"
 }
