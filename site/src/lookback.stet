@@ -35,6 +35,9 @@ pub fn open(contest: Contest) {
   @review = none
   @has_stepped = false
   work_out(contest.game)
+
+  // On a phone, the button may have been below the ring and out of sight.
+  Window.scroll("html", 0, 0)
 }
 
 action work_out(finished: Game) {

@@ -1,7 +1,9 @@
-// Page tests of a phone that's held sideways.
+// Page tests of a phone's layout, mostly when it's held sideways.
 import test_tabs { BoundingBox, BrowserTab, css, open_blank_tab, wait }
 import ./speaker { Speaker }
-import ./steps { SilentSpeaker, begin, long_game_link, open_for_two, put, said, skip_to }
+import ./steps {
+  SilentSpeaker, begin, long_game_link, look_back, open_for_two, put, said, skip_to, verdict,
+}
 
 with test_tabs, Speaker = SilentSpeaker {}
 
@@ -76,4 +78,40 @@ test "on any sideways phone, the game is in view whatever is being said" {
   wait(1s)
   expect said(tab)[0] == "Loon whispers"
   expect_game_in_view(tab, "sun", width, height)
+}
+
+// The ring, who can force a win, Earlier and Later are on the screen, and none covers another.
+fn expect_look_in_view(tab: BrowserTab, width: Int, height: Int) {
+  screen = BoundingBox { x: 0.0, y: 0.0, width: F64(width), height: F64(height) }
+  lilies = tab.bounding_boxes(css(".pad"))
+  parts = [css(".ring"), css(".stepper h2"), "Earlier", "Later"].map(it => tab.bounding_box(it))
+  expect lilies.size == 16 and lilies.all(lily => lily.width >= 44.0)
+  for box in lilies + parts[..] + [tab.bounding_box(css("h1"))] { expect is_within(box, screen) }
+  for i, part in parts { expect not parts[..i].any(other => other.overlaps(part)) }
+  expect not tab.overflows_horizontally(css("html, .stepper, .note-list"))
+}
+
+test "either way up, a phone shows the ring, who can force a win, Earlier and Later" {
+  set_time_limit(120s)
+  (width, height) = each((375, 667), (667, 375))
+  tab = open_blank_tab()
+  if each(true, false) { tab.add_touch_screen() }
+  tab.visit("/")
+  tab.resize(width, height)
+
+  // This gives it a Last game button too.
+  begin(tab, ["A friend", "Breezy"])
+  put(tab, "mi", 1)
+  begin(tab, ["Calm"])
+  skip_to(tab, "calm", "a3h2e5j4o3l6n1c6i3b4g3p2")
+  tab.scroll_by(css("main"), 0.0, 150.0)
+  look_back(tab)
+  expect verdict(tab)[0] == "Sun can force a win" and tab.is_visible("Last game")
+  expect_look_in_view(tab, width, height)
+  later = tab.bounding_box("Later")
+  for (button, presses) in [("Earlier", 6), ("Later", 1), ("Later", 11)] {
+    for _ in 0..presses { tab.click(button) }
+    expect_look_in_view(tab, width, height)
+    expect tab.bounding_box("Later") == later
+  }
 }
