@@ -28,7 +28,7 @@ async function pressEach({ keys, held }) {
 
 const steps = ["ArrowLeft", "ArrowRight", "Home", "End"]
 const shortcuts = [..."123lhum"]
-const keys = [...steps, ...shortcuts, "ArrowUp", "ArrowDown", "PageUp", "PageDown", "r"]
+const keys = [...steps, ...shortcuts, "ArrowUp", "ArrowDown", "PageUp", "PageDown", "r", "Escape"]
 
 test("the page takes its own keys when they're pressed alone", async () => {
   const found = await browser.visit("/", pressEach, { keys, held: {} })

@@ -112,6 +112,17 @@ test "the help opens and closes" {
   expect tab.count(css("dialog")) == 0
 }
 
+test "the help explains looking back, and its key" {
+  tab = open_tab("/")
+  tab.click("How to play")
+  for words in ["Look back", "Earlier and Later", "slip", "turning point", "Try from here"] {
+    expect tab.has_text(css("dialog"), words)
+  }
+
+  tab.click("Playing by keyboard")
+  expect tab.is_visible("Stop looking back")
+}
+
 test "a note that fits nowhere is swapped for one that does" {
   tab = open_for_two()
   for beat in [1, 5, 9] {

@@ -25,10 +25,18 @@ pub view Help(on.close) {
       </li>
     </ol>
     <p>"Press any square of the chart to hear it."</p>
+    <p>
+      <b>"Look back "</b>
+      "when a game is over, to find the note that lost it. Step with Earlier and Later, or press a note in the list. "
+      "Each step says who can force a win, and stars the petals that keep it. "
+      "A slip is a note that gave such a win away, and the last slip is the turning point. "
+      "Try from here plays on from that step, and Done returns to the finished game."
+    </p>
     <details>
       <summary>"Playing by keyboard"</summary>
       <p>"Tab to the ring, go round it with ← and →, and press Enter to place your note."</p>
-      <shortcuts.Sheet commands={commands.commands}/>
+      <p>"To look back, Tab to its buttons and its list of notes, and press Enter."</p>
+      <shortcuts.Sheet commands={commands.commands + commands.while_looking_back}/>
     </details>
     <footer><button class="primary" on.click={on.close()}>"To the lake"</button></footer>
   </Dialog>

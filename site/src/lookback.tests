@@ -120,3 +120,19 @@ test "leaving a look at a shared round goes back to that round" {
   expect said(tab)[0] == "A round for you" and tune(tab) == long_game_tune
   expect tab.address() == long_game_link and tab.stored_keys(:local).is_empty()
 }
+
+test "it all works by keyboard" {
+  tab = open_finished()
+  tab.press_in("Look back", "enter")
+  wait(1s)
+  for key in ["tab", "tab", "enter", "enter"] { tab.press(key) }
+  expect tab.is_focused("Earlier") and lanterns(tab).size == 4
+  for key in ["tab", "space", "l"] { tab.press(key) }
+  expect tab.is_focused("Later") and lanterns(tab).size == 5 and tab.is_visible("Stop")
+  for key in ["tab", "tab", "tab", "enter", "alt+escape"] { tab.press(key) }
+  expect tab.is_focused("re 8") and lanterns(tab) == ["mi"]
+  for key in ["shift+tab", "shift+tab", "enter"] { tab.press(key) }
+  expect said(tab)[0] == "Moon's turn" and lanterns(tab) == ["mi"]
+  tab.press("l")
+  expect tab.is_visible("Stop")
+}
