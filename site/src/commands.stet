@@ -16,14 +16,13 @@ pub const commands: List<Command<Action>> = [
   Command { id: Action.mute, label: "Mute or unmute", keys: "m" },
 ]
 
-pub const while_looking_back: List<Command<Action>> = [
-  Command { id: Action.done, label: "Stop looking back", keys: "escape" },
-]
+pub const while_looking_back: List<Command<Action>> =
+  commands + [Command { id: Action.done, label: "Stop looking back", keys: "escape" }]
 
 var listener = Listener()
 
 pub fn press(key: KeyEvent) {
-  available = if lookback.is_open { commands + while_looking_back } else { commands }
+  available = if lookback.is_open { while_looking_back } else { commands }
   command = @listener.press(key, available) else return
   if key.repeat { return }
   match command {

@@ -36,7 +36,7 @@ pub view Help(on.close) {
       <summary>"Playing by keyboard"</summary>
       <p>"Tab to the ring, go round it with ← and →, and press Enter to place your note."</p>
       <p>"To look back, Tab to its buttons and its list of notes, and press Enter."</p>
-      <shortcuts.Sheet commands={commands.commands + commands.while_looking_back}/>
+      <shortcuts.Sheet commands={commands.while_looking_back}/>
     </details>
     <footer><button class="primary" on.click={on.close()}>"To the lake"</button></footer>
   </Dialog>
