@@ -1,4 +1,6 @@
 path { fill: none; stroke-linecap: round; }
-.thread { stroke: #b9c6ff1f; stroke-width: 0.16; transition: stroke 0.25s, stroke-width 0.25s; }
-.lit { stroke: #f4ecffa0; stroke-width: 0.28; }
-.snag { stroke: var(--wrong); stroke-width: 0.7; stroke-dasharray: 1.2 1.3; }
+
+/* A thread is as many pixels wide on a phone's small ring as on a large one. */
+.thread { stroke: #b9c6ff99; stroke-width: 1.2px; vector-effect: non-scaling-stroke; transition: stroke 0.25s, stroke-width 0.25s; }
+.lit { stroke: #fff; stroke-width: 2.8px; }
+.snag { stroke: var(--wrong); stroke-width: 0.9; stroke-dasharray: 1.2 1.5; }

@@ -1,0 +1,41 @@
+#!/usr/bin/env node
+// Checks that the built page's threads can be seen. A page test can't read a computed style.
+import assert from "node:assert/strict"
+import { after, test } from "node:test"
+import { launch } from "./support/chromium.mjs"
+
+const browser = await launch(process.env.SITE)
+after(() => browser.close())
+
+// This runs in the page. It gives a thread's width in pixels, and its least contrast with the
+// colors of the water that lie under the ring.
+async function measure({ selector }) {
+  for (let tries = 0; tries < 2000 && !document.querySelector(".lit"); tries++) {
+    await new Promise((resolve) => setTimeout(resolve, 10))
+  }
+
+  await new Promise((resolve) => setTimeout(resolve, 500))
+  const colors = (text) => text.match(/rgba?\(.*?\)/g).map((it) => it.match(/[\d.]+/g).map(Number))
+  const linear = (level) => ((level / 255 + 0.055) / 1.055) ** 2.4
+  const light = ([r, g, b]) => 0.2126 * linear(r) + 0.7152 * linear(g) + 0.0722 * linear(b) + 0.05
+
+  const thread = document.querySelector(selector)
+  const style = getComputedStyle(thread)
+  const [ink] = colors(style.stroke)
+  const alpha = ink[3] ?? 1
+  const [, ...waters] = colors(getComputedStyle(document.querySelector(".water")).backgroundImage)
+  const over = (water) => water.map((level, i) => level + alpha * (ink[i] - level))
+  const scale = style.vectorEffect === "non-scaling-stroke" ? 1 : thread.getScreenCTM().a
+  return {
+    width: parseFloat(style.strokeWidth) * scale,
+    contrast: Math.min(...waters.map((water) => light(over(water)) / light(water))),
+  }
+}
+
+test("an unlit thread is plain to see, and a lit one stands out from it", async () => {
+  const round = "/?round=calm-a3h2e5j4o3l6n1c6i3b4g3p2"
+  const unlit = await browser.visit(round, measure, { selector: ".thread:not(.lit)" })
+  const lit = await browser.visit(round, measure, { selector: ".lit" })
+  assert(unlit.width >= 1 && unlit.contrast >= 3, JSON.stringify(unlit))
+  assert(lit.width >= 2 * unlit.width && lit.contrast >= 2 * unlit.contrast, JSON.stringify(lit))
+})
