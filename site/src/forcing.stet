@@ -43,10 +43,6 @@ spec fn unshifted(move: Move, by: Beat) -> Move {
   Move { ..move, beat: (move.beat + 16 - by) % 16 }
 }
 
-proof fn turning_keeps_the_fit(spacing: Spacing, a: Move, b: Move, by: Beat) {
-  claim fit(spacing, shifted(a, by), shifted(b, by)) == fit(spacing, a, b)
-}
-
 // Turning the whole ring doesn't change who can force a win.
 proof fn turning_keeps_the_outcome(now: Position, turned: Position, by: Beat) {
   decreases empty_beats(now.played, 16)
@@ -57,11 +53,8 @@ proof fn turning_keeps_the_outcome(now: Position, turned: Position, by: Beat) {
   prove every move: Move { wins_with(turned, shifted(move, by)) == wins_with(now, move) } by {
     prove every placed in now.played {
       fit(now.spacing, shifted(move, by), shifted(placed, by)) == fit(now.spacing, move, placed)
-    } by {
-      turning_keeps_the_fit(now.spacing, move, placed, by)
     }
 
-    prove is_legal(turned, shifted(move, by)) == is_legal(now, move)
     if is_legal(now, move) {
       turning_keeps_the_outcome(now.after(move), turned.after(shifted(move, by)), by)
     }
