@@ -6,7 +6,7 @@ It's written in Stet, whose pages are experimental. It has only been tried in Ch
 
     stet run --watch     # serves it at http://127.0.0.1:8080, with Node 22.15 or later
     stet test            # runs the tests, some of which need Chromium
-    stet test --scripts  # also tests the built page's sound, workers, keys and Share, with `chromium` or CHROME_PATH
+    stet test --scripts  # also tests the built page's sound, workers, keys, threads and Share, with `chromium` or CHROME_PATH
     stet prove           # proves the claims
     stet release         # writes the site to site/dist
 
@@ -14,7 +14,7 @@ It's written in Stet, whose pages are experimental. It has only been tried in Ch
 
 Choose one of your notes, and press a lily. **Each petal is a note that still fits there,** so you needn't know any music: knock off the other side's petals, and keep your own. Point at a lily to see which would fall. A refused note costs no turn.
 
-**New game** offers three rivals or a friend on the same screen, either side, and three spacings of the voices. **Listen** sings the round so far, and any square of the chart can be pressed to hear it. **Share** copies a link to a finished round. **How to play** lists the keys, and holding a shortcut doesn't repeat it.
+**New game** offers three rivals or a friend on the same screen, either side, and three spacings of the voices. **Listen** sings the round so far, and any square of the chart can be pressed to hear it. **Share** copies a link to a finished round. **Look back** finds the note that lost it, and lets you try again from there. **How to play** lists the keys, and holding a shortcut doesn't repeat it.
 
 ## The rules
 
@@ -78,10 +78,18 @@ The third voice sings an octave lower. The chart judges only the notes that are 
 
 **Keeping games**
 
-- A new game keeps the one that it replaces exactly when a person has placed a note in it. Otherwise the kept game stays. A move or an Undo leaves it alone.
+- A new game or a try keeps the one that it replaces exactly when a person has placed a note in it. Otherwise the kept game stays. A move or an Undo leaves it alone.
+- A try has the same rival, side and water, and just the notes up to its step. Those don't count as placed by a person, and one that's undone stops being a copy. So a try that no person has added to never displaces the kept game, whatever a rival has added.
 - Last game gives back the kept game, with its moves, rival, side and water, and keeps the replaced one by the same rule. So a game that a person has played in can be brought back after one new game, or after two with no play in between.
-- Both games read back the same from the record that's saved.
+- Both games read back the same from the record that's saved, with their counts of copied notes.
 - The setup for playing again has the same rival and water, and the other side exactly when there's a rival.
+
+**Looking back**
+
+- A verdict marks exactly the legal notes after which the side to move can still force a win, and names the one side that can. The claims take the meaning of that from forcing.stet, which follows every line to the end of the game.
+- A side that can force a win, and plays only marked notes, has one on each of its turns and wins against any replies. Any other note lets the other side force a win.
+- The slips are exactly the notes whose side could force a win before them and can't after, and the turning point is the last. It's the loser's note, and the winner could force a win at every step after it. With no slip, the winner could from the start.
+- The compiler checks that opening, stepping, jumping and leaving never touch the browser's storage. That Hint, Undo and the lilies do nothing meanwhile is only tested.
 
 **The scores**
 
@@ -101,9 +109,9 @@ The third voice sings an octave lower. The chart judges only the notes that are 
 
 **Where the proofs stop**
 
-- They cover the rules' files, and end at a game, a move, a text, a record to save or a list of tones. That the page passes them the right game, side and rival, and shows and plays their answers, is only tested.
+- They cover the rules' files, and end at a game, a move, a verdict, a text, a record to save or a list of tones. That the page passes them the right game, step, side and rival, and shows and plays their answers, is only tested.
 - They take the tables of the notes' semitones and the voices' entries as given. Which voice sings a refused leap, the third voice's octave, and how long a new note or a clash is held are only tested.
-- Playing, taking back, finding the winner, writing a game, reading any text, making those three scores and choosing a move always end, and never panic. That leaves out running out of memory, or of stack in a rival's search, which is four calls deep. A panic in the rest of the page isn't ruled out.
+- Playing, taking back, finding the winner, writing a game, reading any text, making those three scores, choosing a move and finding the notes to mark always end, and never panic. That leaves out running out of memory, or of stack in a search, which is four calls deep for a rival and sixteen for a verdict. A panic in the rest of the page isn't ruled out.
 - `stet prove` says that five claims assume that `Spacing.beat_at` returns. It could only overflow at a tick near the least Int, and no score has a negative tick.
 
 ## What's only tested
@@ -111,8 +119,11 @@ The third voice sings an octave lower. The chart judges only the notes that are 
 - That Duckling is no better than the best of three random moves, that Heron settles a tie either way, and that each rival usually beats the one before it.
 - That the rival who answers is the one that was chosen, and that hints are Loon's.
 - That tabs follow each other, that one which has missed a save can't lose it, and that they all give the rival's same answer, once. The compiler checks that a game is saved only by the function that looks for a newer save. A browser has no lock on its storage, so if a press in one tab comes within a few milliseconds of another tab's save, one of the two changes may be lost.
-- That a shared round is never kept, and that saves from before Last game still open.
+- That a shared round is never kept, and that saves from before Last game or Try from here still open.
 - The layout of a sideways phone, at five sizes from 640 by 360 to 956 by 440. A window that's under 360 pixels high keeps its lilies 44 wide, and may need scrolling.
+- That Look back opens at the turning point, shows and sings the right step, and ends when it should, and its layout at 375 by 667 and 667 by 375.
+- That Look back takes presses while it works, and is done in ten seconds, with or without a worker (test/looking.mjs). The slowest games took about half a second where this was written. If the worker is silent, that's three seconds more. Without one, a press may wait for one step's search.
+- The width and contrast of the threads (test/threads.mjs).
 - That keys with Alt, Ctrl or Meta are left alone (test/keys.mjs), and that Share shows the whole link if the clipboard is refused (test/sharing.mjs).
 - That answers and hints still come if the browser's worker is missing, or is silent for three seconds (test/thinking.mjs).
 - All that the page says, draws and sends to the speaker, and its Undo button, keys, storage and links. So are the scores for a chosen note and for a square of the chart.
@@ -121,18 +132,19 @@ The third voice sings an octave lower. The chart judges only the notes that are 
 
 ## What's checked at run time
 
-- A saved or linked game is played again move by move, and dropped if it breaks a rule. A link also has to hold a finished game.
+- A saved or linked game is played again move by move, and dropped if it breaks a rule, or has more copied notes than notes. A link also has to hold a finished game.
 - A saved last game is dropped if no person has placed a note in it.
+- Before Look back shows any verdict, it checks that it has one for each step of this very game.
 - If the page ever tried the other side's note, that press would end in a panic, and leave the game as it was.
 
 ## The code
 
 | In site/src | Files |
 |-|-|
-| Rules, with no vars or views | chart, round, song, game, rival, score, setup, shelf, notation |
-| The model for the rivals' claims, which never runs | position |
+| Rules, with no vars or views | chart, round, song, game, rival, score, setup, shelf, notation, petals, solver, review |
+| The models for the rivals' and the verdicts' claims, which never run | position, forcing |
 | Sound | timbre, choir, speaker |
-| State | session, concert, keeping, commands |
+| State | session, lookback, concert, keeping, commands, background |
 | What's shown | app, and the rest |
 
 The page uses Stet's look, icons, dialog, toasts, tooltips, shortcuts and list_keys. It leaves out two parts that might have fitted:
