@@ -28,6 +28,14 @@ Choose one of your notes, and press a lily. **Each petal is a note that still fi
 
 The third voice sings an octave lower. The chart judges only the notes that are sung, so a fading echo may sound a step away from the next note.
 
+**Changing the water**
+
+- The game's water is named beside Listen. On a person's turn in an unfinished game, the name opens a menu that offers the other two. Choosing the water that it's already on does nothing.
+- The game goes on there with the same notes, rival, side and turn. The change drops any refusal or hint, and falls silent. If the side to move has no note there, it loses, and the round is sung.
+- **A water on which two of the placed notes would clash is refused,** since every note has to fit every other, and a change never removes one. The page names, marks and plays the pair as that water would have it, and the game stays as it was. If several pairs clash, it's one with the first note that couldn't have been placed there.
+- It's still the same game. A change doesn't count as a note placed by a person, and never changes the last game. Undo takes back notes, and leaves the water alone.
+- Reloads, Play again, Last game, Share and Look back take the game as if it had been on its latest water from the start.
+
 **Keeping games**
 
 - The game is kept across reloads. Play again and New game don't ask first. The game that they replace is kept too, with its rival, side and water.
@@ -50,8 +58,8 @@ The third voice sings an octave lower. The chart judges only the notes that are 
 
 **Tabs**
 
-- Tabs share one game and one last game. After a move, Undo or change of game in one, the others show it, drop any refusal or hint, and fall silent. A tab that shows a shared round goes on showing it.
-- No tab saves an older game over a newer one. If a tab has missed a change, as a frozen one may, a move, Undo, Play again or Last game there only brings it up to date. New game replaces the newest game, and keeps that one.
+- Tabs share one game and one last game. After a move, Undo, or change of game or water in one, the others show it, drop any refusal or hint, and fall silent. A tab that shows a shared round goes on showing it.
+- No tab saves an older game over a newer one. If a tab has missed a change, as a frozen one may, a move, Undo, Play again, Last game or any choice of water there only brings it up to date. New game replaces the newest game, and keeps that one.
 - A rival answers each turn once, the same in every tab, even if the tab that you moved in is closed. That tab sings the answer, and while you listen there, the rival waits. If it's gone, another tab answers about a second later than it would have.
 - If the browser won't save, the page says so and plays on. That tab then stops following the others, and never erases what they save.
 
