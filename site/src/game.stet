@@ -80,3 +80,18 @@ pub fn Game.as_of(self, count: Size) -> Game {
   earlier.song.keep_first(count)
   earlier
 }
+
+// The game as if it had been on this water from the start. Fails with a Conflict if it couldn't
+// have been.
+pub fn Game.on_water(self, spacing: Spacing) -> Game {
+  claim never panics
+  claim terminates
+  claim succeeds == @song.suits(spacing)
+  claim if succeeds {
+    result.song.spacing == spacing and result.song.moves == @song.moves
+  }
+
+  claim if fails Conflict(conflict) { @song.would_clash(spacing, conflict) }
+
+  Game { song: @song.on_water(spacing) }
+}

@@ -1,6 +1,6 @@
 import ./chart { Note }
 import ./round { Voice }
-import ./sample_games { game_from }
+import ./sample_games { game_from, named, written }
 
 // Judges a tune by singing it through twice. It shares no code with the chart.
 fn sounds_right(spacing: Spacing, moves: [Move]) -> Bool {
@@ -49,4 +49,36 @@ test "taking back a move takes back the reply too" {
   game.take_back(:moon)
   game.take_back(:moon)
   expect game == game_from(:calm, [1])
+}
+
+test "the water can be changed just when the round still sounds right there" (
+  from: Spacing,
+  to: Spacing,
+  picks: List<u8>,
+) {
+  game = game_from(from, picks)
+  moved = game.on_water(to) catch conflict {
+    pair = [conflict.tried, conflict.placed]
+    expect pair.all(move => game.song.moves.has(move)) and not sounds_right(to, pair)
+    return
+  }
+
+  expect moved.song.spacing == to and moved.song.moves == game.song.moves
+  expect sounds_right(to, game.song.moves)
+}
+
+test "a water is refused for the first note that couldn't have been placed there" {
+  (text, water, pair) = each(
+    ("calm-a3c2", Spacing.breezy, "re 3, mi 1"),
+    ("calm-o3b4", Spacing.choppy, "fa 2, mi 15"),
+    ("choppy-a3e2", Spacing.calm, "re 5, mi 1"),
+    ("calm-a3j6l5c2", Spacing.breezy, "sol 12, la 10"),
+  )
+
+  _ = written(text).on_water(water) catch conflict {
+    expect conflict.trouble == :clash and named([conflict.tried, conflict.placed]) == pair
+    return
+  }
+
+  panic("the water wasn't refused")
 }

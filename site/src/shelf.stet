@@ -1,6 +1,8 @@
 // The two games that are kept: the one that's being played, and the last one that was replaced.
 import ./game { Game, side_of_turn }
+import ./round { Spacing }
 import ./setup { Setup }
+import ./song { Conflict }
 
 // A game, and who is playing it. Its first `copied` notes came from another game, by Try from here.
 pub data Contest { setup: Setup, game: Game, copied: Size = 0 }
@@ -45,6 +47,29 @@ pub fn Shelf.continued(self, game: Game) -> Shelf {
 
   copied = min(@current.copied, game.song.moves.size)
   Shelf { ..self, current: Contest { ..@current, game, copied } }
+}
+
+// The current game goes on, on other water. Fails with a Conflict if its notes would clash there.
+pub fn Shelf.after_changing_water(self, spacing: Spacing) -> Shelf {
+  claim succeeds == @current.game.song.suits(spacing)
+  claim if fails Conflict(conflict) { @current.game.song.would_clash(spacing, conflict) }
+  claim if succeeds { result.current.setup == Setup { ..@current.setup, spacing } }
+
+  // Nobody loses a note, a turn or their last game.
+  claim if succeeds {
+    result.current.game.song.moves == @current.game.song.moves
+      and result.current.game.turn() == @current.game.turn()
+      and result.last == @last
+  }
+
+  // It doesn't count as a person's note, so it can't make this game displace the last one later.
+  claim if succeeds {
+    result.current.copied == @current.copied
+      and result.current.is_worth_keeping() == @current.is_worth_keeping()
+  }
+
+  (setup, game) = (Setup { ..@current.setup, spacing }, @current.game.on_water(spacing))
+  Shelf { ..self, current: Contest { ..@current, setup, game } }
 }
 
 // A new game or a try takes the current game's place.

@@ -27,3 +27,10 @@ test "a rival's answer to a try doesn't make it worth keeping, but yours does" {
   expect not is_kept_after(trying(3, rival: true), [4])
     and is_kept_after(trying(3, rival: true), [4, 5])
 }
+
+test "a change of water keeps the last game, and doesn't make a try worth keeping" {
+  changed = trying(3, rival: true).after_changing_water(:breezy)
+  expect changed.current.game == written("breezy-a3h2e5") and changed.current.copied == 3
+  expect changed.current.setup == Setup { rival: :heron, spacing: :breezy }
+  expect changed.last?.game == finished.game and not changed.current.is_worth_keeping()
+}

@@ -104,6 +104,33 @@ pub fn Song.add(edit self, move: Move) {
 
 pub fn Song.keep_first(edit self, count: Size) { @moves.truncate(count) }
 
+// Whether every note would still fit every other, if the voices were spaced this way.
+pub spec fn Song.suits(self, spacing: Spacing) -> Bool {
+  every i, a in @moves {
+    every j, b in @moves { i == j or fit(spacing, a, b) }
+  }
+}
+
+// The conflict names two notes that are really in the song, and would clash on that water.
+pub spec fn Song.would_clash(self, spacing: Spacing, conflict: Conflict) -> Bool {
+  conflict.trouble == :clash
+    and @moves.has(conflict.tried)
+    and @moves.has(conflict.placed)
+    and is_the_trouble(:clash, spacing, conflict.tried, conflict.placed)
+}
+
+// The same notes on other water. Other beats are sung together there, so this may fail with a
+// Conflict.
+pub fn Song.on_water(self, spacing: Spacing) -> Song {
+  claim succeeds == @suits(spacing)
+  claim if succeeds { result.spacing == spacing and result.moves == @moves }
+  claim if fails Conflict(conflict) { @would_clash(spacing, conflict) }
+
+  var moved = Song(spacing)
+  for move in @moves { moved.add(move) }
+  moved
+}
+
 // Each of a side's three notes on each of the first `beats` beats, whether or not it's legal.
 pub spec fn possible_moves(side: Side, beats: Int) -> [Move] {
   require 0 <= beats <= 16
