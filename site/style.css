@@ -34,6 +34,10 @@ button.ghost { color: inherit; }
 
 dialog { width: min(36rem, 100vw - 1rem); max-width: none; border: 1px solid #ffffff26; background: #151c47; }
 
+.waters { border: 1px solid #ffffff26; background: #151c47; }
+.waters button { background: none; }
+.waters button:focus { background: #aab6ff40; }
+
 /* Anything that belongs to a side takes its color from --side. */
 .sun { --side: var(--sun); --side-deep: #e8792b; }
 .moon { --side: var(--moon); --side-deep: #5d86ea; }

@@ -4,6 +4,7 @@ import ./concert
 import ./lookback_view { LookBackButton }
 import ./session
 import ./share { ShareButton }
+import ./song { Conflict }
 import ./wording
 
 pub view Commentary() {
@@ -13,8 +14,7 @@ pub view Commentary() {
         <h2 class="result sun">"A round for you"</h2>
         <p>"Two players made this song, while trying to leave each other no room."</p>
       } else if session.refusal is some(conflict) {
-        <h2>{wording.name_trouble(conflict.trouble)}</h2>
-        <p>{wording.explain(conflict)}</p>
+        <Refusal conflict={conflict}/>
       } else if session.hint is some(move) {
         <h2>"Loon whispers"</h2>
         <p>"Try {wording.name_move(move)}."</p>
@@ -28,6 +28,17 @@ pub view Commentary() {
       if session.is_guest { <GuestActions/> } else { <Actions/> }
     </div>
   </section>
+}
+
+view Refusal(conflict: Conflict) {
+  <h2>
+    {wording.name_trouble(conflict.trouble)}
+    if session.refused_water is some(water) { " on {water.label}" }
+  </h2>
+  <p>
+    {wording.explain(conflict)}
+    if session.refused_water is not none { " The water stays {session.setup.spacing.label}." }
+  </p>
 }
 
 view Result(winner: Side) {

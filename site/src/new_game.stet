@@ -4,6 +4,7 @@ import ./chart { Side }
 import ./rival { Rival }
 import ./round { Spacing }
 import ./session
+import ./wording
 
 table describe_rival(rival: Rival) -> Str {
   :duckling => "Just paddling"
@@ -58,11 +59,10 @@ pub view NewGame(on.close) {
       <fieldset>
         <legend>"The water"</legend>
         for spacing in Spacing.all {
-          hint = "Voices follow {spacing.second} and {spacing.third} beats behind"
           <Option
             name="water"
             label={spacing.label}
-            hint={hint}
+            hint={wording.describe_water(spacing)}
             checked={@draft.spacing == spacing}
             on.change={@draft.spacing = spacing}
           />

@@ -1,4 +1,4 @@
-header { display: flex; align-items: center; justify-content: space-between; margin-bottom: 0.5rem; }
+header { display: flex; flex-wrap: wrap; align-items: center; gap: 0.25rem; margin-bottom: 0.5rem; }
 h2 { font-size: 1.2rem; }
 button { min-width: 5.5rem; }
 

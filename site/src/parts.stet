@@ -3,6 +3,7 @@ import icons { Icon }
 import ./concert
 import ./round { Voice, all_beats }
 import ./session
+import ./water { Water }
 
 const column_width = 16
 const row_height = 30
@@ -11,6 +12,7 @@ pub view Parts() {
   <section class="panel">
     <header>
       <h2>"The round"</h2>
+      <Water/>
       <button class="small" disabled={not session.can_listen} on.click={session.toggle_listening()}>
         <Icon name={if concert.round_tick is none { icons.play } else { icons.square }}/>
         if concert.round_tick is none { "Listen" } else { "Stop" }

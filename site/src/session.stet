@@ -8,7 +8,7 @@ import ./keeping
 import ./lookback
 import ./notation
 import ./rival { Rival }
-import ./round { Beat }
+import ./round { Beat, Spacing }
 import ./score
 import ./setup { Setup }
 import ./shelf { Contest, Shelf }
@@ -22,6 +22,9 @@ const head_start = 1s
 
 pub var refusal: Conflict? = none
 pub var hint: Move? = none
+
+// The water that was asked for, if that's what was refused.
+pub var refused_water: Spacing? = none
 
 // A guest is hearing a round that came in a link, which is never saved over their own game.
 var shared_round: Contest? = none
@@ -64,6 +67,7 @@ fn playable(wanted: Note) -> Note {
 
 fn clear_remarks() {
   @refusal = none
+  @refused_water = none
   @hint = none
 }
 
@@ -142,6 +146,19 @@ pub fn undo() {
   switch_to(keeping.shelf.continued(earlier))
 }
 
+pub fn change_water(spacing: Spacing) {
+  if not @can_move or spacing == @setup.spacing { return }
+  next = keeping.shelf.after_changing_water(spacing) catch conflict {
+    clear_remarks()
+    @refused_water = spacing
+    return refuse(conflict)
+  }
+
+  if not save(next, new_seed()) { return }
+  fall_quiet()
+  if @winner is not none { sing_round() }
+}
+
 pub action suggest() {
   restart if running
 
@@ -212,7 +229,7 @@ pub fn sing_arrival(move: Move) {
 
 fn refuse(conflict: Conflict) {
   @refusal = conflict
-  concert.perform(score.refusal(@current.song.spacing, conflict))
+  concert.perform(score.refusal(@refused_water else @current.song.spacing, conflict))
 }
 
 pub fn toggle_listening() {

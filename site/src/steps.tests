@@ -154,3 +154,13 @@ pub data Sight { players: List<Text>, water: Text, tune: Text, said: List<Text> 
 pub fn look_at(tab: BrowserTab) -> Sight {
   Sight { players: players(tab), water: water(tab), tune: tune(tab), said: said(tab) }
 }
+
+// The water's name beside Listen.
+pub fn named_water(tab: BrowserTab) -> Text { tab.texts(css(".on-water .name")).join(" ") }
+
+pub fn offers_water(tab: BrowserTab) -> Bool { tab.count(css(".on-water button")) > 0 }
+
+pub fn choose_water(tab: BrowserTab, label: Str) {
+  tab.click("Water: {named_water(tab)}")
+  tab.click(label)
+}

@@ -1,6 +1,6 @@
 // What the page says about the game, in words that need no musical training.
 import ./chart { Note }
-import ./round { beat_count }
+import ./round { Spacing, beat_count }
 import ./song { Conflict, Move, Trouble }
 
 pub fn name_move(move: Move) -> Text { "“{move.note.name}” on beat {move.beat + 1}" }
@@ -20,6 +20,10 @@ fn name_beats(beats: [Text]) -> Text? {
   if beats.size == 1 { return "beat {last}" }
   if beats.size == beat_count { return "every beat" }
   "beats {beats[..beats.size - 1].join(", ")} and {last}"
+}
+
+pub fn describe_water(spacing: Spacing) -> Text {
+  "Voices follow {spacing.second} and {spacing.third} beats behind"
 }
 
 pub table name_trouble(trouble: Trouble) -> Str {

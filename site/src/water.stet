@@ -1,0 +1,43 @@
+// Names the game's water, and offers the others on a person's turn. It's a menu, so that the arrow
+// keys can pass over a water without choosing it, which might lose the game.
+import icons { Icon }
+import widgets/menus { Menu, RadioItem }
+import ./round { Spacing }
+import ./session
+import ./wording
+
+pub view Water() {
+  live current = session.setup.spacing
+
+  <div class="on-water">
+    if session.can_move {
+      <Menu
+        class="small"
+        aria-label="Water: {@current.label}"
+        popup_label="Change the water"
+        popup_class="waters"
+      >
+        view label() {
+          <span class="name">{@current.label}</span>
+          <Icon name={icons.chevron_down}/>
+        }
+        for spacing in Spacing.all {
+          <RadioItem
+            aria-label={spacing.label}
+            aria-description={wording.describe_water(spacing)}
+            checked={spacing == @current}
+            on.click={session.change_water(spacing)}
+          >
+            <span class="choice">
+              {spacing.label}
+              <small>{wording.describe_water(spacing)}</small>
+            </span>
+          </RadioItem>
+        }
+      </Menu>
+    } else {
+      <span class="sr-only">"Water: "</span>
+      <span class="name">{@current.label}</span>
+    }
+  </div>
+}
