@@ -50,7 +50,12 @@ pub fn save(next: Shelf, next_seed: Int) -> Bool {
   true
 }
 
-pub fn catch_up() { @saved.read_again() }
+// Returns whether this tab had missed a save.
+pub fn catch_up() -> ignorable Bool {
+  seen = copy @saved.value
+  @saved.read_again()
+  @saved.value != seen
+}
 
 // One tab flips this to ask the others to wait, and they count how often they've been asked.
 live flag = storage.slot("wait", false, shows_notice: false, on.outside_change: note_request())

@@ -147,7 +147,9 @@ pub fn undo() {
 }
 
 pub fn change_water(spacing: Spacing) {
-  if not @can_move or spacing == @setup.spacing { return }
+  // A tab that has missed a save mustn't refuse a water for notes that may have gone.
+  had_missed_a_save = keeping.catch_up()
+  if had_missed_a_save or not @can_move or spacing == @setup.spacing { return }
   next = keeping.shelf.after_changing_water(spacing) catch conflict {
     clear_remarks()
     @refused_water = spacing

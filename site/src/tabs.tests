@@ -3,9 +3,9 @@ import random
 import test_tabs { BrowserTab, css, open_tab, wait }
 import ./speaker { Speaker }
 import ./steps {
-  SilentSpeaker, begin, begin_any, finish, is_looking_back, jump_to, look_back, marked,
-  open_finished, pick, lanterns, long_game, long_game_link, long_game_tune, look_at, open_for_two,
-  play, put, put_anywhere, said, tune,
+  SilentSpeaker, begin, begin_any, choose_water, named_water, offers_water, finish, is_looking_back,
+  jump_to, look_back, marked, open_finished, pick, lanterns, long_game, long_game_link,
+  long_game_tune, look_at, open_for_two, play, put, put_anywhere, said, tune,
 }
 
 with test_tabs, Speaker = SilentSpeaker {}
@@ -120,6 +120,56 @@ test "a tab that has missed a save can't lose it, whatever is pressed there" {
   }
 }
 
+test "other tabs follow a change of water, but a shared round stays on its own" {
+  (a, b, c) = (open_for_two(), open_tab("/"), open_tab(long_game_link))
+  play(a, long_game[..3])
+  put(b, "re", 13)
+  b.click("Water: Calm")
+  choose_water(a, "Breezy")
+  expect named_water(b) == "Breezy" and lanterns(b).size == 3 and look_at(b) == look_at(a)
+  expect b.texts(css(".moon .left")) == ["18 petals left"]
+  expect tune(c) == long_game_tune and named_water(c) == "Calm" and not offers_water(c)
+}
+
+// The notes that this tab still shows would fit on Breezy, and clash on Choppy.
+test "in a tab that has missed a save, any choice of water only brings it up to date" {
+  tab = open_for_two()
+  play(tab, [("mi", 15), ("fa", 2)])
+  newer = `{"your_side":"sun","game":"calm-a3"}`
+  miss_a_save(tab, newer)
+  plays = Speaker.play.calls.size
+  choose_water(tab, each("Breezy", "Choppy", "Calm"))
+  expect lanterns(tab) == ["mi"] and named_water(tab) == "Calm" and said(tab)[0] == "Moon's turn"
+  expect Speaker.play.calls.size == plays and tab.stored(:local, "game") == newer
+}
+
+test "a change of water that ends the game is sung only in its own tab" {
+  a = open_for_two()
+  play(a, [("mi", 12), ("la", 4), ("mi", 14), ("la", 9), ("mi", 2), ("la", 6), ("mi", 16)])
+  (b, plays) = (open_tab("/"), Speaker.play.calls.size)
+  b.click("Water: Calm")
+  choose_water(a, "Choppy")
+  expect Speaker.play.calls.size == plays + 1 and a.is_visible("Stop") and b.is_visible("Listen")
+  expect said(b)[0] == "Sun wins" and not offers_water(b) and not b.is_visible("Breezy")
+}
+
+test "three tabs that play, undo and change the water in turn all show the same game" {
+  set_time_limit(120s)
+  var rng = random.new(each(0..2)), tabs = [open_for_two(), open_tab("/"), open_tab("/")]
+  for _ in 0..12 {
+    if rng.below(4) == 0 { tabs[rng.below(3)].press("u") } else { put_anywhere(tabs[rng.below(3)]) }
+    tab = tabs[rng.below(3)]
+    if not offers_water(tab) { continue }
+    (before, wanted) = (look_at(tab), pick(edit rng, ["Calm", "Breezy", "Choppy"]))
+    choose_water(tab, wanted)
+    is_refused = said(tab)[0] == "Those two clash on {wanted}"
+    for other in tabs {
+      expect tune(other) == before.tune
+      expect named_water(other) == if is_refused { before.water } else { wanted }
+    }
+  }
+}
+
 test "tabs that can't hear each other give the same answer, and save the same text" {
   (a, b) = (open_tab("/"), open_tab("/", browser: "apart"))
   begin(a, [each("Duckling", "Heron", "Loon"), "Moon"])
@@ -147,9 +197,11 @@ test "any change in another tab ends a refusal, a hint and the singing" {
     else => b.click("Listen")
   }
 
-  (stops, change) = (Speaker.stop.calls.size, each("move", "Undo", "Last game", "New game"))
+  (stops, change) =
+    (Speaker.stop.calls.size, each("move", "Undo", "Last game", "New game", "water"))
   match change {
     "move" => put_anywhere(a)
+    "water" => choose_water(a, "Breezy")
     "New game" => begin(a, [])
     else => a.click(change)
   }

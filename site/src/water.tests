@@ -177,3 +177,13 @@ test "the keyboard can pass over one water to choose another, and keeps its plac
   for key in ["enter", "b", "u", "escape"] { tab.press(key) }
   expect is_on(tab, "Choppy") and tune(tab) == three_notes and tab.is_focused("Water: Choppy")
 }
+
+test "the water can be changed though the browser can't save" {
+  tab = open_for_two()
+  tab.set_storage_full(true)
+  play(tab, long_game[..3])
+  for label in ["Breezy", "Choppy"] {
+    choose_water(tab, label)
+    expect is_on(tab, label) and tune(tab) == three_notes
+  }
+}
