@@ -24,6 +24,12 @@ pub view Help(on.close) {
         "Knock off the other side's petals, and save the lilies that only you can use."
       </li>
     </ol>
+    <p>
+      <b>"Change the water "</b>
+      "on your turn, by pressing its name beside Listen. The voices then follow at another distance. "
+      "Your notes stay and it costs no turn, but the petals change, and you lose if you have none left. "
+      "A water is refused if two of the notes would clash there."
+    </p>
     <p>"Press any square of the chart to hear it."</p>
     <p>
       <b>"Look back "</b>
@@ -35,6 +41,7 @@ pub view Help(on.close) {
     <details>
       <summary>"Playing by keyboard"</summary>
       <p>"Tab to the ring, go round it with ← and →, and press Enter to place your note."</p>
+      <p>"To change the water, Tab to its name, press Enter, and choose with ↑, ↓ and Enter."</p>
       <p>"To look back, Tab to its buttons and its list of notes, and press Enter."</p>
       <shortcuts.Sheet commands={commands.while_looking_back}/>
     </details>

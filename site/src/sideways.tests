@@ -80,6 +80,37 @@ test "on any sideways phone, the game is in view whatever is being said" {
   expect_game_in_view(tab, "sun", width, height)
 }
 
+// The water shares a row with Listen and its heading, and makes it no taller.
+fn expect_water_takes_no_room(tab: BrowserTab) {
+  (row, water) =
+    (tab.bounding_box(css("header:has(.on-water)")), tab.bounding_box(css(".on-water")))
+  listen = tab.bounding_box(css(".on-water + button"))
+  expect row.height == listen.height and is_within(water, row) and not water.overlaps(listen)
+}
+
+test "on a phone, the water takes no more room, and its menu and its refusal are in view" {
+  set_time_limit(120s)
+  (width, height) = each((360, 660), (375, 667), (640, 360), (667, 375), (956, 440))
+  screen = BoundingBox { x: 0.0, y: 0.0, width: F64(width), height: F64(height) }
+  tab = open_blank_tab()
+  tab.add_touch_screen()
+  tab.visit("/")
+  tab.resize(width, height)
+  begin(tab, ["Choppy"])
+  put(tab, "mi", 16)
+  expect said(tab)[0] == "Duckling is thinking…"
+  expect_water_takes_no_room(tab)
+  begin(tab, ["A friend"])
+  skip_to(tab, "choppy", "p3n4")
+  expect_water_takes_no_room(tab)
+  tab.tap("Water: Choppy")
+  for label in ["Calm", "Breezy"] { expect is_within(tab.bounding_box(label), screen) }
+  tab.tap("Breezy")
+  expect said(tab)[0] == "Those two clash on Breezy"
+  expect is_within(tab.bounding_box(css(".commentary [role=status]")), screen)
+  if width > height { expect_game_in_view(tab, "sun", width, height) }
+}
+
 // The ring, who can force a win, Earlier and Later are on the screen, and none covers another.
 fn expect_look_in_view(tab: BrowserTab, width: Int, height: Int) {
   screen = BoundingBox { x: 0.0, y: 0.0, width: F64(width), height: F64(height) }

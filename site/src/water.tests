@@ -187,3 +187,9 @@ test "the water can be changed though the browser can't save" {
     expect is_on(tab, label) and tune(tab) == three_notes
   }
 }
+
+test "How to play mentions the change" {
+  tab = open_tab("/")
+  tab.click("How to play")
+  expect tab.has_text(css("dialog"), "Change the water on your turn")
+}
