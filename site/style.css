@@ -34,7 +34,7 @@ button.ghost { color: inherit; }
 
 dialog { width: min(36rem, 100vw - 1rem); max-width: none; border: 1px solid #ffffff26; background: #151c47; }
 
-.waters { border: 1px solid #ffffff26; background: #151c47; }
+.waters [role="menu"] { border-color: #ffffff26; background: #151c47; }
 .waters button { background: none; }
 .waters button:focus { background: #aab6ff40; }
 
