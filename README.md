@@ -10,11 +10,15 @@ It's written in Stet, whose pages are experimental. It has only been tried in Ch
     stet prove           # proves the claims
     stet release         # writes the site to site/dist
 
+## An open question
+
+Should a water be refused when notes that are already placed would clash on it? Mi on beat 1 and re on beat 3 fit on Calm, but are sung together on Breezy. SPEC.md says that every placed note fits, and a change of water may not remove one, so for now it's refused. That's common once the ring begins to fill.
+
 ## How to play
 
 Choose one of your notes, and press a lily. **Each petal is a note that still fits there,** so you needn't know any music: knock off the other side's petals, and keep your own. Point at a lily to see which would fall. A refused note costs no turn.
 
-**New game** offers three rivals or a friend on the same screen, either side, and three spacings of the voices. **Listen** sings the round so far, and any square of the chart can be pressed to hear it. **Share** copies a link to a finished round. **Look back** finds the note that lost it, and lets you try again from there. **How to play** lists the keys, and holding a shortcut doesn't repeat it.
+**New game** offers three rivals or a friend on the same screen, either side, and three waters, which space the voices differently. **Listen** sings the round so far, and the water's name beside it changes the water as you play. Any square of the chart can be pressed to hear it. **Share** copies a link to a finished round. **Look back** finds the note that lost it, and lets you try again from there. **How to play** lists the keys, and holding a shortcut doesn't repeat it.
 
 ## The rules
 
@@ -84,6 +88,12 @@ The third voice sings an octave lower. The chart judges only the notes that are 
 - A written game reads back the same, and no other text reads as that game.
 - The two sets of notes are mirror images under both charts. That says nothing about the worth of going first.
 
+**Changing the water**
+
+- A change is accepted exactly when every placed note would fit every other on the new water. Otherwise the refusal identifies two notes that are really in the song, and would clash there.
+- It puts the game on the chosen water, with the same notes in the same order, and the same turn, rival and side.
+- It leaves the last game alone, and doesn't change whether this game counts as one that a person has played in.
+
 **Keeping games**
 
 - A new game or a try keeps the one that it replaces exactly when a person has placed a note in it. Otherwise the kept game stays. A move or an Undo leaves it alone.
@@ -119,7 +129,7 @@ The third voice sings an octave lower. The chart judges only the notes that are 
 
 - They cover the rules' files, and end at a game, a move, a verdict, a text, a record to save or a list of tones. That the page passes them the right game, step, side and rival, and shows and plays their answers, is only tested.
 - They take the tables of the notes' semitones and the voices' entries as given. Which voice sings a refused leap, the third voice's octave, and how long a new note or a clash is held are only tested.
-- Playing, taking back, finding the winner, writing a game, reading any text, making those three scores, choosing a move and finding the notes to mark always end, and never panic. That leaves out running out of memory, or of stack in a search, which is four calls deep for a rival and sixteen for a verdict. A panic in the rest of the page isn't ruled out.
+- Playing, taking back, moving a game to other water, finding the winner, writing a game, reading any text, making those three scores, choosing a move and finding the notes to mark always end, and never panic. That leaves out running out of memory, or of stack in a search, which is four calls deep for a rival and sixteen for a verdict. A panic in the rest of the page isn't ruled out.
 - `stet prove` says that five claims assume that `Spacing.beat_at` returns. It could only overflow at a tick near the least Int, and no score has a negative tick.
 
 ## What's only tested
@@ -127,6 +137,7 @@ The third voice sings an octave lower. The chart judges only the notes that are 
 - That Duckling is no better than the best of three random moves, that Heron settles a tie either way, and that each rival usually beats the one before it.
 - That the rival who answers is the one that was chosen, and that hints are Loon's.
 - That tabs follow each other, that one which has missed a save can't lose it, and that they all give the rival's same answer, once. The compiler checks that a game is saved only by the function that looks for a newer save. A browser has no lock on its storage, so if a press in one tab comes within a few milliseconds of another tab's save, one of the two changes may be lost.
+- That other waters are offered only on a person's turn, that choosing the same one does nothing, which pair is named when several clash, and that on a phone the water's name takes no more room.
 - That a shared round is never kept, and that saves from before Last game or Try from here still open.
 - The layout of a sideways phone, at five sizes from 640 by 360 to 956 by 440. A window that's under 360 pixels high keeps its lilies 44 wide, and may need scrolling.
 - That Look back opens at the turning point, shows and sings the right step, and ends when it should, and its layout at 375 by 667 and 667 by 375.
@@ -155,7 +166,7 @@ The third voice sings an octave lower. The chart judges only the notes that are 
 | State | session, lookback, concert, keeping, commands, background |
 | What's shown | app, and the rest |
 
-The page uses Stet's look, icons, dialog, toasts, tooltips, shortcuts and list_keys. It leaves out two parts that might have fitted:
+The page uses Stet's look, icons, dialog, menus, toasts, tooltips, shortcuts and list_keys. It leaves out two parts that might have fitted:
 
 - extra/data_table shows records to sort and filter. The chart is a fixed square of buttons with headings on both axes, so it's a plain table.
 - extra/undo keeps copies of a value in memory. A game already has its list of moves, so Undo shortens that, and still works after a reload.
