@@ -15,8 +15,9 @@ One small bug, which loses nothing. Below, game T is two friends on Calm, after 
 
 1. **Try from here drops the last game, even if you add nothing.** With a finished game showing and sol 4 on Breezy as the last game, press Look back, Try from here and Last game. The finished game is back, and the Breezy one is gone for good. That follows the rules, but README.md's list of what's proved read as if an untouched try cost nothing.
 2. **A change of water can lose the game unasked, and Undo doesn't restore the position.** Play the ticket's fifth case as Moon against Heron, and choose Choppy. Heron wins. Undo takes away your la 6 and Heron's mi 16, and stays on Choppy. The ticket asks for both, but the menu gives no sign of which waters would lose, or be refused. Of 92 random choices of water, 41 were refused, which bears on README.md's open question.
-3. **Two presses at the same instant lose one, silently,** as README.md warns. With fa 10 in one tab and Breezy in another, timed by a script, the note was lost 12 times out of 12. The tabs always ended up agreeing. A person could hardly do this.
-4. **On an upright tablet, the words of a refusal are off the screen.** At 768 by 1024, press re 13 in T. The pair is marked and played, but its names are below the fold, as are the prompt and part of the note buttons. The prompt doesn't fit at 375 by 553 or 320 by 568 either. Nothing promises those sizes.
+3. **A win that Look back calls forced can be escaped by changing the water.** On Calm, after sol 8, fa 1, do 11 and la 3, it says "Moon can force a win". Try from there, and Sun can choose Breezy at no cost, where Look back says of the same notes that Sun can. The ticket keeps Look back as it was, but nothing on the page says that a verdict holds for one water only.
+4. **Two presses at the same instant lose one, silently,** as README.md warns. With fa 10 in one tab and Breezy in another, timed by a script, the note was lost 12 times out of 12. The tabs always ended up agreeing. A person could hardly do this.
+5. **On an upright tablet, the words of a refusal are off the screen.** At 768 by 1024, press re 13 in T. The pair is marked and played, but its names are below the fold, as are the prompt and part of the note buttons. The prompt doesn't fit at 375 by 553 or 320 by 568 either. Nothing promises those sizes.
 
 ### What I tried, and found sound
 
