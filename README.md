@@ -79,58 +79,59 @@ The third voice sings an octave lower. The chart judges only the notes that are 
 
 **The game**
 
-- Every note in a song fits every other by both charts, including across the end of the loop. A move is accepted exactly when it fits and belongs to the side whose turn it is. It adds that note and keeps the spacing, and a refused move leaves the game as it was.
+- Every note in a song fits every other by both charts, including across the end of the loop. A move is accepted exactly when it fits and belongs to the side whose turn it is. It adds that note and keeps the water. A refused move leaves the game as it was.
 - The three voices come in one after another. The beats that count as sung together are exactly those on which two voices meet.
 - The chart of pairs forbids exactly the harsh intervals: seconds, sevenths and tritones.
 - When a side's own note is refused, the refusal identifies a note that's really in the song, and a true reason.
 - A side's list of legal moves has each one that fits just once, and no others. The game ends exactly when the side to move has none, and the winner placed the last note.
 - Taking back a side's move removes its latest note and any reply, keeps all else, and makes it that side's turn. If it hasn't moved, nothing changes.
-- A written game reads back the same, and no other text reads as that game.
-- The two sets of notes are mirror images under both charts. That says nothing about the worth of going first.
+- A game that's written as text, for a link or a save, reads back the same. No other text reads as that game.
+- Neither side has the better notes: turning the scale upside down swaps the two sets, and keeps both charts. Going first may still help or hurt.
 
 **Changing the water**
 
 - A change is accepted exactly when every placed note would fit every other on the new water. Otherwise the refusal identifies two notes that are really in the song, and would clash there.
 - It puts the game on the chosen water, with the same notes in the same order, and the same turn, rival and side.
-- It leaves the last game alone, and doesn't change whether this game counts as one that a person has played in.
+- It leaves the last game alone, and doesn't count as a note placed by a person.
 
 **Keeping games**
 
-- A new game or a try keeps the one that it replaces exactly when a person has placed a note in it. Otherwise the kept game stays. A move or an Undo leaves it alone.
-- A try has the same rival, side and water, and just the notes up to its step. Those don't count as placed by a person, and one that's undone stops being a copy. So a try that no person has added to never displaces the kept game, whatever a rival has added.
-- Last game gives back the kept game, with its moves, rival, side and water, and keeps the replaced one by the same rule. So a game that a person has played in can be brought back after one new game, or after two with no play in between.
-- Both games read back the same from the record that's saved, with their counts of copied notes.
-- The setup for playing again has the same rival and water, and the other side exactly when there's a rival.
+- When a new game or a try (from Try from here) replaces a game that still holds a note placed by a person, that becomes the last game, and the earlier last game is gone. Otherwise the last game stays. A move or an Undo leaves it alone.
+- A try has the same rival, side and water, and just the notes up to its step. Those copies don't count as placed by a person, but a note that a person places where one was undone does. So a try that no person has added to never becomes the last game itself, whatever a rival has added.
+- Last game gives back that game, with its moves, rival, side and water. The game that it replaces is kept only if it holds a note placed by a person.
+- So a game that holds such a note can be brought back after one new game, or after two with no play in between.
+- The game and the last game read back the same from the record that's saved, including which notes were copied.
+- Playing again keeps the rival and the water, and swaps your side exactly when there's a rival.
 
 **Looking back**
 
-- A verdict marks exactly the legal notes after which the side to move can still force a win, and names the one side that can. The claims take the meaning of that from forcing.stet, which follows every line to the end of the game.
+- Each step's verdict names the one side that can force a win, and marks exactly the legal notes after which the side to move still can. That takes in every way of playing on to the end on the same water, as forcing.stet defines it.
 - A side that can force a win, and plays only marked notes, has one on each of its turns and wins against any replies. Any other note lets the other side force a win.
-- The slips are exactly the notes whose side could force a win before them and can't after, and the turning point is the last. It's the loser's note, and the winner could force a win at every step after it. With no slip, the winner could from the start.
+- The slips are exactly the notes whose side could force a win before them and can't after, and the turning point is the last slip. The loser made that one, and the winner could force a win at every step after it. With no slip, the winner could from the start.
 - The compiler checks that opening, stepping, jumping and leaving never touch the browser's storage. That Hint, Undo and the lilies do nothing meanwhile is only tested.
 
-**The scores**
+**What's sung**
 
-- In the whole round, every voice sings every note once on every lap, at its own tick, and nothing else.
+- In the whole round, every voice sings every note once on every lap, at the right moment, and nothing else.
 - A note that's just been placed is sung alone, and then joined by exactly the notes that the other voices have at that moment.
 - In neither of those do two overlapping notes make a harsh interval.
-- A refusal has its two notes and no others, first one at a time, with neighbors in the tune's order. A clash is then sung at once, by two voices that would meet on those beats, and is harsh. No other refusal is.
-- The chart is given a refusal's two notes in that same order. Marking their square is only tested.
-- In all three, every tone lasts at least a tick, and no voice has two at once.
+- A refusal sings its two notes and no others, one at a time, with neighbors in the tune's order. If they clash, two voices that would meet on those beats then sing them together, which is harsh. No other refusal is harsh. That the chart marks the matching square is only tested.
+- In a round, a new note or a refusal, every tone lasts at least a beat, and no voice has two at once.
 
 **The rivals**
 
 - A rival's choice is legal, and it has none only when the game is over.
 - However far it looks ahead, its lists of both sides' legal notes are those that the rules give.
-- Heron and Loon choose a move that no other beats, by the measure in the rules above. Duckling's is the best of at least three legal moves, or of all if there are fewer. The claims take that measure from position.stet, which is a full search with no shortcuts.
+- Heron and Loon choose a move that no other beats, by the measure in the rules above, which position.stet defines with no shortcuts. Duckling's is the best of at least three legal moves, or of all if there are fewer.
 - Heron and Loon never pass up a note that wins at once. Loon never allows a reply that wins at once, unless every move would.
 
 **Where the proofs stop**
 
-- They cover the rules' files, and end at a game, a move, a verdict, a text, a record to save or a list of tones. That the page passes them the right game, step, side and rival, and shows and plays their answers, is only tested.
+- They cover the rules, and not the page around them. That the page hands the rules the right game, water, step, side and rival, and then shows, plays and saves their answers, is only tested. A tab that has missed a save can still refuse a note by its old game (REVIEWS.md).
+- Look back and the rivals don't allow for a later change of water. In a try, a change can take away a win that was forced.
 - They take the tables of the notes' semitones and the voices' entries as given. Which voice sings a refused leap, the third voice's octave, and how long a new note or a clash is held are only tested.
-- Playing, taking back, moving a game to other water, finding the winner, writing a game, reading any text, making those three scores, choosing a move and finding the notes to mark always end, and never panic. That leaves out running out of memory, or of stack in a search, which is four calls deep for a rival and sixteen for a verdict. A panic in the rest of the page isn't ruled out.
-- `stet prove` says that five claims assume that `Spacing.beat_at` returns. It could only overflow at a tick near the least Int, and no score has a negative tick.
+- Playing, taking back, moving a game to other water, finding the winner, writing a game, reading any text, working out what's sung for a round, a new note or a refusal, choosing a move and finding the notes to mark always end, and never panic. That leaves out running out of memory, or of stack in a search, which is four calls deep for a rival and sixteen for a verdict. A panic in the rest of the page isn't ruled out.
+- `stet prove` says that five claims assume that `Spacing.beat_at` returns. That function finds a voice's beat at a given time. It could only overflow at a hugely negative time, and nothing is sung before time 0.
 
 ## What's only tested
 
@@ -145,7 +146,7 @@ The third voice sings an octave lower. The chart judges only the notes that are 
 - The width and contrast of the threads (test/threads.mjs).
 - That keys with Alt, Ctrl or Meta are left alone (test/keys.mjs), and that Share shows the whole link if the clipboard is refused (test/sharing.mjs).
 - That answers and hints still come if the browser's worker is missing, or is silent for three seconds (test/thinking.mjs).
-- All that the page says, draws and sends to the speaker, and its Undo button, keys, storage and links. So are the scores for a chosen note and for a square of the chart.
+- All that the page says, draws and sends to the speaker, and its Undo button, keys, storage and links. So is what's sung for a chosen note and for a square of the chart.
 - The arithmetic of pitch, vowels and echo.
 - The sound itself. test/hearing.mjs presses the built page's buttons in Chromium, renders its audio nodes to memory, and measures the samples. It checks each pitch, each voice's place and octave, a refused clash, every tick of one finished round, the echo, clipping, Mute and Stop, and that a piece starts whole and with its picture on a simulated slow device. It doesn't check that the vowels can be told apart, and the picture doesn't allow for a loudspeaker's own delay. Nobody has judged the sound by ear.
 
