@@ -96,9 +96,9 @@ The third voice sings an octave lower. The chart judges only the notes that are 
 
 **Keeping games**
 
-- When a new game or a try (from Try from here) replaces a game that still holds a note placed by a person, that becomes the last game, and the earlier last game is gone. Otherwise the last game stays. A move or an Undo leaves it alone.
+- When a new game or a try (from Try from here) replaces a game that still holds a note placed by a person, the replaced game becomes the last game, and the earlier last game is gone. Otherwise the last game stays. A move or an Undo leaves it alone.
 - A try has the same rival, side and water, and just the notes up to its step. Those copies don't count as placed by a person, but a note that a person places where one was undone does. So a try that no person has added to never becomes the last game itself, whatever a rival has added.
-- Last game gives back that game, with its moves, rival, side and water. The game that it replaces is kept only if it holds a note placed by a person.
+- The Last game button gives back the last game, with its moves, rival, side and water. The game that it replaces is kept only if it holds a note placed by a person.
 - So a game that holds such a note can be brought back after one new game, or after two with no play in between.
 - The game and the last game read back the same from the record that's saved, including which notes were copied.
 - Playing again keeps the rival and the water, and swaps your side exactly when there's a rival.
