@@ -29,3 +29,43 @@ All of it was on the built page in Chromium, mostly with real mouse, touch and k
 - Storage that's full, freed again, denied or cleared. Links that are damaged, unfinished, very long or have other parameters.
 - Double presses on nine buttons at five sizes, a held Enter, shortcuts in the open menu, dismissing it on a lily, and Escape in a dialog over Look back. A refused water at fifteen sizes.
 - In a copy, I added a save to leaving Look back, and one that skips the check for a newer save. The compiler refused both.
+
+## 2027-01-08, a second review, of 53eee73
+
+Two bugs, in which a button moves from under the pointer and a second press does something else. The first loses notes. No rule of the game gave a wrong answer. The code hasn't changed since the review above, so its bug still stands.
+
+Both begin from this position, in a window of 1366 by 768. Two friends place sol 4 on Breezy. They begin a New game on Calm, and finish it with mi 1, re 8, sol 5, fa 10, mi 15, la 12, do 14, la 3, mi 9, fa 2, mi 7 and re 16. The text was set in Liberation Sans, which has Arial's widths, and another font may wrap differently.
+
+### Bug 1: pressing Last game again takes a note out of the last game
+
+- **Input.** Click the middle of Last game, wait a second, and click again without moving the mouse.
+- **Right answer.** The finished game comes back, and sol 4 on Breezy is the last game again. Pressing it twice is how one looks at the other game and returns, as in the ticket's third case. At the least, neither game should change.
+- **What it did.** After the first click, Undo was under the pointer. The second removed sol 4 and saved that, and there's no redo. Last game then brought the finished game back, and no last game was left. With a last game of four notes against Heron, the second click removed two.
+- **Where.** Going from a finished game to an unfinished one, at all five sizes that I tried from 1024 by 768 to 1920 by 1080, and by touch at 820 by 1180. It didn't happen on six phone sizes, by keyboard, or with a quick double click.
+
+### Bug 2: pressing Earlier twice ends Look back and changes the game
+
+- **Input.** Press Look back, and then Later until all twelve notes show. Click the middle of Earlier, wait a second, and click again without moving the mouse.
+- **Right answer.** The ring after ten notes, with nothing saved. README.md says that Earlier steps one note, and it's a button that's meant to be pressed again and again.
+- **What it did.** After the first click, the buttons rose by 19 pixels, and Last game was under the lower half of where Earlier had been. The second click closed Look back, and showed and saved sol 4 on Breezy as the game. The finished game became the last game, so it can be brought back.
+- **Where.** At all four sizes that I tried from 1280 by 800 to 1920 by 1080, and on the third click at 1024 by 768. The buttons also jump at 640 by 360 and 820 by 1180, and Later does on leaving the empty ring at 1024 by 768, but there the next press hit nothing.
+
+### For the owner to decide
+
+1. **In a high-contrast theme, New game doesn't show what's chosen.** With forced colors emulated, choose Heron and Choppy. All nine cards look alike. In the light theme the chart's refused square isn't marked either, and the beat numbers are faint.
+2. **A browser that's killed loses the latest part of the game.** I placed nine notes four seconds apart, waited twenty seconds and killed Chromium. It reopened with one note, and no warning. README.md promises only reloads, and `stet doc PAGES.saving` describes this.
+3. **A late hint replaces a note that you've chosen since.** With the worker's script stalled, press Hint in T, and the page shows nothing for three seconds. Choose la meanwhile. The hint then switches it to fa, so a press on beat 6 placed fa. It also wipes a refusal that came in that time. Normally a hint took 0.7 seconds at most.
+4. **Mute is forgotten on a reload,** so the next note is sung aloud.
+5. **A larger browser font shrinks the ring.** With a font size of 24 at 1280 by 720, it's under 300 pixels wide, and the petals' names are about five pixels high.
+6. **The page is never idle.** Silent and untouched, it used 40% of a core, against almost none with reduced motion. That's with no GPU, so a real device may use much less.
+
+### What I tried, and found sound
+
+All of it was on the built page in Chromium, with real mouse, touch and key events. Nothing was judged by ear, or with a screen reader.
+
+- Against a model written apart from the program: the petals that would fall for 288 pointed lilies, the words, marks and pitches of 188 refusals of all four kinds, and all 72 squares of the chart. Loon's answers and the hints were the best by its measure in 36 openings of up to three notes, most of which are wider than the first review checked.
+- Undo, Last game, New game, a square of the chart and a reload, from the same tab and from another, while Listen held back a rival's answer. No stale answer was placed. With either tab really hidden, the tab that moved sang the answer, once.
+- The ticket's rule that phones keep what they showed. In seven states at eleven sizes, the ring and the panels that I measured end where they did in 6cb4a3e. The menu of waters and both dialogs could be used at sixteen sizes. A tab of that older build followed a change of water.
+- Seven damaged saves, Share by the real clipboard and over plain HTTP, a hint while offline, and a rival's note before the browser allows sound.
+- Shortcuts with nothing focused, with Caps Lock, on the number pad and behind a dialog. They go by the character, so M did nothing on a Russian layout.
+- Thirty quick rounds of Listen and Stop. Memory leveled off near 700 MB and was given back. With the processor slowed six times, Look back took 1.3 seconds, and beginning a finished round held the page for two.
