@@ -1,0 +1,75 @@
+// Page tests of pressing a button, and then the same spot of the screen again.
+import test_tabs { BrowserTab, css, open_tab, wait }
+import ./speaker { Speaker }
+import ./steps { SilentSpeaker, lanterns, long_game_tune, named_water, said, tune }
+
+with test_tabs, Speaker = SilentSpeaker {}
+
+const large_sizes = [(1024, 768), (1280, 720), (1366, 768), (1920, 1080)]
+const small_sizes = [(820, 1180), (768, 1024), (375, 667), (667, 375)]
+
+const finished = "calm-a3h2e5j4o3l6n1c6i3b4g3p2"
+const one_note = "breezy-d5"
+
+// The long game is showing, and the last game is sol 4 on Breezy.
+fn open_both(size: (Int, Int)) -> BrowserTab {
+  saved = `{"your_side":"sun","game":"GAME","last":{"your_side":"sun","game":"LAST"}}`
+  tab = open_tab("/")
+  tab.store(:local, "game", saved.replace("GAME", finished).replace("LAST", one_note))
+  tab.reload()
+  tab.resize(size.0, size.1)
+  tab
+}
+
+// The game, and then the last game.
+fn saved_games(tab: BrowserTab) -> List<Text> {
+  saved = tab.stored(:local, "game") else panic("nothing is saved")
+  saved.split('"').list().filter(part => part.has('-')).map(part => "{part}")
+}
+
+// The middle of a button on the screen, once it has been scrolled into view.
+fn middle_of(tab: BrowserTab, button: Str) -> (F64, F64) {
+  tab.hover(button)
+  box = tab.bounding_box(button)
+  (box.x + box.width / 2.0, box.y + box.height / 2.0)
+}
+
+// Clicks whatever is at this spot of the screen, and waits a second.
+fn click_at(tab: BrowserTab, spot: (F64, F64)) {
+  lake = tab.bounding_box(css(".lake"))
+  tab.point_at(css(".lake"), spot.0 - lake.x, spot.1 - lake.y)
+  tab.pointer_down()
+  tab.pointer_up()
+  wait(1s)
+}
+
+test "on a large screen, each click on the spot of Last game swaps the games" {
+  set_time_limit(120s)
+  tab = open_both(large_sizes[each(0..large_sizes.size)])
+  spot = middle_of(tab, "Last game")
+  for _ in 0..2 {
+    click_at(tab, spot)
+    expect tune(tab) == "- - - sol - - - - - - - - - - - -" and named_water(tab) == "Breezy"
+    click_at(tab, spot)
+    expect tune(tab) == long_game_tune and named_water(tab) == "Calm"
+  }
+}
+
+test "on a smaller screen, both games have all their notes after two clicks on Last game" {
+  set_time_limit(120s)
+  tab = open_both(small_sizes[each(0..small_sizes.size)])
+  spot = middle_of(tab, "Last game")
+  click_at(tab, spot)
+  expect saved_games(tab) == [one_note, finished]
+  click_at(tab, spot)
+  expect saved_games(tab).sorted() == [one_note, finished]
+}
+
+test "two clicks on Undo take back two notes of a finished game" {
+  tab = open_both((1366, 768))
+  spot = middle_of(tab, "Undo")
+  for _ in 0..2 { click_at(tab, spot) }
+  expect lanterns(tab).size == 10 and said(tab) == ["Sun's turn", "Moon put “fa” on beat 2."]
+  expect tab.count(css(".hinted")) == 0
+  expect saved_games(tab) == ["calm-a3h2e5j4o3l6n1c6i3b4", one_note]
+}
