@@ -65,24 +65,43 @@ export async function launch(site, intercept = () => false) {
   const { messages, send } = connect(child)
   await send("Browser.getVersion")
 
+  // A blank tab, with nothing in storage.
+  async function open() {
+    const { browserContextId } = await send("Target.createBrowserContext")
+    const { targetId } = await send("Target.createTarget", { url: "about:blank", browserContextId })
+    const { sessionId } = await send("Target.attachToTarget", { targetId, flatten: true })
+    await send("Page.enable", {}, sessionId)
+
+    return {
+      send: (method, params) => send(method, params, sessionId),
+      close: () => send("Target.disposeBrowserContext", { browserContextId }),
+
+      async go(address) {
+        const url = `http://127.0.0.1:${server.address().port}${address}`
+        const arrival = once(messages, "Page.frameNavigated")
+        await send("Page.navigate", { url }, sessionId)
+        await arrival
+      },
+
+      // Returns what `inPage(argument)` gives in the page.
+      async run(inPage, argument) {
+        const expression = `(${inPage})(${JSON.stringify(argument)})`
+        const call = { expression, awaitPromise: true, returnByValue: true }
+        const { result, exceptionDetails } = await send("Runtime.evaluate", call, sessionId)
+        if (exceptionDetails) throw new Error(exceptionDetails.exception.description)
+        return result.value
+      },
+    }
+  }
+
   return {
+    open,
+
     // Opens the address with nothing in storage, and returns what `inPage(argument)` gives there.
     async visit(address, inPage, argument) {
-      const { browserContextId } = await send("Target.createBrowserContext")
-      const { targetId } = await send("Target.createTarget", { url: "about:blank", browserContextId })
-      const { sessionId } = await send("Target.attachToTarget", { targetId, flatten: true })
-      await send("Page.enable", {}, sessionId)
-      const url = `http://127.0.0.1:${server.address().port}${address}`
-      const arrival = once(messages, "Page.frameNavigated")
-      await send("Page.navigate", { url }, sessionId)
-      await arrival
-
-      const expression = `(${inPage})(${JSON.stringify(argument)})`
-      const call = { expression, awaitPromise: true, returnByValue: true }
-      const { result, exceptionDetails } = await send("Runtime.evaluate", call, sessionId)
-      await send("Target.disposeBrowserContext", { browserContextId })
-      if (exceptionDetails) throw new Error(exceptionDetails.exception.description)
-      return result.value
+      const tab = await open()
+      await tab.go(address)
+      return tab.run(inPage, argument).finally(tab.close)
     },
 
     async close() {

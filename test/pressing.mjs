@@ -1,0 +1,62 @@
+#!/usr/bin/env node
+// Presses the built page's buttons twice on one spot, on drawn screens that are scrolled to drawn
+// places. A page test can't change how the text wraps. Set SEED to draw others.
+import assert from "node:assert/strict"
+import { after, test } from "node:test"
+import { launch } from "./support/chromium.mjs"
+import {
+  drawScreen, finished, largeScreens, oneNote, openPlayer, pick, saveOf, smallScreens, threeNotes,
+} from "./support/player.mjs"
+
+const browser = await launch(process.env.SITE)
+const player = await openPlayer(browser)
+after(() => browser.close())
+
+// Nobody here has a rival, so only a press can change a save. `missed` is a save that the tab
+// isn't told of, so a press may bring up quite another game.
+const scenes = [
+  { saved: saveOf(finished, oneNote) },
+  { saved: saveOf(finished) },
+  { saved: saveOf(oneNote, finished) },
+  { saved: saveOf("choppy-p3n4", threeNotes), presses: ["Water: Choppy", "Breezy"] },
+  { saved: saveOf(finished, oneNote), address: `/?round=${finished}` },
+  { saved: saveOf(threeNotes, finished), missed: saveOf(finished, oneNote) },
+]
+
+// Every button that can be pressed and is one of a kind, and one of those that come in sets.
+async function drawButtons() {
+  const [single, ...sets] = await player.run(() => {
+    const sets = [".pad", ".hand button", ".square", ".toolbar button", ".note-list button"]
+    return [`button:not(${sets}, [role=menu] *)`, ...sets].map((it) => all(`${it}:enabled`).map(nameOf))
+  })
+  return [...single, pick(pick(sets.filter((names) => names.length > 0)))]
+}
+
+const saved = () => player.run(() => localStorage.game)
+
+for (const [size, screens] of [["large", largeScreens], ["small", smallScreens]]) {
+  test(`on a ${size} screen, a second press never changes a game by another button`, async () => {
+    const faults = []
+    for (const scene of scenes) {
+      await player.show(scene, drawScreen(screens))
+      for (const name of await drawButtons()) {
+        const [screen, share] = [drawScreen(screens), pick([0, 0.3, 0.6, 1])]
+        await player.show(scene, screen)
+        if (scene.missed) await player.run((it) => (localStorage.game = JSON.stringify(it)), scene.missed)
+        const spot = await player.aimAt(name, share)
+        assert.equal(await player.click(spot), name)
+
+        const before = await saved()
+        const mustStay = size === "large"
+          && ["Undo", "Last game"].includes(name)
+          && (await player.run((name) => Boolean(named(name)), name))
+        const second = await player.click(spot)
+        if (second !== name && (mustStay || (await saved()) !== before)) {
+          faults.push(`${name}, then ${second}: ${JSON.stringify({ screen, share, scene })}`)
+        }
+      }
+    }
+
+    assert.deepEqual(faults, [])
+  })
+}
