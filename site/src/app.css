@@ -17,13 +17,11 @@ hgroup p { margin: 0.2rem 0 0; color: #e6defa; font-size: 0.86rem; text-shadow: 
 main {
   display: grid;
   grid-template: "players board chart" / 19rem minmax(0, 1fr) 16.5rem;
-  align-items: center;
+  /* The ring and the buttons stay still, however long the panels are. */
+  align-items: start;
   gap: 1.25rem;
   padding: 0.6rem 1.5rem;
 }
-
-/* The ring stays in view, and still, however long the panels beside it are. */
-.looking-back { align-items: start; }
 
 .players { grid-area: players; display: grid; gap: 0.5rem; }
 aside { grid-area: chart; display: grid; grid-template-columns: repeat(auto-fit, minmax(11.2rem, 1fr)); gap: 0.5rem; }
@@ -62,7 +60,6 @@ aside { grid-area: chart; display: grid; grid-template-columns: repeat(auto-fit,
   main {
     --ring: max(19rem, min(55vw, 100dvh - var(--horizon) - 0.5rem));
     grid-template: "board players" "chart chart" / var(--ring) minmax(0, 1fr);
-    align-items: start;
     gap: 0.6rem;
     padding: 0.25rem 0.5rem;
   }

@@ -28,7 +28,7 @@ view Page() {
       </hgroup>
       <Toolbar/>
     </header>
-    <main class.looking-back={lookback.is_open}>
+    <main>
       <div class="players">
         if lookback.look is some(look) { <Stepper look={look}/> }
         <Hand side={:sun}/>

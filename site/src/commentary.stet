@@ -24,7 +24,7 @@ pub view Commentary() {
         <Prompt/>
       }
     </div>
-    <div class="actions">
+    <div class="button-row">
       if session.is_guest { <GuestActions/> } else { <Actions/> }
     </div>
   </section>
@@ -77,18 +77,20 @@ view Actions() {
       "Hint"
     </button>
   } else {
-    <button class="small primary" on.click={session.play_again()}>"Play again"</button>
     <LookBackButton/>
-    <ShareButton/>
+    <button class="small primary play-again" on.click={session.play_again()}>"Play again"</button>
   }
-  <button class="small" disabled={not session.can_undo} on.click={session.undo()}>"Undo"</button>
+  <button class="small undo" disabled={not session.can_undo} on.click={session.undo()}>
+    "Undo"
+  </button>
+  if session.winner is not none { <ShareButton/> }
   if session.can_bring_back {
-    <button class="small" on.click={session.bring_back()}>"Last game"</button>
+    <button class="small last-game" on.click={session.bring_back()}>"Last game"</button>
   }
 }
 
 view GuestActions() {
-  <button class="small primary" on.click={session.sing_round()}>"Hear it"</button>
   <LookBackButton/>
-  <button class="small" on.click={session.go_home()}>"Play your own"</button>
+  <button class="small primary" on.click={session.sing_round()}>"Hear it"</button>
+  <button class="small go-home" on.click={session.go_home()}>"Play your own"</button>
 }
