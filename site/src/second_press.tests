@@ -1,7 +1,10 @@
 // Page tests of pressing a button, and then the same spot of the screen again.
 import test_tabs { BrowserTab, css, open_tab, wait }
 import ./speaker { Speaker }
-import ./steps { SilentSpeaker, lanterns, long_game_tune, named_water, said, tune }
+import ./steps {
+  SilentSpeaker, is_looking_back, jump_to, lanterns, long_game_tune, look_back, named_water, said,
+  tune,
+}
 
 with test_tabs, Speaker = SilentSpeaker {}
 
@@ -72,4 +75,45 @@ test "two clicks on Undo take back two notes of a finished game" {
   expect lanterns(tab).size == 10 and said(tab) == ["Sun's turn", "Moon put “fa” on beat 2."]
   expect tab.count(css(".hinted")) == 0
   expect saved_games(tab) == ["calm-a3h2e5j4o3l6n1c6i3b4", one_note]
+}
+
+test "clicks on one spot of Earlier or Later step through the whole game, and save nothing" {
+  set_time_limit(120s)
+  sizes = large_sizes[..] + small_sizes
+  tab = open_both(sizes[each(0..sizes.size)])
+  saved = tab.stored(:local, "game")
+  look_back(tab)
+  jump_to(tab, 11)
+  tab.click("Later")
+  earlier = middle_of(tab, "Earlier")
+  for notes in reverse 0..12 {
+    click_at(tab, earlier)
+    expect is_looking_back(tab) and lanterns(tab).size == notes
+  }
+
+  later = middle_of(tab, "Later")
+  for notes in 1..=12 {
+    click_at(tab, later)
+    expect is_looking_back(tab) and lanterns(tab).size == notes
+  }
+
+  expect tab.stored(:local, "game") == saved
+}
+
+test "on an upright tablet, two clicks on Look back change neither game" {
+  tab = open_both((768, 1024))
+  spot = middle_of(tab, "Look back")
+  for _ in 0..2 { click_at(tab, spot) }
+  expect saved_games(tab) == [finished, one_note]
+}
+
+test "on a large screen, Last game comes back to the game that was being looked at" {
+  set_time_limit(120s)
+  tab = open_both(large_sizes[each(0..large_sizes.size)])
+  look_back(tab)
+  spot = middle_of(tab, "Last game")
+  click_at(tab, spot)
+  expect saved_games(tab) == [one_note, finished]
+  click_at(tab, spot)
+  expect saved_games(tab) == [finished, one_note]
 }
