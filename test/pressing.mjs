@@ -20,6 +20,7 @@ const scenes = [
   { saved: saveOf(oneNote, finished) },
   { saved: saveOf("choppy-p3n4", threeNotes), presses: ["Water: Choppy", "Breezy"] },
   { saved: saveOf(finished, oneNote), address: `/?round=${finished}` },
+  { saved: saveOf(finished, oneNote), presses: ["Look back"] },
   { saved: saveOf(threeNotes, finished), missed: saveOf(finished, oneNote) },
 ]
 
