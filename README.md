@@ -51,6 +51,7 @@ The third voice sings an octave lower. The chart judges only the notes that are 
 
 - A finished game and a shared round have a **Look back** button, which shows the ring after any number of notes. Petals, their counts and Listen follow that step. Lilies place nothing, and Hint and Undo do nothing.
 - **Earlier** and **Later** step one note, and stop at the ends. The list of notes jumps to just before any of them. **Done** or Escape returns to the finished game.
+- Earlier and Later stay in one place through every step, at every size, however the text wraps.
 - Later sings what placing its note did, which for the last note is the whole round. Opening, Earlier, a jump and leaving fall silent.
 - Each step says which side can force a win, exactly. Every petal after which the side to move still can is marked, and no other. The marks are named in words, and can be told without their color.
 - A note is a **slip** if its side could force a win before it, and can't after it. The list marks every slip, and the last one is the **turning point**. Look back opens just before that, or on the empty ring if there's no slip.

@@ -9,7 +9,8 @@ header {
   padding: 1rem 1.5rem 0;
 }
 
-header, main { max-width: 104rem; margin-inline: auto; }
+/* They're centered on the window, so a scroll bar that comes or goes doesn't move them. */
+header, main { max-width: 104rem; margin-inline: max(0px, 50vw - 52rem) auto; }
 
 h1 { font-size: clamp(1.3rem, 2.7vw, 2.4rem); font-style: italic; line-height: 1.1; }
 hgroup p { margin: 0.2rem 0 0; color: #e6defa; font-size: 0.86rem; text-shadow: 0 1px 4px var(--ink); }
@@ -33,6 +34,9 @@ aside { grid-area: chart; display: grid; grid-template-columns: repeat(auto-fit,
   width: min(100%, max(26rem, 100dvh - var(--horizon) - 1.4rem));
 }
 
+/* Look back's buttons take the place of the commentary's, so Last game doesn't move. */
+@media (width > 1000px) { .players > :global(.hand) { order: -1; } }
+
 @media (max-width: 1100px) {
   main { grid-template: "players board" "chart chart" / 18rem minmax(0, 1fr); }
 }
@@ -48,6 +52,7 @@ aside { grid-area: chart; display: grid; grid-template-columns: repeat(auto-fit,
 /* A short phone has to show the ring, the notes and the reason for a refusal all at once. */
 @media (max-width: 600px) and (max-height: 760px) {
   .lake { --horizon: 84px; }
+  .board { max-width: max(19rem, 100dvh - var(--horizon) - 8.5rem); }
   hgroup p { display: none; }
 }
 
@@ -64,7 +69,7 @@ aside { grid-area: chart; display: grid; grid-template-columns: repeat(auto-fit,
     padding: 0.25rem 0.5rem;
   }
 
-  .board { width: 100%; }
+  .board { width: 100%; max-width: none; }
   .players { grid-template-columns: repeat(2, minmax(0, 1fr)); }
   .players > :global(:not(.hand)) { grid-column: 1 / -1; }
 }

@@ -25,6 +25,12 @@ button[aria-pressed="true"] { background: var(--side); color: var(--ink); }
 b { font: 700 1.4rem/1.15 var(--font-heading); }
 small { color: inherit; font-size: 0.7rem; }
 
+/* The buttons below don't move as the counts change. */
+@media (width > 1000px) {
+  .hand { white-space: nowrap; }
+  header { flex-wrap: nowrap; }
+}
+
 @media (max-width: 600px), (max-width: 1000px) and (max-height: 500px) {
   .hand { padding: 0.5rem; }
   .notes { gap: 0.25rem; }

@@ -1,8 +1,10 @@
 .stepper { display: grid; gap: 0.5rem; }
-header { display: flex; align-items: start; justify-content: space-between; gap: 0.4rem; }
+
+/* Above the words, the buttons stay where they are at every step. */
+.button-row { order: -1; }
+
 h2 { color: var(--side, inherit); font-size: 1.25rem; outline: none; }
 p { margin: 0.15rem 0 0; color: var(--mist); font-size: 0.86rem; line-height: 1.4; }
-.actions { display: flex; flex-wrap: wrap; gap: 0.35rem; }
 .caption { margin-top: 0.4rem; font-size: 0.75rem; }
 
 /* There's room for two lines, so that the list below seldom moves from under the pointer. */

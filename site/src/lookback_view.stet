@@ -22,9 +22,10 @@ pub view Stepper(look: Look) {
         </h2>
         <p>{describe_step(look.step, last_step)}</p>
       </div>
-      <button class="small" on.click={lookback.leave()}>"Done"</button>
     </header>
-    <div class="actions">
+    <div class="button-row">
+      <button class="small" on.click={lookback.leave()}>"Done"</button>
+
       // At the ends these aren't `disabled`, which would drop the keyboard's focus.
       <button class="small" aria-disabled={look.step == 0} on.click={lookback.earlier()}>
         "Earlier"
@@ -41,7 +42,7 @@ pub view Stepper(look: Look) {
         </button>
       }
       if session.can_bring_back {
-        <button class="small" on.click={session.bring_back()}>"Last game"</button>
+        <button class="small last-game" on.click={session.bring_back()}>"Last game"</button>
       }
     </div>
     <div class="findings" role="status">
