@@ -117,3 +117,28 @@ test "on a large screen, Last game comes back to the game that was being looked 
   click_at(tab, spot)
   expect saved_games(tab) == [finished, one_note]
 }
+
+// There's a line more to say after two notes than after three, which would make the page shorter.
+test "Later stays still on a page that's scrolled to its end" {
+  tab = open_both((1366, 768))
+  look_back(tab)
+  jump_to(tab, 2)
+  tab.scroll_by(css(".stepper"), 0.0, 2000.0)
+  (spot, box) = (middle_of(tab, "Later"), tab.bounding_box("Later"))
+  for _ in 0..3 {
+    click_at(tab, spot)
+    expect tab.bounding_box("Later") == box
+  }
+}
+
+test "on a page that's scrolled to its end, no lily slides under Try from here" {
+  set_time_limit(120s)
+  tab = open_both(each((600, 900), (390, 844)))
+  look_back(tab)
+  jump_to(tab, 0)
+  tab.scroll_by(css(".stepper"), 0.0, 2000.0)
+  (spot, ring) = (middle_of(tab, "Try from here"), tab.bounding_box(css(".ring")))
+  for _ in 0..2 { click_at(tab, spot) }
+  expect saved_games(tab) == ["calm-", finished]
+  expect tab.bounding_box(css(".ring")) == ring
+}
