@@ -41,20 +41,24 @@ for (const [size, screens] of [["large", largeScreens], ["small", smallScreens]]
     for (const scene of scenes) {
       await player.show(scene, drawScreen(screens))
       for (const name of await drawButtons()) {
-        const [screen, share] = [drawScreen(screens), pick([0, 0.3, 0.6, 1])]
+        const [screen, share] = [drawScreen(screens), pick([0, 0.5, 1, 1])]
         await player.show(scene, screen)
         if (scene.missed) await player.run((it) => (localStorage.game = JSON.stringify(it)), scene.missed)
         const spot = await player.aimAt(name, share)
+        const scrolled = await player.run(() => scrollY)
         assert.equal(await player.click(spot), name)
+        const fault = (what) => faults.push(`${name}, ${what}: ${JSON.stringify({ screen, share, scene })}`)
+
+        // These two bring the ring and the focus into view. After any other, scrolling is a slip.
+        const mayScroll = ["Look back", "Done"].includes(name)
+        if (!mayScroll && (await player.run(() => scrollY)) !== scrolled) fault("which scrolled")
 
         const before = await saved()
         const mustStay = size === "large"
           && ["Undo", "Last game"].includes(name)
           && (await player.run((name) => Boolean(named(name)), name))
         const second = await player.click(spot)
-        if (second !== name && (mustStay || (await saved()) !== before)) {
-          faults.push(`${name}, then ${second}: ${JSON.stringify({ screen, share, scene })}`)
-        }
+        if (second !== name && (mustStay || (await saved()) !== before)) fault(`then ${second}`)
       }
     }
 

@@ -5,7 +5,7 @@ import assert from "node:assert/strict"
 import { after, test } from "node:test"
 import { launch } from "./support/chromium.mjs"
 import {
-  drawScreen, finished, largeScreens, oneNote, openPlayer, pick, saveOf, smallScreens,
+  between, drawScreen, finished, largeScreens, oneNote, openPlayer, pick, saveOf, smallScreens,
 } from "./support/player.mjs"
 
 const browser = await launch(process.env.SITE)
@@ -41,6 +41,7 @@ test("Earlier and Later stay in one place on the screen through every step", asy
     for (const share of [0, pick([0.3, 0.6]), 1]) {
       const [saved, screen] = [pick(saves), drawScreen([kind])]
       await player.show({ saved, presses: ["Look back"] }, screen)
+      await player.run((step) => all(".note-list button")[step].click(), between(0, 3))
       for (const name of ["Later", "Earlier"]) {
         const seen = await clickToTheEnd(name, share)
         if (seen.length > 1) faults.push(`${name}: ${JSON.stringify({ screen, share, seen, saved })}`)
