@@ -1,4 +1,4 @@
-.lake { position: relative; isolation: isolate; min-height: 100dvh; overflow: clip; background: none; }
+.lake { position: relative; isolation: isolate; overflow: clip; overflow-anchor: none; background: none; }
 
 header {
   display: flex;

@@ -18,8 +18,24 @@ with Speaker = BrowserSpeaker {}
 // Every save of a game goes through the check that it isn't replacing a newer one.
 claim never uses Storage.set except [keeping.save, keeping.ask_others_to_wait]
 
+// How far down the page was scrolled at the latest press. It stays long enough for that, since a
+// page that got shorter would scroll back, and slide something else under the pointer.
+var scrolled = 0.0
+
+task forget_scrolling {
+  loop {
+    await Window.wait_for(["resize"])
+    @scrolled = 0.0
+  }
+}
+
 view Page() {
-  <div class="lake dark" on.keydown={commands.press(event)}>
+  <div
+    class="lake dark"
+    style.min-height="calc(100dvh + {@scrolled}px)"
+    on.pointerdown={@scrolled = event.y - event.client_y}
+    on.keydown={commands.press(event)}
+  >
     <Scenery is_celebrating={concert.is_finale}/>
     <header>
       <hgroup>
