@@ -1,8 +1,9 @@
-// Page tests of a phone's layout, mostly when it's held sideways.
+// Page tests of the layouts for a phone, mostly when it's held sideways, and for an upright tablet.
 import test_tabs { BoundingBox, BrowserTab, css, open_blank_tab, wait }
 import ./speaker { Speaker }
 import ./steps {
-  SilentSpeaker, begin, long_game_link, look_back, open_for_two, put, said, skip_to, verdict,
+  SilentSpeaker, begin, long_game, long_game_link, look_back, open_for_two, play, put, said,
+  skip_to, verdict,
 }
 
 with test_tabs, Speaker = SilentSpeaker {}
@@ -145,4 +146,15 @@ test "either way up, a phone shows the ring, who can force a win, Earlier and La
     expect_look_in_view(tab, width, height)
     expect tab.bounding_box("Later") == later
   }
+}
+
+test "an upright tablet shows the ring, Moon's notes and the whole refusal" {
+  set_time_limit(120s)
+  (width, height) = each((768, 1024), (768, 954), (600, 900))
+  tab = open_for_two()
+  play(tab, long_game[..3])
+  tab.resize(width, height)
+  put(tab, "re", 13)
+  expect said(tab)[1] == "One voice would sing “re” on beat 13 while another sings “mi” on beat 1."
+  expect_game_in_view(tab, "moon", width, height)
 }
