@@ -76,6 +76,7 @@ The third voice sings an octave lower. The chart judges only the notes that are 
 - The threads between beats that are sung at once are plain to see, lit or not.
 - A refused leap marks the square that plays its two notes in the order that they're sung, also where the loop joins up. A clash marks the refused note's row.
 - A phone held sideways shows the whole ring, the notes of the side to move, and all of the prompt, refusal or result, without scrolling. The chart is below them.
+- An upright window that's 600 to 834 wide and at least 900 high shows the whole ring, the notes of the side to move, and all of the prompt, refusal or result, without scrolling. In Look back, it shows the ring, who can force a win, Earlier and Later.
 - A key that's pressed with Alt, Ctrl or Meta is left to the browser.
 - If the browser refuses the clipboard, Share shows the whole link.
 

@@ -49,6 +49,12 @@ aside { grid-area: chart; display: grid; grid-template-columns: repeat(auto-fit,
   .players > :global(:not(.hand)) { grid-column: 1 / -1; }
 }
 
+/* On an upright tablet, the ring leaves room for the notes and all that's said below it. */
+@media (600px <= width <= 780px) and (min-height: 900px) {
+  .lake { --horizon: 104px; }
+  .board { max-width: calc(100dvh - var(--horizon) - 19rem); }
+}
+
 /* A short phone has to show the ring, the notes and the reason for a refusal all at once. */
 @media (max-width: 600px) and (max-height: 760px) {
   .lake { --horizon: 84px; }
