@@ -294,3 +294,33 @@ test "Last game ends a look back in a tab that has missed a save, and only bring
   tab.click("Last game")
   expect not is_looking_back(tab) and tune(tab) == "- - mi - re - do - - - - - - - - -"
 }
+
+// It shows mi 1, re 8 and sol 5 on Calm, and Moon holds re.
+fn open_outdated(newer: Str) -> BrowserTab {
+  tab = open_for_two()
+  play(tab, long_game[..3])
+  tab.click("Choose re")
+  miss_a_save(tab, newer)
+  tab
+}
+
+test "a tab that has missed a change of water doesn't refuse a note by the old one" {
+  newer = `{"your_side":"sun","game":"breezy-a3h2e5"}`
+  tab = open_outdated(newer)
+  plays = Speaker.play.calls.size
+  tab.click(css("#beat-13"))
+  expect lanterns(tab).size == 3 and named_water(tab) == "Breezy" and said(tab)[0] == "Moon's turn"
+  expect tab.texts(css(".left")) == ["24 petals left", "18 petals left"]
+  expect Speaker.play.calls.size == plays and tab.stored(:local, "game") == newer
+  put(tab, "re", 13)
+  expect lanterns(tab).size == 4 and tab.texts(css(".left")) == ["11 petals left", "13 petals left"]
+}
+
+test "in a tab that has missed a new game, Hint or a lily only shows the empty ring" {
+  tab = open_outdated(`{"your_side":"sun","game":"calm-"}`)
+  tab.click(each("Hint", css("#beat-1")))
+  wait(1s)
+  expect lanterns(tab).is_empty()
+    and tab.texts(css(".left")) == ["48 petals left", "48 petals left"]
+  expect said(tab)[0] == "Sun's turn" and tab.count(css(".hinted, .at-fault")) == 0
+}
