@@ -12,11 +12,16 @@ import ./ring { Ring }
 import ./scenery { Scenery }
 import ./speaker { BrowserSpeaker, Speaker }
 import ./toolbar { Toolbar }
+import ./session
 
 with Speaker = BrowserSpeaker {}
 
 // Every save of a game goes through the check that it isn't replacing a newer one.
 claim never uses Storage.set except [keeping.save, keeping.ask_others_to_wait]
+
+// Nothing is refused or hinted unless the tab has looked for a newer save, and found none.
+claim before session.refuse(_) { keeping.catch_up() returned false }
+claim before session.advise(_) { keeping.catch_up() returned false }
 
 // How far down the page was scrolled at the latest press. It stays long enough for that, since a
 // page that got shorter would scroll back, and slide something else under the pointer.

@@ -166,7 +166,10 @@ pub action suggest() {
 
   asked_about = copy @current
   move = await think(:loon, new_seed()) else return
-  if @current != asked_about or not @can_move { return }
+  if @current == asked_about and @can_move { advise(move) }
+}
+
+fn advise(move: Move) {
   hold(move.note)
   @hint = move
 }

@@ -324,3 +324,49 @@ test "in a tab that has missed a new game, Hint or a lily only shows the empty r
     and tab.texts(css(".left")) == ["48 petals left", "48 petals left"]
   expect said(tab)[0] == "Sun's turn" and tab.count(css(".hinted, .at-fault")) == 0
 }
+
+type Showing = your_turn | rivals_turn | finished | looking_back
+
+test "whatever an outdated tab shows, any lily or Hint only brings it up to date" {
+  set_time_limit(120s)
+  tab = open_tab("/")
+  showing = Showing.all[each(0..Showing.all.size)]
+  older = match showing {
+    :your_turn => `{"your_side":"sun","game":"calm-a3h2e5"}`
+    :rivals_turn => `{"rival":"heron","your_side":"sun","game":"calm-a3h2e5"}`
+    :finished | :looking_back => `{"your_side":"sun","game":"calm-a3h2e5j4o3l6n1c6i3b4g3p2"}`
+  }
+
+  // In the first of those, re would find these beats taken, too far a leap, free, and a clash.
+  for press in ["#beat-1", "#beat-4", "#beat-10", "#beat-13", "h"] {
+    tab.store(:local, "game", older)
+    if showing == :looking_back { look_back(tab) }
+    newer = `{"your_side":"sun","game":"choppy-c3e2g1"}`
+    miss_a_save(tab, newer)
+    plays = Speaker.play.calls.size
+    if press == "h" { tab.press(press) } else { tab.press_in(css(press), "enter") }
+    wait(100ms)
+    expect tune(tab) == "- - mi - re - do - - - - - - - - -" and named_water(tab) == "Choppy"
+    expect said(tab) == ["Moon's turn", "Sun put “do” on beat 7."]
+    expect Speaker.play.calls.size == plays and tab.stored(:local, "game") == newer
+  }
+}
+
+test "a hint isn't given if a save is missed while it's being worked out" {
+  tab = open_for_two()
+  play(tab, long_game[..3])
+  tab.click("Hint")
+  plays = Speaker.play.calls.size
+  miss_a_save(tab, `{"your_side":"sun","game":"calm-"}`)
+  wait(1s)
+  expect lanterns(tab).is_empty() and said(tab)[0] == "Sun's turn"
+  expect tab.count(css(".hinted")) == 0 and Speaker.play.calls.size == plays
+}
+
+test "a shared round stays when a lily or Hint finds a newer save" {
+  tab = open_tab(long_game_link)
+  miss_a_save(tab, `{"your_side":"sun","game":"calm-a3"}`)
+  if each(true, false) { tab.press("h") } else { tab.press_in(css("#beat-4"), "enter") }
+  wait(1s)
+  expect tune(tab) == long_game_tune and said(tab)[0] == "A round for you"
+}
