@@ -64,7 +64,8 @@ The third voice sings an octave lower. The chart judges only the notes that are 
 **Tabs**
 
 - Tabs share one game and one last game. After a move, Undo, or change of game or water in one, the others show it, drop any refusal or hint, and fall silent. A tab that shows a shared round goes on showing it.
-- No tab saves an older game over a newer one. If a tab has missed a change, as a frozen one may, a move, Undo, Play again, Last game or any choice of water there only brings it up to date. New game replaces the newest game, and keeps that one.
+- No tab saves an older game over a newer one. If a tab has missed a change, as a frozen one may, any lily, Hint, Undo, Play again, Last game or any choice of water there only brings it up to date. Nothing is placed, refused, hinted or sung. New game replaces the newest game, and keeps that one.
+- **A tab that follows the others never answers a lily or Hint by a game older than the saved one,** even if the save comes while the hint is being worked out.
 - A rival answers each turn once, the same in every tab, even if the tab that you moved in is closed. That tab sings the answer, and while you listen there, the rival waits. If it's gone, another tab answers about a second later than it would have.
 - If the browser won't save, the page says so and plays on. That tab then stops following the others, and never erases what they save.
 
@@ -132,7 +133,7 @@ The third voice sings an octave lower. The chart judges only the notes that are 
 
 **Where the proofs stop**
 
-- They cover the rules, and not the page around them. That the page hands the rules the right game, water, step, side and rival, and then shows, plays and saves their answers, is only tested. A tab that has missed a save can still refuse a note by its old game (REVIEWS.md).
+- They cover the rules, and not the page around them. That the page hands the rules the right game, water, step, side and rival, and then shows, plays and saves their answers, is only tested.
 - Look back and the rivals don't allow for a later change of water. In a try, a change can take away a win that was forced.
 - They take the tables of the notes' semitones and the voices' entries as given. Which voice sings a refused leap, the third voice's octave, and how long a new note or a clash is held are only tested.
 - Playing, taking back, moving a game to other water, finding the winner, writing a game, reading any text, working out what's sung for a round, a new note or a refusal, choosing a move and finding the notes to mark always end, and never panic. That leaves out running out of memory, or of stack in a search, which is four calls deep for a rival and sixteen for a verdict. A panic in the rest of the page isn't ruled out.

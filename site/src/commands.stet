@@ -21,9 +21,12 @@ pub const while_looking_back: List<Command<Action>> =
 
 var listener = Listener()
 
+fn command_for(key: KeyEvent) -> Action? {
+  @listener.press(key, if lookback.is_open { while_looking_back } else { commands })
+}
+
 pub fn press(key: KeyEvent) {
-  available = if lookback.is_open { while_looking_back } else { commands }
-  command = @listener.press(key, available) else return
+  command = command_for(key) else return
   if key.repeat { return }
   match command {
     :choose(index) => session.hold(session.turn.notes()[index])

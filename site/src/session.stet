@@ -164,8 +164,12 @@ pub fn change_water(spacing: Spacing) {
 pub action suggest() {
   restart if running
 
+  if keeping.catch_up() { return }
   asked_about = copy @current
   move = await think(:loon, new_seed()) else return
+
+  // A save may have been missed while Loon thought, too.
+  if keeping.catch_up() { return }
   if @current == asked_about and @can_move { advise(move) }
 }
 
@@ -181,7 +185,7 @@ task answer {
   await sleep(if @is_following { thinking_time + head_start } else { thinking_time })
   move = await think(rival, keeping.seed) else return
   await until concert.round_tick is none
-  attempt(move, keeping.seed)
+  if not keeping.catch_up() { attempt(move, keeping.seed) }
 }
 
 // The rival doesn't interrupt the round from another tab either. This asks again at every tick, so
@@ -208,6 +212,8 @@ pub fn hold(note: Note) {
 }
 
 pub fn place(beat: Beat) {
+  // In a tab that has missed a save, any lily only brings it up to date.
+  if keeping.catch_up() { return }
   if @can_move { attempt(Move { beat, note: @held_note }, new_seed()) }
 }
 

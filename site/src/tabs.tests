@@ -370,3 +370,14 @@ test "a shared round stays when a lily or Hint finds a newer save" {
   wait(1s)
   expect tune(tab) == long_game_tune and said(tab)[0] == "A round for you"
 }
+
+test "a tab that can't save still refuses and hints by its own game" {
+  tab = open_for_two()
+  tab.set_storage_full(true)
+  play(tab, long_game[..3])
+  put(tab, "re", 13)
+  expect said(tab)[0] == "Those two clash"
+  tab.click("Hint")
+  wait(1s)
+  expect said(tab)[0] == "Loon whispers" and lanterns(tab).size == 3
+}
