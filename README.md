@@ -78,6 +78,7 @@ The third voice sings an octave lower. The chart judges only the notes that are 
 - A refused leap marks the square that plays its two notes in the order that they're sung, also where the loop joins up. A clash marks the refused note's row.
 - A phone held sideways shows the whole ring, the notes of the side to move, and all of the prompt, refusal or result, without scrolling. The chart is below them.
 - An upright window that's 600 to 834 wide and at least 900 high shows the whole ring, the notes of the side to move, and all of the prompt, refusal or result, without scrolling. In Look back, it shows the ring, who can force a win, Earlier and Later.
+- With forced colors, light or dark, the scenery goes, and the numbers, threads and top buttons are plain to see. New game's chosen cards, the refused square and the page's other marks stand out by more than color.
 - A key that's pressed with Alt, Ctrl or Meta is left to the browser.
 - If the browser refuses the clipboard, Share shows the whole link.
 

@@ -38,6 +38,8 @@ dialog { width: min(36rem, 100vw - 1rem); max-width: none; border: 1px solid #ff
 .waters button { background: none; }
 .waters button:focus { background: #aab6ff40; }
 
+@media (forced-colors: active) { .waters button:focus { background: Highlight; color: HighlightText; } }
+
 /* Anything that belongs to a side takes its color from --side. */
 .sun { --side: var(--sun); --side-deep: #e8792b; }
 .moon { --side: var(--moon); --side-deep: #5d86ea; }

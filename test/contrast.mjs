@@ -15,6 +15,7 @@ const newGame = { saved: saveOf(threeNotes), presses: ["New game", "Heron", "Moo
 const prompt = { saved: saveOf(threeNotes) }
 const hint = { saved: saveOf(threeNotes), presses: ["Hint"], awaited: ".hinted" }
 const listening = { saved: saveOf(threeNotes), presses: ["Listen"], awaited: ".playhead" }
+const waters = { saved: saveOf(threeNotes), presses: ["Water: Calm"], awaited: ".waters :focus" }
 const lookingBack = { saved: saveOf(finished), presses: ["Look back"] }
 
 // All that the page tells you with a line, a fill or a glow. Each is a scene, the elements, and the
@@ -37,6 +38,8 @@ const signs = [
   [refusal, ".square.at-fault", "at-fault"],
   [hint, ".pad.hinted", "hinted"],
   [listening, ".playhead"],
+  [waters, ".waters .choice"],
+  [waters, ".waters small"],
   [lookingBack, ".note-list [aria-current=step]", "aria-current"],
   [lookingBack, ".note-list small"],
 ]

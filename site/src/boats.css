@@ -11,3 +11,5 @@
 text { fill: var(--ink); font: 700 3.4px var(--font-heading); text-anchor: middle; }
 
 @keyframes rock { from { rotate: -3deg; } to { rotate: 3deg; } }
+
+@media (forced-colors: active) { .sail { stroke: CanvasText; stroke-width: 0.3; } }

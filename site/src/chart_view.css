@@ -21,3 +21,5 @@ th { color: var(--side); font: 700 0.95rem var(--font-heading); }
 .square:hover { box-shadow: 0 0 0 1px currentColor; }
 .allowed { background: #22625f; color: #c9f7e6; }
 .at-fault { background: var(--wrong); color: var(--ink); box-shadow: 0 0 12px var(--wrong); }
+
+@media (forced-colors: active) { .at-fault { border: 5px solid Highlight; } }

@@ -44,3 +44,8 @@ small { color: inherit; font-size: 0.7rem; }
   .left { flex-basis: auto; font-size: 0.68rem; }
   small { display: none; }
 }
+
+@media (forced-colors: active) {
+  .up { outline: 3px solid; outline-offset: -3px; }
+  button[aria-pressed="true"] { background: CanvasText; color: Canvas; }
+}

@@ -41,3 +41,8 @@ p { margin: 0.15rem 0 0; color: var(--mist); font-size: 0.86rem; line-height: 1.
 .note-list .to-come { border-color: color-mix(in srgb, var(--side) 30%, transparent); background: none; }
 .note-list button:hover { border-color: var(--side); }
 .note-list [aria-current="step"] { border-color: #fff; box-shadow: 0 0 0 1px #fff; }
+
+@media (forced-colors: active) {
+  .note-list button[aria-current="step"] { background: CanvasText; color: Canvas; }
+  .note-list small { color: inherit; }
+}

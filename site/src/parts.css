@@ -8,3 +8,8 @@ text { fill: var(--mist); font: 700 13px var(--font-heading); }
 .entry { fill: var(--mist); }
 .note { fill: var(--side); }
 .playhead { fill: #ffffff33; }
+
+@media (forced-colors: active) {
+  text, .entry, .note { fill: CanvasText; }
+  .playhead { fill: none; stroke: Highlight; stroke-width: 2; }
+}

@@ -76,3 +76,11 @@ text { text-anchor: middle; dominant-baseline: central; }
 @media (max-width: 600px), (max-width: 1000px) and (max-height: 500px) {
   .beat-number { font-size: 2.8px; }
 }
+
+/* A high-contrast theme leaves a drawing's colors alone, and they were chosen for dark water. */
+@media (forced-colors: active) {
+  .beat-number { fill: CanvasText; }
+  .fits .halo { stroke: CanvasText; stroke-width: 4; }
+  .hinted .halo { stroke: Highlight; stroke-width: 10; filter: none; }
+  .at-fault .halo { fill: none; stroke: CanvasText; stroke-width: 8; stroke-dasharray: 12 7.2; }
+}

@@ -4,3 +4,5 @@
 
 .choice { display: grid; padding-block: 0.25rem; text-align: start; }
 small { color: var(--mist); font-size: 0.75rem; }
+
+@media (forced-colors: active) { small { color: inherit; } }
