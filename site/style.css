@@ -60,7 +60,7 @@ dialog { width: min(36rem, 100vw - 1rem); max-width: none; border: 1px solid #ff
 .button-row .undo { grid-column: 3; }
 .button-row .last-game { grid-column: 5; }
 
-@media (width > 1000px) { .button-row button { min-height: 2.4rem; } }
+@media (width > 780px) and (height > 500px) { .button-row button { min-height: 2.4rem; } }
 
 @media (prefers-reduced-motion: reduce) {
   *, ::before, ::after { animation: none !important; transition: none !important; }
