@@ -6,13 +6,9 @@ It's written in Stet, whose pages are experimental. It has only been tried in Ch
 
     stet run --watch     # serves it at http://127.0.0.1:8080, with Node 22.15 or later
     stet test            # runs the tests, some of which need Chromium
-    stet test --scripts  # also tests the built page's sound, workers, keys, threads and Share, with `chromium` or CHROME_PATH
+    stet test --scripts  # also tests the built page's sound, workers, keys, layout, contrast and Share, with `chromium` or CHROME_PATH
     stet prove           # proves the claims
     stet release         # writes the site to site/dist
-
-## An open question
-
-Should a water be refused when notes that are already placed would clash on it? Mi on beat 1 and re on beat 3 fit on Calm, but are sung together on Breezy. SPEC.md says that every placed note fits, and a change of water may not remove one, so for now it's refused. That's common once the ring begins to fill.
 
 ## How to play
 
@@ -43,6 +39,7 @@ The third voice sings an octave lower. The chart judges only the notes that are 
 **Keeping games**
 
 - The game is kept across reloads. Play again and New game don't ask first. The game that they replace is kept too, with its rival, side and water.
+- A browser that's killed, rather than closed, may lose the last minute of play.
 - Only one replaced game is kept. A game that holds no note placed by a person is never kept, and nor is a shared round.
 - **Last game** brings the kept game back, silently, and keeps the one that it replaces by the same rule. The button is absent when nothing is kept, and while a shared round is showing.
 - The sides aren't even, so against a rival, Play again swaps them, and keeps the rival and the water. Sun still goes first. Between friends, nothing is swapped.
@@ -110,6 +107,10 @@ The third voice sings an octave lower. The chart judges only the notes that are 
 - The game and the last game read back the same from the record that's saved, including which notes were copied.
 - Playing again keeps the rival and the water, and swaps your side exactly when there's a rival.
 
+**Tabs**
+
+- The page never refuses a note or a water, or gives a hint, without having looked for a newer save and found none. That it looks again after Loon has thought, and that looking finds every newer save, are only tested.
+
 **Looking back**
 
 - Each step's verdict names the one side that can force a win, and marks exactly the legal notes after which the side to move still can. That takes in every way of playing on to the end on the same water, as forcing.stet defines it.
@@ -134,7 +135,7 @@ The third voice sings an octave lower. The chart judges only the notes that are 
 
 **Where the proofs stop**
 
-- They cover the rules, and not the page around them. That the page hands the rules the right game, water, step, side and rival, and then shows, plays and saves their answers, is only tested.
+- They cover the rules, and little of the page around them. That the page hands the rules the right game, water, step, side and rival, and then shows, plays and saves their answers, is only tested.
 - Look back and the rivals don't allow for a later change of water. In a try, a change can take away a win that was forced.
 - They take the tables of the notes' semitones and the voices' entries as given. Which voice sings a refused leap, the third voice's octave, and how long a new note or a clash is held are only tested.
 - Playing, taking back, moving a game to other water, finding the winner, writing a game, reading any text, working out what's sung for a round, a new note or a refusal, choosing a move and finding the notes to mark always end, and never panic. That leaves out running out of memory, or of stack in a search, which is four calls deep for a rival and sixteen for a verdict. A panic in the rest of the page isn't ruled out.
@@ -148,6 +149,8 @@ The third voice sings an octave lower. The chart judges only the notes that are 
 - That other waters are offered only on a person's turn, that choosing the same one does nothing, which pair is named when several clash, and that on a phone the water's name takes no more room.
 - That a shared round is never kept, and that saves from before Last game or Try from here still open.
 - The layout of a sideways phone, at five sizes from 640 by 360 to 956 by 440. A window that's under 360 pixels high keeps its lilies 44 wide, and may need scrolling.
+- That a second press never changes a game by another button, and that Undo and Last game stay under the pointer on a large screen (test/pressing.mjs). That Earlier and Later stay still (test/stepping.mjs). What an upright tablet shows (test/upright.mjs). These draw their sizes, lettering and scrolling, and SEED draws others.
+- That the page's lines and marks can be seen with Chromium's light and dark forced colors (test/contrast.mjs).
 - That Look back opens at the turning point, shows and sings the right step, and ends when it should, and its layout at 375 by 667 and 667 by 375.
 - That Look back takes presses while it works, and is done in ten seconds, with or without a worker (test/looking.mjs). The slowest games took about half a second where this was written. If the worker is silent, that's three seconds more. Without one, a press may wait for one step's search.
 - The width and contrast of the threads (test/threads.mjs).
