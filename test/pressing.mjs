@@ -46,8 +46,9 @@ for (const [size, screens] of [["large", largeScreens], ["small", smallScreens]]
         if (scene.missed) await player.run((it) => (localStorage.game = JSON.stringify(it)), scene.missed)
         const spot = await player.aimAt(name, share)
         const scrolled = await player.run(() => scrollY)
-        assert.equal(await player.click(spot), name)
-        const fault = (what) => faults.push(`${name}, ${what}: ${JSON.stringify({ screen, share, scene })}`)
+        const where = JSON.stringify({ screen, share, scene })
+        const fault = (what) => faults.push(`${name}, ${what}: ${where}`)
+        assert.equal(await player.click(spot), name, `${name} is covered: ${where}`)
 
         // These two bring the ring and the focus into view. After any other, scrolling is a slip.
         const mayScroll = ["Look back", "Done"].includes(name)

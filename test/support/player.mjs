@@ -52,7 +52,6 @@ function addHelpers() {
 export async function openPlayer(browser) {
   const tab = await browser.open()
   await tab.send("Page.addScriptToEvaluateOnNewDocument", { source: `(${addHelpers})()` })
-  await tab.go("/")
 
   return {
     ...tab,
@@ -60,6 +59,9 @@ export async function openPlayer(browser) {
     // Loads the scene's save and address, and presses its controls by name.
     async show({ saved, address = "/", presses = [] }, screen) {
       const { width, height, touch = false, lettering = 0, media = {} } = screen
+
+      // Going straight to the same address would be a reload, which puts back the old scrolling.
+      await tab.go("/lantern.svg")
       const features = Object.entries({ "prefers-reduced-motion": "reduce", ...media })
       await tab.send("Emulation.setEmulatedMedia", { features: features.map(([name, value]) => ({ name, value })) })
       await tab.send("Emulation.setDeviceMetricsOverride", { width, height, deviceScaleFactor: 1, mobile: touch })
@@ -71,7 +73,6 @@ export async function openPlayer(browser) {
         const sheet = new CSSStyleSheet()
         if (lettering) sheet.replaceSync(`main * { letter-spacing: ${lettering}em !important }`)
         document.adoptedStyleSheets.push(sheet)
-        scrollTo(0, 0)
         for (const name of presses) {
           named(name).click()
           await settle()
