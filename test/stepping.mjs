@@ -18,6 +18,9 @@ const saves = [
   { ...saveOf("calm-a1c6e1g6i1k6m1o6", oneNote), rival: "heron", your_side: "moon" },
 ]
 
+// The panels have least room here, and the buttons' own labels wrap most.
+const narrowest = { widths: [560, 570], heights: [320, 360] }
+
 const places = () => player.run(() => ["Earlier", "Later"].map((name) => {
   const { x, y, width, height } = named(name).getBoundingClientRect()
   return [x, y, width, height].join(" ")
@@ -37,7 +40,7 @@ async function clickToTheEnd(name, share) {
 
 test("Earlier and Later stay in one place on the screen through every step", async () => {
   const faults = []
-  for (const kind of [...largeScreens, ...smallScreens]) {
+  for (const kind of [...largeScreens, ...smallScreens, narrowest]) {
     for (const share of [0, pick([0.3, 0.6]), 1]) {
       const [saved, screen] = [pick(saves), drawScreen([kind])]
       await player.show({ saved, presses: ["Look back"] }, screen)
