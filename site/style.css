@@ -54,13 +54,31 @@ dialog { width: min(36rem, 100vw - 1rem); max-width: none; border: 1px solid #ff
 /* Every row of buttons has the same five columns, and each button keeps to its own. A press may
    replace the row, or move it up or down. So a column that has a button which changes a game holds
    no other that could give way to it. A label wraps, and the row never does. */
-.button-row { display: grid; grid-template-columns: 9fr 10fr 9fr 11fr 9fr; gap: 0.25rem; max-width: 34rem; }
-.button-row button { grid-row: 1; min-width: 0; height: auto; padding: 0; line-height: 1; white-space: normal; overflow-wrap: anywhere; }
+.button-row {
+  container-type: inline-size;
+  display: grid;
+  grid-template-columns: 8fr 9fr 8fr 11fr 8fr;
+  align-items: start;
+  gap: 0.25rem;
+  max-width: 34rem;
+}
+
+.button-row > button {
+  grid-row: 1;
+  min-width: 0;
+  height: auto;
+  padding: 0 0.1rem;
+  font-size: min(0.8125rem, 5.2cqi);
+  line-height: 1;
+  white-space: normal;
+  overflow-wrap: anywhere;
+}
+
 .button-row .play-again { grid-column: 2; }
 .button-row .undo { grid-column: 3; }
 .button-row .last-game { grid-column: 5; }
 
-@media (width > 780px) and (height > 500px) { .button-row button { min-height: 2.4rem; } }
+@media (width > 780px) and (height > 500px) { .button-row > button { min-height: 2.4rem; } }
 
 @media (prefers-reduced-motion: reduce) {
   *, ::before, ::after { animation: none !important; transition: none !important; }

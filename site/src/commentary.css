@@ -11,9 +11,16 @@ p { margin: 0.25rem 0 0; color: var(--mist); font-size: 0.86rem; line-height: 1.
 /* Its middle is in the fourth column. */
 .go-home { grid-column: 3 / -1; }
 
+@media (max-width: 780px) { .commentary { min-height: 8.8rem; } }
+
 /* On a phone, the buttons of a finished game are as high as they can be. */
 @media (max-width: 600px), (max-width: 1000px) and (max-height: 500px) {
   .commentary:has(.result) { align-content: start; }
+}
+
+/* On a short one, the screen ends among the buttons, and their labels take two lines. */
+@media (max-width: 600px) and (max-height: 760px) {
+  .commentary { gap: 0.35rem; min-height: 8rem; padding-block: 0.5rem; }
 }
 
 /* Above the words, the buttons stay where they are whatever is said. */
@@ -21,5 +28,3 @@ p { margin: 0.25rem 0 0; color: var(--mist); font-size: 0.86rem; line-height: 1.
   .commentary { align-content: start; }
   .button-row { order: -1; }
 }
-
-@media (max-width: 780px) { .commentary { min-height: 8.8rem; } }
