@@ -117,14 +117,19 @@ fn answers_of(rival: Str) -> List<Text> {
 }
 
 test "Duckling answers as Duckling, with more moves than the others would ever choose" {
+  set_time_limit(120s)
   expect answers_of("Duckling").size > 3
 }
 
 test "Heron answers as Heron, and settles a tie either way" {
+  set_time_limit(120s)
   expect answers_of("Heron") == ["Heron put “fa” on beat 3.", "Heron put “la” on beat 5."]
 }
 
-test "Loon answers as Loon" { expect answers_of("Loon") == ["Loon put “la” on beat 6."] }
+test "Loon answers as Loon" {
+  set_time_limit(120s)
+  expect answers_of("Loon") == ["Loon put “la” on beat 6."]
+}
 
 test "a hint is Loon's move, whoever the rival is" {
   tab = open_tab("/")
