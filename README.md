@@ -70,7 +70,7 @@ The third voice sings an octave lower. The chart judges only the notes that are 
 
 - **Outside dialogs and menus, if you press the middle of a button and then the same spot again, the second press never changes the game or the last game by way of a different button.**
 - At 1024 by 768 and larger, a second press on Undo or Last game does that button's job again, if there's still one to do. On a smaller screen it may miss.
-- Only Look back and Done scroll the page. If a press leaves less to show, the page keeps its length until you press again further up.
+- No click scrolls the page, but those on Look back and Done. If a press leaves less to show, the page keeps its length until you press again further up.
 - The threads between beats that are sung at once are plain to see, lit or not.
 - A refused leap marks the square that plays its two notes in the order that they're sung, also where the loop joins up. A clash marks the refused note's row.
 - A phone held sideways shows the whole ring, the notes of the side to move, and all of the prompt, refusal or result, without scrolling. The chart is below them.

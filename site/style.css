@@ -51,9 +51,14 @@ dialog { width: min(36rem, 100vw - 1rem); max-width: none; border: 1px solid #ff
   background: #0b1334e6;
 }
 
-/* Every row of buttons has the same five columns, and each button keeps to its own. A press may
-   replace the row, or move it up or down. So a column that has a button which changes a game holds
-   no other that could give way to it. A label wraps, and the row never does. */
+/* A press may replace a row of buttons, or move it up or down. So every row has the same five
+   columns, and no press leaves another button that changes a game in the column that was pressed.
+   A label wraps, and the row never does.
+
+     playing       Hint       -           Undo   -              Last game
+     finished      Look back  Play again  Undo   Share          Last game
+     shared round  Look back  Hear it     -      Play your own  -
+     looking back  Done       Earlier     Later  Try from here  Last game */
 .button-row {
   container-type: inline-size;
   display: grid;

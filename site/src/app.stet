@@ -27,6 +27,7 @@ claim before session.advise(_) { keeping.catch_up() returned false }
 // page that got shorter would scroll back, and slide something else under the pointer.
 var scrolled = 0.0
 
+// In a window of another size, that length would only leave empty water.
 task forget_scrolling {
   loop {
     await Window.wait_for(["resize"])
