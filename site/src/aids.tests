@@ -1,10 +1,11 @@
 // Page tests of undo, hints, the keyboard and the help.
 import test_tabs { css, open_tab, wait }
 import ./commands { commands }
+import ./helpers/hearing { SilentSpeaker, heard }
+import ./helpers/opening { open_for_two }
+import ./helpers/pressing { begin, play_short_game, put }
+import ./helpers/reading { lanterns, pad, said }
 import ./speaker { Speaker }
-import ./steps {
-  SilentSpeaker, begin, heard, lanterns, open_for_two, pad, play_short_game, put, said,
-}
 
 with test_tabs, Speaker = SilentSpeaker {}
 

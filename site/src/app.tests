@@ -1,5 +1,7 @@
 import test_tabs { css }
-import ./steps { lanterns, open_for_two, pad, put, said }
+import ./helpers/opening { open_for_two }
+import ./helpers/pressing { put }
+import ./helpers/reading { lanterns, pad, said }
 
 with test_tabs
 

@@ -1,7 +1,9 @@
 // Page tests of the chart, the threads and the preview.
 import test_tabs { BrowserTab, css, open_tab, wait }
+import ./helpers/hearing { SilentSpeaker, heard }
+import ./helpers/opening { open_for_two, skip_to }
+import ./helpers/pressing { begin, put }
 import ./speaker { Speaker }
-import ./steps { SilentSpeaker, begin, heard, open_for_two, put, skip_to }
 import ./threads { curve }
 
 with test_tabs, Speaker = SilentSpeaker {}

@@ -1,6 +1,6 @@
 import ./chart { Note }
+import ./helpers/games { game_from, named, written }
 import ./round { Voice }
-import ./sample_games { game_from, named, written }
 
 // Judges a tune by singing it through twice. It shares no code with the chart.
 fn sounds_right(spacing: Spacing, moves: [Move]) -> Bool {

@@ -1,6 +1,9 @@
 import test_tabs { open_tab, wait }
+import ./helpers/hearing { SilentSpeaker }
+import ./helpers/opening { open_for_two }
+import ./helpers/pressing { begin, play_short_game, put }
+import ./helpers/reading { lanterns, said }
 import ./speaker { Speaker }
-import ./steps { SilentSpeaker, begin, lanterns, open_for_two, play_short_game, put, said }
 
 with test_tabs, Speaker = SilentSpeaker {}
 

@@ -1,11 +1,12 @@
 // Page tests of the game that's kept when another takes its place.
 import random
 import test_tabs { BrowserTab, css, open_tab, wait }
+import ./helpers/games { long_game, long_game_link, long_game_tune }
+import ./helpers/hearing { SilentSpeaker }
+import ./helpers/opening { open_for_two }
+import ./helpers/pressing { begin, begin_any, finish, pick, play, put, put_anywhere }
+import ./helpers/reading { Sight, lanterns, look_at, players, said, tune, water }
 import ./speaker { Speaker }
-import ./steps {
-  Sight, SilentSpeaker, begin, begin_any, pick, finish, look_at, players, put_anywhere, lanterns,
-  long_game, long_game_link, long_game_tune, open_for_two, play, put, said, tune, water,
-}
 
 with test_tabs, Speaker = SilentSpeaker {}
 

@@ -1,10 +1,11 @@
 // Page tests of stepping through a finished game.
 import test_tabs { css, open_tab, wait }
+import ./helpers/games { long_game, long_game_link, long_game_tune }
+import ./helpers/hearing { SilentSpeaker, heard }
+import ./helpers/opening { open_finished, open_for_two }
+import ./helpers/pressing { begin, jump_to, look_back, play, put }
+import ./helpers/reading { is_looking_back, lanterns, look_at, said, tune }
 import ./speaker { Speaker }
-import ./steps {
-  SilentSpeaker, begin, heard, is_looking_back, jump_to, lanterns, long_game, long_game_link,
-  long_game_tune, look_at, look_back, open_finished, open_for_two, play, put, said, tune,
-}
 
 with test_tabs, Speaker = SilentSpeaker {}
 

@@ -1,4 +1,4 @@
-import ./sample_games { game_from }
+import ./helpers/games { game_from }
 
 test "a game reads back as it was written" (spacing: Spacing, picks: List<u8>) {
   game = game_from(spacing, picks)

@@ -1,5 +1,5 @@
+import ./helpers/games { game_from, named, written }
 import ./round { Spacing }
-import ./sample_games { game_from, named, written }
 
 fn review_of(game: Game) -> Review {
   Review(game, List.filled_by(game.song.moves.size + 1, step => Verdict(game.as_of(step))))

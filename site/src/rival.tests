@@ -1,5 +1,5 @@
 import ./chart { Side }
-import ./sample_games { game_from }
+import ./helpers/games { game_from }
 
 // What a move is worth, found by playing out every line on a real game.
 fn plain_worth(game: Game, move: Move, turns: Int) -> Int {

@@ -1,7 +1,10 @@
 // Page tests of games against the computer, and of setting one up.
 import test_tabs { BrowserTab, css, open_tab, wait }
+import ./helpers/hearing { SilentSpeaker, heard }
+import ./helpers/opening { skip_to }
+import ./helpers/pressing { begin, put }
+import ./helpers/reading { lanterns, pad, players, said }
 import ./speaker { Speaker }
-import ./steps { SilentSpeaker, begin, heard, lanterns, pad, players, put, said, skip_to }
 
 with test_tabs, Speaker = SilentSpeaker {}
 

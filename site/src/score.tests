@@ -1,4 +1,4 @@
-import ./steps { spelled }
+import ./helpers/hearing { spelled }
 
 test "every voice sings the same tune, from its own entry" {
   var song = Song(:choppy)

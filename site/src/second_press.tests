@@ -1,10 +1,10 @@
 // Page tests of pressing a button, and then the same spot of the screen again.
 import test_tabs { BrowserTab, css, open_tab, wait }
+import ./helpers/games { long_game_tune }
+import ./helpers/hearing { SilentSpeaker }
+import ./helpers/pressing { jump_to, look_back }
+import ./helpers/reading { is_looking_back, lanterns, named_water, said, tune }
 import ./speaker { Speaker }
-import ./steps {
-  SilentSpeaker, is_looking_back, jump_to, lanterns, long_game_tune, look_back, named_water, said,
-  tune,
-}
 
 with test_tabs, Speaker = SilentSpeaker {}
 

@@ -1,4 +1,4 @@
-import ./sample_games { written }
+import ./helpers/games { written }
 
 const finished = Contest {
   setup: Setup { rival: none },

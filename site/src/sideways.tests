@@ -1,10 +1,11 @@
 // Page tests of the layouts for a phone, mostly when it's held sideways, and for an upright tablet.
 import test_tabs { BoundingBox, BrowserTab, css, open_blank_tab, wait }
+import ./helpers/games { long_game, long_game_link }
+import ./helpers/hearing { SilentSpeaker }
+import ./helpers/opening { open_for_two, skip_to }
+import ./helpers/pressing { begin, look_back, play, put }
+import ./helpers/reading { said, verdict }
 import ./speaker { Speaker }
-import ./steps {
-  SilentSpeaker, begin, long_game, long_game_link, look_back, open_for_two, play, put, said,
-  skip_to, verdict,
-}
 
 with test_tabs, Speaker = SilentSpeaker {}
 

@@ -1,7 +1,10 @@
 // Page tests of the whole round being sung, and of the picture that follows it.
 import test_tabs { BrowserTab, css, wait }
+import ./helpers/hearing { SilentSpeaker, heard }
+import ./helpers/opening { open_for_two }
+import ./helpers/pressing { play_short_game, put }
+import ./helpers/reading { lanterns, pad, said }
 import ./speaker { Speaker }
-import ./steps { SilentSpeaker, heard, lanterns, open_for_two, pad, play_short_game, put, said }
 
 with test_tabs, Speaker = SilentSpeaker {}
 

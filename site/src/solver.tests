@@ -1,4 +1,4 @@
-import ./sample_games { game_from, named, written }
+import ./helpers/games { game_from, named, written }
 
 fn marks(text: Str) -> Text { named(winning_moves(written(text))) }
 

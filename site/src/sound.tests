@@ -1,7 +1,9 @@
 // Page tests of what's sent to the speaker.
 import test_tabs { css }
+import ./helpers/hearing { SilentSpeaker, heard }
+import ./helpers/opening { open_for_two }
+import ./helpers/pressing { begin, put }
 import ./speaker { Speaker }
-import ./steps { SilentSpeaker, begin, heard, open_for_two, put }
 
 with test_tabs, Speaker = SilentSpeaker {}
 

@@ -1,12 +1,16 @@
 // Page tests of several tabs that share one game.
 import random
 import test_tabs { BrowserTab, css, open_tab, wait }
-import ./speaker { Speaker }
-import ./steps {
-  SilentSpeaker, begin, begin_any, choose_water, named_water, offers_water, finish, is_looking_back,
-  jump_to, look_back, marked, open_finished, pick, lanterns, long_game, long_game_link,
-  long_game_tune, look_at, open_for_two, play, put, put_anywhere, said, tune,
+import ./helpers/games { long_game, long_game_link, long_game_tune }
+import ./helpers/hearing { SilentSpeaker }
+import ./helpers/opening { open_finished, open_for_two }
+import ./helpers/pressing {
+  begin, begin_any, choose_water, finish, jump_to, look_back, pick, play, put, put_anywhere,
 }
+import ./helpers/reading {
+  is_looking_back, lanterns, look_at, marked, named_water, offers_water, said, tune,
+}
+import ./speaker { Speaker }
 
 with test_tabs, Speaker = SilentSpeaker {}
 

@@ -1,11 +1,11 @@
 // Page tests of Try from here.
 import test_tabs { BrowserTab, css, open_tab, wait }
+import ./helpers/games { long_game, long_game_link, long_game_tune }
+import ./helpers/hearing { SilentSpeaker }
+import ./helpers/opening { open_finished, open_for_two }
+import ./helpers/pressing { begin, finish, jump_to, look_back, play, put }
+import ./helpers/reading { is_looking_back, lanterns, look_at, marked, players, said, tune, water }
 import ./speaker { Speaker }
-import ./steps {
-  SilentSpeaker, begin, finish, is_looking_back, jump_to, lanterns, long_game, long_game_link,
-  long_game_tune, look_at, look_back, marked, open_finished, open_for_two, play, players, put, said,
-  tune, water,
-}
 
 with test_tabs, Speaker = SilentSpeaker {}
 

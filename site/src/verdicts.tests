@@ -1,10 +1,11 @@
 // Page tests of what Look back says about a game.
 import test_tabs { BrowserTab, css, open_tab, wait }
+import ./helpers/games { long_game_link, long_game_tune }
+import ./helpers/hearing { SilentSpeaker, heard }
+import ./helpers/opening { open_finished, skip_to }
+import ./helpers/pressing { begin, jump_to, look_back }
+import ./helpers/reading { is_looking_back, lanterns, marked, pad, said, tune, verdict }
 import ./speaker { Speaker }
-import ./steps {
-  SilentSpeaker, begin, heard, is_looking_back, jump_to, lanterns, long_game_link, long_game_tune,
-  look_back, marked, open_finished, pad, said, skip_to, tune, verdict,
-}
 
 with test_tabs, Speaker = SilentSpeaker {}
 

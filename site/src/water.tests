@@ -1,10 +1,13 @@
 // Page tests of changing the water in the middle of a game.
 import test_tabs { BrowserTab, css, open_tab, wait }
-import ./speaker { Speaker }
-import ./steps {
-  SilentSpeaker, begin, choose_water, heard, lanterns, long_game, look_at, look_back, named_water,
-  offers_water, open_for_two, play, players, put, said, skip_to, tune, water,
+import ./helpers/games { long_game }
+import ./helpers/hearing { SilentSpeaker, heard }
+import ./helpers/opening { open_for_two, skip_to }
+import ./helpers/pressing { begin, choose_water, look_back, play, put }
+import ./helpers/reading {
+  lanterns, look_at, named_water, offers_water, players, said, tune, water,
 }
+import ./speaker { Speaker }
 import ./threads { curve }
 
 with test_tabs, Speaker = SilentSpeaker {}

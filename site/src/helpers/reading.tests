@@ -1,0 +1,56 @@
+// What a page test reads back. Beats are counted from 1, as the page shows them.
+import test_tabs { BrowserTab, css }
+import ../round { all_beats }
+
+pub fn pad(tab: BrowserTab, beat: Int) -> Text {
+  tab.attribute(css("#beat-{beat}"), "aria-label") else panic("the beat has no label")
+}
+
+pub fn lanterns(tab: BrowserTab) -> List<Text> { tab.texts(css(".lantern")) }
+
+// The note on each beat, or a dash.
+pub fn tune(tab: BrowserTab) -> Text {
+  tab.texts(css(".lantern, .leaf")).map(note => if note == "" { "-" } else { note }).join(" ")
+}
+
+pub fn said(tab: BrowserTab) -> List<Text> { tab.texts(css(".commentary [role=status] > *")) }
+
+pub fn players(tab: BrowserTab) -> List<Text> { tab.texts(css(".hand h2")) }
+
+// Each water has its own number of beats before the second voice comes in.
+pub fn water(tab: BrowserTab) -> Text {
+  match tab.attribute(css(".part.second .entry"), "x") else panic("the voice has no entry") {
+    "64" => "Calm"
+    "32" => "Breezy"
+    "48" => "Choppy"
+    else => panic("the voice comes in at an unknown beat")
+  }
+}
+
+// The water's name beside Listen.
+pub fn named_water(tab: BrowserTab) -> Text { tab.texts(css(".on-water .name")).join(" ") }
+
+pub fn offers_water(tab: BrowserTab) -> Bool { tab.count(css(".on-water button")) > 0 }
+
+// All that the page shows of a game.
+pub data Sight { players: List<Text>, water: Text, tune: Text, said: List<Text> }
+
+pub fn look_at(tab: BrowserTab) -> Sight {
+  Sight { players: players(tab), water: water(tab), tune: tune(tab), said: said(tab) }
+}
+
+pub fn is_looking_back(tab: BrowserTab) -> Bool { tab.is_visible("Earlier") }
+
+// Who can force a win, and whose move it is.
+pub fn verdict(tab: BrowserTab) -> List<Text> {
+  tab.texts(css(".stepper header [role=status] > *"))
+}
+
+// The petals that are marked, each with its beat.
+pub fn marked(tab: BrowserTab) -> Text {
+  all_beats()
+    .flat_map(beat => {
+      tab.texts(css("#beat-{beat + 1} .marked")).map(note => "{note} {beat + 1}")
+    })
+    .join(", ")
+}
