@@ -1,9 +1,10 @@
 // Page tests of undo, hints, the keyboard and the help.
 import test_tabs { css, open_tab, wait }
 import ./commands { commands }
+import ./helpers/games { short_game }
 import ./helpers/hearing { SilentSpeaker, heard }
 import ./helpers/opening { open_for_two }
-import ./helpers/pressing { begin, play_short_game, put }
+import ./helpers/pressing { begin, play, put }
 import ./helpers/reading { lanterns, pad, said }
 import ./speaker { Speaker }
 
@@ -28,7 +29,7 @@ test "the rival's opening move isn't yours to take back" {
 
 test "Undo reopens a finished game, and a hint finds the winning note again" {
   tab = open_for_two()
-  play_short_game(tab)
+  play(tab, short_game.notes)
   tab.click("Undo")
   expect said(tab)[0] == "Moon's turn" and tab.is_visible("Listen")
   tab.click("Choose re")
@@ -79,7 +80,7 @@ test "Left steps round the ring, but not with Alt" {
 
 test "holding U takes back one move, and not the whole game" {
   tab = open_for_two()
-  play_short_game(tab)
+  play(tab, short_game.notes)
   tab.key_down("u")
   for _ in 0..10 { tab.key_repeat("u") }
   expect lanterns(tab).size == 7
@@ -126,12 +127,7 @@ test "the help explains looking back, and its key" {
 
 test "a note that fits nowhere is swapped for one that does" {
   tab = open_for_two()
-  for beat in [1, 5, 9] {
-    put(tab, "do", beat)
-    put(tab, "la", beat + 2)
-  }
-
-  put(tab, "do", 13)
+  play(tab, short_game.notes[..7])
   put(tab, "re", 15)
   expect tab.is_disabled("Choose do") and tab.attribute("Choose mi", "aria-pressed") == "true"
 

@@ -102,7 +102,7 @@ test "after a refusal, a note that's chosen by key is previewed on the same lily
 test "a press that places nothing leaves the mouse or the keyboard aiming, but not a finger" {
   tab = open_tab("/")
   begin(tab, ["Loon", "Choppy"])
-  skip_to(tab, "choppy", "a3h4j3l6n1")
+  skip_to(tab, "choppy-a3h4j3l6n1")
 
   // The press comes before Loon's answer, or is refused after it. Sol fits there, but mi doesn't.
   wait(each(0s, 2s))

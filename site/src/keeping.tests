@@ -1,13 +1,12 @@
 import test_tabs { open_tab, wait }
+import ./helpers/games { short_game }
 import ./helpers/hearing { SilentSpeaker }
 import ./helpers/opening { open_for_two }
-import ./helpers/pressing { begin, play_short_game, put }
+import ./helpers/pressing { begin, play, put }
 import ./helpers/reading { lanterns, said }
 import ./speaker { Speaker }
 
 with test_tabs, Speaker = SilentSpeaker {}
-
-const short_game = "/?round=calm-a1c6e1g6i1k6m1o6"
 
 test "a reload keeps the game, and the rival still answers" {
   tab = open_tab("/")
@@ -39,15 +38,15 @@ test "a damaged save gives a new game" {
 
 test "a finished round can be shared" {
   tab = open_for_two()
-  play_short_game(tab)
+  play(tab, short_game.notes)
   tab.click("Share")
-  expect (tab.copied() else "").ends_with(short_game)
+  expect (tab.copied() else "").ends_with(short_game.link())
 }
 
 test "a shared round is sung, and leaves your own game as it was" {
   tab = open_for_two()
   put(tab, "mi", 2)
-  tab.visit(short_game)
+  tab.visit(short_game.link())
   tab.press("u")
   expect said(tab)[0] == "A round for you" and lanterns(tab).size == 8
   tab.click("Hear it")
@@ -64,12 +63,12 @@ test "a link that was cut short says so" {
 test "a link that breaks a rule is dropped, and leaves your own game as it was" {
   tab = open_for_two()
   put(tab, "mi", 2)
-  tab.visit(short_game + "b3")
+  tab.visit(short_game.link() + "b3")
   expect tab.is_visible("That link doesn't hold a finished round.")
   expect lanterns(tab) == ["mi"] and tab.address() == "/"
 }
 
 test "random presses and reloads never break the page" {
   set_time_limit(120s)
-  open_tab(each("/", short_game)).run_random_steps(60)
+  open_tab(each("/", short_game.link())).run_random_steps(60)
 }

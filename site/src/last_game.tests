@@ -1,9 +1,9 @@
 // Page tests of the game that's kept when another takes its place.
 import random
 import test_tabs { BrowserTab, css, open_tab, wait }
-import ./helpers/games { long_game, long_game_link, long_game_tune }
+import ./helpers/games { long_game, three_notes }
 import ./helpers/hearing { SilentSpeaker }
-import ./helpers/opening { open_for_two }
+import ./helpers/opening { open_for_two, open_three_notes }
 import ./helpers/pressing { begin, begin_any, finish, pick, play, put, put_anywhere }
 import ./helpers/reading { Sight, lanterns, look_at, players, said, tune, water }
 import ./speaker { Speaker }
@@ -14,13 +14,13 @@ test "a finished round comes back silently after Play again and a reload" {
   tab = open_tab("/")
   expect not tab.is_visible("Last game")
   begin(tab, ["A friend"])
-  play(tab, long_game)
+  play(tab, long_game.notes)
   tab.click("Play again")
   tab.reload()
   expect lanterns(tab).is_empty()
   plays = Speaker.play.calls.size
   tab.click("Last game")
-  expect tune(tab) == long_game_tune and said(tab)[0] == "Moon wins"
+  expect tune(tab) == long_game.tune and said(tab)[0] == "Moon wins"
   expect Speaker.play.calls.size == plays and not tab.is_visible("Last game")
   tab.click("Undo")
   expect tune(tab) == "mi fa la - sol - mi re mi fa - la - do mi -"
@@ -41,14 +41,13 @@ test "Play again swaps sides with a rival, whose opening doesn't displace the fi
 }
 
 test "a new game that's begun from a shared round keeps your own game, and not that round" {
-  tab = open_for_two()
-  play(tab, long_game[..3])
-  tab.visit(long_game_link)
+  tab = open_three_notes()
+  tab.visit(long_game.link())
   expect not tab.is_visible("Last game")
   begin(tab, ["Choppy"])
   put(tab, "do", 1)
   tab.click("Last game")
-  expect tune(tab) == "mi - - - sol - - re - - - - - - - -" and water(tab) == "Calm"
+  expect tune(tab) == three_notes.tune and water(tab) == "Calm"
   expect said(tab)[0] == "Moon's turn"
   tab.click("Last game")
   expect tune(tab) == "do - - - - - - - - - - - - - - -" and water(tab) == "Choppy"
@@ -59,7 +58,7 @@ test "a game that was saved before there was a last game opens, and can be kept"
   tab.store(:local, "game", `{"rival":"heron","your_side":"moon","game":"breezy-a3h2e5"}`)
   tab.reload()
   saved = look_at(tab)
-  expect saved.tune == "mi - - - sol - - re - - - - - - - -" and saved.water == "Breezy"
+  expect saved.tune == three_notes.tune and saved.water == "Breezy"
   expect saved.players == ["Heron", "You"] and not tab.is_visible("Last game")
   begin(tab, ["A friend", "Calm"])
   tab.click("Last game")
@@ -79,7 +78,7 @@ test "a saved game that breaks a rule is dropped, and the other one isn't" {
 test "games go on, and come back, though the browser can't save them" {
   tab = open_for_two()
   tab.set_storage_full(true)
-  play(tab, long_game[..2])
+  play(tab, long_game.notes[..2])
   begin(tab, [])
   tab.click("Last game")
   expect lanterns(tab) == ["mi", "re"]
@@ -118,7 +117,7 @@ test "Last game is always the latest replaced game that a person played in" {
         kept = replaced
       }
       :new_game => {
-        if rng.below(3) == 0 { tab.visit(long_game_link) }
+        if rng.below(3) == 0 { tab.visit(long_game.link()) }
         begin_any(tab, edit rng)
         if replaced is not none { kept = replaced }
       }
@@ -128,7 +127,7 @@ test "Last game is always the latest replaced game that a person played in" {
         kept = replaced
       }
       :see_link => {
-        tab.visit(long_game_link)
+        tab.visit(long_game.link())
         expect not tab.is_visible("Last game")
         tab.click("Play your own")
       }

@@ -1,6 +1,6 @@
 // Page tests of stepping through a finished game.
 import test_tabs { css, open_tab, wait }
-import ./helpers/games { long_game, long_game_link, long_game_tune }
+import ./helpers/games { long_game }
 import ./helpers/hearing { SilentSpeaker, heard }
 import ./helpers/opening { open_finished, open_for_two }
 import ./helpers/pressing { begin, jump_to, look_back, play, put }
@@ -12,7 +12,7 @@ with test_tabs, Speaker = SilentSpeaker {}
 test "there's no Look back until the last note, and Later sings each note as placing it did" {
   tab = open_for_two()
   var sung = List<(Text, Text, F64)>()
-  for (note, beat) in long_game {
+  for (note, beat) in long_game.notes {
     expect not tab.is_visible("Look back")
     put(tab, note, beat)
     sung.push((tune(tab), heard(), echo()))
@@ -32,10 +32,10 @@ fn echo() -> F64 {
 
 test "the petals, their counts and Listen follow the step" {
   tab = open_for_two()
-  play(tab, long_game[..6])
+  play(tab, long_game.notes[..6])
   tab.click("Listen")
   (petals, song) = (tab.texts(css(".petal:not(.fallen), .hand small")), heard())
-  play(tab, long_game[6..])
+  play(tab, long_game.notes[6..])
   look_back(tab)
   expect tab.texts(css(".note-list button")).size == 12
   jump_to(tab, 6)
@@ -48,7 +48,7 @@ test "the petals, their counts and Listen follow the step" {
 }
 
 test "Earlier and Later stop at the ends" {
-  tab = open_tab(long_game_link)
+  tab = open_tab(long_game.link())
   look_back(tab)
   jump_to(tab, 1)
   for _ in 0..2 { tab.press_in("Earlier", "enter") }
@@ -57,7 +57,7 @@ test "Earlier and Later stop at the ends" {
   jump_to(tab, 11)
   expect tab.is_visible("After 11 notes, it's Moon's move.")
   for _ in 0..2 { tab.press_in("Later", "enter") }
-  expect tune(tab) == long_game_tune and Speaker.play.calls.size == 1
+  expect tune(tab) == long_game.tune and Speaker.play.calls.size == 1
   expect tab.is_visible("After all 12 notes, Sun has no move.") and tab.is_focused("Later")
 }
 
@@ -97,7 +97,7 @@ test "a reload, New game or Last game ends it, but a dialog that's dismissed doe
   tab = open_for_two()
   put(tab, "do", 1)
   begin(tab, [])
-  play(tab, long_game)
+  play(tab, long_game.notes)
   look_back(tab)
   tab.click("New game")
   tab.press("escape")
@@ -114,12 +114,12 @@ test "a reload, New game or Last game ends it, but a dialog that's dismissed doe
 }
 
 test "leaving a look at a shared round goes back to that round" {
-  tab = open_tab(long_game_link)
+  tab = open_tab(long_game.link())
   look_back(tab)
   jump_to(tab, 2)
   tab.click("Done")
-  expect said(tab)[0] == "A round for you" and tune(tab) == long_game_tune
-  expect tab.address() == long_game_link and tab.stored_keys(:local).is_empty()
+  expect said(tab)[0] == "A round for you" and tune(tab) == long_game.tune
+  expect tab.address() == long_game.link() and tab.stored_keys(:local).is_empty()
 }
 
 test "it all works by keyboard" {

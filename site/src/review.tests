@@ -1,4 +1,4 @@
-import ./helpers/games { game_from, named, written }
+import ./helpers/games { game_from, long_game, named, written }
 import ./round { Spacing }
 
 fn review_of(game: Game) -> Review {
@@ -17,8 +17,7 @@ fn story(text: Str) -> (Text, Text, Size?) {
   (favorites.join(""), named(slips), review.turning_point())
 }
 
-expect story("calm-a3h2e5j4o3l6n1c6i3b4g3p2")
-  == ("SSSMSMSMMMMMM", "sol 5, fa 10, mi 15, la 12, do 14", some(6))
+expect story(long_game.text) == ("SSSMSMSMMMMMM", "sol 5, fa 10, mi 15, la 12, do 14", some(6))
 
 expect story("breezy-a3m4j3f4d1h6o1l6i5") == ("SSSSSSSSSS", "", none)
 expect story("calm-d5m4f3g4n5h2p5i4b1k2j3e4") == ("SMMMMMMMMMMMM", "sol 4", some(0))

@@ -1,5 +1,6 @@
 // Page tests of games against the computer, and of setting one up.
 import test_tabs { BrowserTab, css, open_tab, wait }
+import ./helpers/games { short_game }
 import ./helpers/hearing { SilentSpeaker, heard }
 import ./helpers/opening { skip_to }
 import ./helpers/pressing { begin, put }
@@ -81,7 +82,7 @@ test "Play again makes Moon into Sun against a rival, and swaps nothing between 
   is_friend = each(false, true)
   tab = open_tab("/")
   begin(tab, ["Moon", if is_friend { "A friend" } else { "Heron" }])
-  skip_to(tab, "calm", "a1c6e1g6i1k6m1o6")
+  skip_to(tab, short_game.text)
   tab.click("Play again")
   expect players(tab) == if is_friend { ["Sun", "Moon"] } else { ["You", "Heron"] }
   tab.click("New game")
@@ -100,13 +101,13 @@ test "an answer that's waiting for the round to end is dropped by Undo or a new 
 
 // Moon has nine legal notes after these. By the plain search, fa on beat 3 and la on beat 5 tie for
 // the widest lead, and la on beat 6 is the best after three more turns.
-const crossroads = "a3h4j3l6n1"
+const crossroads = "choppy-a3h4j3l6n1"
 
 // The different answers that a rival gives there, when the last move is taken back and made again.
 fn answers_of(rival: Str) -> List<Text> {
   tab = open_tab("/")
   begin(tab, [rival, "Choppy"])
-  skip_to(tab, "choppy", crossroads)
+  skip_to(tab, crossroads)
   var answers = List<Text>()
   for _ in 0..16 {
     wait(2s)
@@ -137,7 +138,7 @@ test "Loon answers as Loon" {
 test "a hint is Loon's move, whoever the rival is" {
   tab = open_tab("/")
   begin(tab, ["Moon", each("Duckling", "Heron", "A friend"), "Choppy"])
-  skip_to(tab, "choppy", crossroads)
+  skip_to(tab, crossroads)
   tab.press("h")
   wait(1s)
   expect said(tab) == ["Loon whispers", "Try “la” on beat 6."]
@@ -146,7 +147,7 @@ test "a hint is Loon's move, whoever the rival is" {
 test "the keys do nothing for the rival, and its answer is sung and saved" {
   tab = open_tab("/")
   begin(tab, ["Loon", "Choppy"])
-  skip_to(tab, "choppy", crossroads)
+  skip_to(tab, crossroads)
   for key in ["h", "1", "2", "3"] { tab.press(key) }
   wait(1s)
   expect said(tab)[0] == "Loon is thinking…" and Speaker.play.calls.is_empty()
@@ -159,7 +160,7 @@ test "the keys do nothing for the rival, and its answer is sung and saved" {
 test "you win by placing the last note, and Undo takes back only that" {
   tab = open_tab("/")
   begin(tab, ["Moon"])
-  skip_to(tab, "calm", "a1c6e1g6i1k6m1")
+  skip_to(tab, "calm-a1c6e1g6i1k6m1")
   put(tab, "la", 15)
   wait(30s)
   expect said(tab) == ["You win!", "Duckling has no note left that fits, so the round is finished."]

@@ -1,9 +1,9 @@
 // Page tests of pressing a button, and then the same spot of the screen again.
 import test_tabs { BrowserTab, css, open_tab, wait }
-import ./helpers/games { long_game_tune }
+import ./helpers/games { long_game, one_note }
 import ./helpers/hearing { SilentSpeaker }
 import ./helpers/pressing { jump_to, look_back }
-import ./helpers/reading { is_looking_back, lanterns, named_water, said, tune }
+import ./helpers/reading { is_looking_back, lanterns, said, tune, water }
 import ./speaker { Speaker }
 
 with test_tabs, Speaker = SilentSpeaker {}
@@ -11,14 +11,11 @@ with test_tabs, Speaker = SilentSpeaker {}
 const large_sizes = [(1024, 768), (1280, 720), (1366, 768), (1920, 1080)]
 const small_sizes = [(820, 1180), (768, 1024), (375, 667), (667, 375)]
 
-const finished = "calm-a3h2e5j4o3l6n1c6i3b4g3p2"
-const one_note = "breezy-d5"
-
 // The long game is showing, and the last game is sol 4 on Breezy.
 fn open_both(size: (Int, Int)) -> BrowserTab {
   saved = `{"your_side":"sun","game":"GAME","last":{"your_side":"sun","game":"LAST"}}`
   tab = open_tab("/")
-  tab.store(:local, "game", saved.replace("GAME", finished).replace("LAST", one_note))
+  tab.store(:local, "game", saved.replace("GAME", long_game.text).replace("LAST", one_note.text))
   tab.reload()
   tab.resize(size.0, size.1)
   tab
@@ -52,9 +49,9 @@ test "on a large screen, each click on the spot of Last game swaps the games" {
   spot = middle_of(tab, "Last game")
   for _ in 0..2 {
     click_at(tab, spot)
-    expect tune(tab) == "- - - sol - - - - - - - - - - - -" and named_water(tab) == "Breezy"
+    expect tune(tab) == one_note.tune and water(tab) == "Breezy"
     click_at(tab, spot)
-    expect tune(tab) == long_game_tune and named_water(tab) == "Calm"
+    expect tune(tab) == long_game.tune and water(tab) == "Calm"
   }
 }
 
@@ -63,9 +60,9 @@ test "on a smaller screen, both games have all their notes after two clicks on L
   tab = open_both(small_sizes[each(0..small_sizes.size)])
   spot = middle_of(tab, "Last game")
   click_at(tab, spot)
-  expect saved_games(tab) == [one_note, finished]
+  expect saved_games(tab) == [one_note.text, long_game.text]
   click_at(tab, spot)
-  expect saved_games(tab).sorted() == [one_note, finished]
+  expect saved_games(tab).sorted() == [one_note.text, long_game.text]
 }
 
 test "two clicks on Undo take back two notes of a finished game" {
@@ -74,7 +71,7 @@ test "two clicks on Undo take back two notes of a finished game" {
   for _ in 0..2 { click_at(tab, spot) }
   expect lanterns(tab).size == 10 and said(tab) == ["Sun's turn", "Moon put “fa” on beat 2."]
   expect tab.count(css(".hinted")) == 0
-  expect saved_games(tab) == ["calm-a3h2e5j4o3l6n1c6i3b4", one_note]
+  expect saved_games(tab) == ["calm-a3h2e5j4o3l6n1c6i3b4", one_note.text]
 }
 
 test "clicks on one spot of Earlier or Later step through the whole game, and save nothing" {
@@ -104,7 +101,7 @@ test "on an upright tablet, two clicks on Look back change neither game" {
   tab = open_both((768, 1024))
   spot = middle_of(tab, "Look back")
   for _ in 0..2 { click_at(tab, spot) }
-  expect saved_games(tab) == [finished, one_note]
+  expect saved_games(tab) == [long_game.text, one_note.text]
 }
 
 test "on a large screen, Last game comes back to the game that was being looked at" {
@@ -113,9 +110,9 @@ test "on a large screen, Last game comes back to the game that was being looked 
   look_back(tab)
   spot = middle_of(tab, "Last game")
   click_at(tab, spot)
-  expect saved_games(tab) == [one_note, finished]
+  expect saved_games(tab) == [one_note.text, long_game.text]
   click_at(tab, spot)
-  expect saved_games(tab) == [finished, one_note]
+  expect saved_games(tab) == [long_game.text, one_note.text]
 }
 
 // There's a line more to say after two notes than after three, which would make the page shorter.
@@ -139,6 +136,6 @@ test "on a page that's scrolled to its end, no lily slides under Try from here" 
   tab.scroll_by(css(".stepper"), 0.0, 2000.0)
   (spot, ring) = (middle_of(tab, "Try from here"), tab.bounding_box(css(".ring")))
   for _ in 0..2 { click_at(tab, spot) }
-  expect saved_games(tab) == ["calm-", finished]
+  expect saved_games(tab) == ["calm-", long_game.text]
   expect tab.bounding_box(css(".ring")) == ring
 }

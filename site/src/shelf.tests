@@ -1,17 +1,13 @@
-import ./helpers/games { written }
-
-const finished = Contest {
-  setup: Setup { rival: none },
-  game: written("calm-a3h2e5j4o3l6n1c6i3b4g3p2"),
-}
+import ./helpers/games { long_game, written }
 
 fn trying(count: Size, rival: Bool = false) -> Shelf {
-  source = if rival { Contest { ..finished, setup: Setup { rival: :heron } } } else { finished }
+  setup = Setup { rival: if rival { :heron } else { none } }
+  source = Contest { setup, game: written(long_game.text) }
   Shelf(source, none).after_starting(source.tried_from(count))
 }
 
 fn is_kept_after(take shelf: Shelf, steps: [Size]) -> Bool {
-  for step in steps { shelf = shelf.continued(finished.game.as_of(step)) }
+  for step in steps { shelf = shelf.continued(written(long_game.text).as_of(step)) }
   shelf.current.is_worth_keeping()
 }
 
@@ -32,5 +28,5 @@ test "a change of water keeps the last game, and doesn't make a try worth keepin
   changed = trying(3, rival: true).after_changing_water(:breezy)
   expect changed.current.game == written("breezy-a3h2e5") and changed.current.copied == 3
   expect changed.current.setup == Setup { rival: :heron, spacing: :breezy }
-  expect changed.last?.game == finished.game and not changed.current.is_worth_keeping()
+  expect changed.last?.game == written(long_game.text) and not changed.current.is_worth_keeping()
 }

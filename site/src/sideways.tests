@@ -1,9 +1,9 @@
 // Page tests of the layouts for a phone, mostly when it's held sideways, and for an upright tablet.
 import test_tabs { BoundingBox, BrowserTab, css, open_blank_tab, wait }
-import ./helpers/games { long_game, long_game_link }
+import ./helpers/games { long_game, short_game }
 import ./helpers/hearing { SilentSpeaker }
-import ./helpers/opening { open_for_two, skip_to }
-import ./helpers/pressing { begin, look_back, play, put }
+import ./helpers/opening { open_for_two, open_three_notes, skip_to }
+import ./helpers/pressing { begin, look_back, put }
 import ./helpers/reading { said, verdict }
 import ./speaker { Speaker }
 
@@ -47,7 +47,7 @@ test "on any sideways phone, the game is in view whatever is being said" {
   (width, height) = each((640, 360), (667, 375), (740, 360), (844, 390), (956, 440))
   tab = open_blank_tab()
   tab.add_touch_screen()
-  tab.visit(long_game_link)
+  tab.visit(long_game.link())
   tab.resize(width, height)
   expect_game_in_view(tab, "sun", width, height)
   tab.click("Play your own")
@@ -58,7 +58,7 @@ test "on any sideways phone, the game is in view whatever is being said" {
 
   // From here on there's a Last game button too.
   begin(tab, ["Moon"])
-  skip_to(tab, "calm", "a1c6e1g6i1k6m1o6")
+  skip_to(tab, short_game.text)
   expect said(tab)[0] == "You win!"
   expect_game_in_view(tab, "sun", width, height)
   begin(tab, ["A friend"])
@@ -84,10 +84,9 @@ test "on any sideways phone, the game is in view whatever is being said" {
 
 // The water shares a row with Listen and its heading, and makes it no taller.
 fn expect_water_takes_no_room(tab: BrowserTab) {
-  (row, water) =
-    (tab.bounding_box(css("header:has(.on-water)")), tab.bounding_box(css(".on-water")))
+  (row, name) = (tab.bounding_box(css("header:has(.on-water)")), tab.bounding_box(css(".on-water")))
   listen = tab.bounding_box(css(".on-water + button"))
-  expect row.height == listen.height and is_within(water, row) and not water.overlaps(listen)
+  expect row.height == listen.height and is_within(name, row) and not name.overlaps(listen)
 }
 
 test "on a phone, the water takes no more room, and its menu and its refusal are in view" {
@@ -103,7 +102,7 @@ test "on a phone, the water takes no more room, and its menu and its refusal are
   expect said(tab)[0] == "Duckling is thinking…"
   expect_water_takes_no_room(tab)
   begin(tab, ["A friend"])
-  skip_to(tab, "choppy", "p3n4")
+  skip_to(tab, "choppy-p3n4")
   expect_water_takes_no_room(tab)
   tab.tap("Water: Choppy")
   for label in ["Calm", "Breezy"] { expect is_within(tab.bounding_box(label), screen) }
@@ -136,7 +135,7 @@ test "either way up, a phone shows the ring, who can force a win, Earlier and La
   begin(tab, ["A friend", "Breezy"])
   put(tab, "mi", 1)
   begin(tab, ["Calm"])
-  skip_to(tab, "calm", "a3h2e5j4o3l6n1c6i3b4g3p2")
+  skip_to(tab, long_game.text)
   tab.scroll_by(css("main"), 0.0, 150.0)
   look_back(tab)
   expect verdict(tab)[0] == "Sun can force a win" and tab.is_visible("Last game")
@@ -152,8 +151,7 @@ test "either way up, a phone shows the ring, who can force a win, Earlier and La
 test "an upright tablet shows the ring, Moon's notes and the whole refusal" {
   set_time_limit(120s)
   (width, height) = each((768, 1024), (768, 954), (600, 900))
-  tab = open_for_two()
-  play(tab, long_game[..3])
+  tab = open_three_notes()
   tab.resize(width, height)
   put(tab, "re", 13)
   expect said(tab)[1] == "One voice would sing “re” on beat 13 while another sings “mi” on beat 1."

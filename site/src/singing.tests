@@ -1,8 +1,9 @@
 // Page tests of the whole round being sung, and of the picture that follows it.
 import test_tabs { BrowserTab, css, wait }
+import ./helpers/games { short_game }
 import ./helpers/hearing { SilentSpeaker, heard }
 import ./helpers/opening { open_for_two }
-import ./helpers/pressing { play_short_game, put }
+import ./helpers/pressing { play, put }
 import ./helpers/reading { lanterns, pad, said }
 import ./speaker { Speaker }
 
@@ -14,7 +15,7 @@ fn boat_is_at(tab: BrowserTab, voice: Str, place: Str) -> Bool {
 
 test "the last to place a note wins, and the round is sung back with more echo" {
   tab = open_for_two()
-  play_short_game(tab)
+  play(tab, short_game.notes)
   expect said(tab)[0] == "Moon wins" and pad(tab, 16) == "Beat 16: a rest"
   finale = Speaker.play.calls.last() else panic("nothing was played")
   expect finale.args.tones.size == 8 * 3 * 3 and finale.args.echo == 0.75

@@ -1,16 +1,16 @@
-import ./helpers/games { game_from, named, written }
+import ./helpers/games { game_from, long_game, named, written }
 
 fn marks(text: Str) -> Text { named(winning_moves(written(text))) }
 
 test marks {
-  "calm-a3h2e5j4o3"               => "la 4"
-  "calm-a3h2e5j4o3l6"             => "do 2, do 3"
-  "calm-a3h2e5j4o3l6n1"           => "fa 2, la 3"
-  "calm-a3h2e5j4o3l6n1c6"         => ""
-  "calm-a3h2e5j4o3l6n1c6i3b4g3p2" => ""
-  "calm-d5"                       => "fa 1, fa 7, fa 9, fa 11, fa 13, fa 15"
-  "breezy-a3m4j3f4"               => "do 4"
-  "choppy-m3i4k3o4e3c6a1"         => "fa 7, la 8"
+  "calm-a3h2e5j4o3"       => "la 4"
+  "calm-a3h2e5j4o3l6"     => "do 2, do 3"
+  "calm-a3h2e5j4o3l6n1"   => "fa 2, la 3"
+  "calm-a3h2e5j4o3l6n1c6" => ""
+  long_game.text          => ""
+  "calm-d5"               => "fa 1, fa 7, fa 9, fa 11, fa 13, fa 15"
+  "breezy-a3m4j3f4"       => "do 4"
+  "choppy-m3i4k3o4e3c6a1" => "fa 7, la 8"
 }
 
 test "on the empty ring, mi wins on every beat, and so does sol unless the water is calm" {

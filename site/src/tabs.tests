@@ -1,25 +1,25 @@
 // Page tests of several tabs that share one game.
 import random
 import test_tabs { BrowserTab, css, open_tab, wait }
-import ./helpers/games { long_game, long_game_link, long_game_tune }
+import ./helpers/games { long_game, lost_on_choppy, three_notes }
 import ./helpers/hearing { SilentSpeaker }
-import ./helpers/opening { open_finished, open_for_two }
+import ./helpers/opening { open_finished, open_for_two, open_three_notes }
 import ./helpers/pressing {
   begin, begin_any, choose_water, finish, jump_to, look_back, pick, play, put, put_anywhere,
 }
 import ./helpers/reading {
-  is_looking_back, lanterns, look_at, marked, named_water, offers_water, said, tune,
+  is_looking_back, lanterns, look_at, marked, offers_water, said, tune, water,
 }
 import ./speaker { Speaker }
 
 with test_tabs, Speaker = SilentSpeaker {}
 
 test "a forgotten tab follows the game, and its move adds to it" {
-  (a, c) = (open_for_two(), open_tab(long_game_link))
+  (a, c) = (open_for_two(), open_tab(long_game.link()))
   put(a, "mi", 1)
   b = open_tab("/")
   plays = Speaker.play.calls.size
-  play(b, long_game[1..5])
+  play(b, long_game.notes[1..5])
   expect lanterns(a).size == 5
 
   // B sang each note as it was chosen and as it was placed, which leaves none for A.
@@ -31,7 +31,7 @@ test "a forgotten tab follows the game, and its move adds to it" {
     expect tune(tab) == "mi - - - sol - - re - fa - la - - mi -"
   }
 
-  expect tune(c) == long_game_tune and said(c)[0] == "A round for you"
+  expect tune(c) == long_game.tune and said(c)[0] == "A round for you"
 }
 
 test "a rival answers once for both tabs, even if the one that moved is closed" {
@@ -73,7 +73,7 @@ test "whatever is done in any tab, they all show what a new tab would" {
       :new_game => begin_any(tab, edit rng)
       :last_game => if tab.is_visible("Last game") { tab.click("Last game") }
       :see_link => {
-        tab.visit(long_game_link)
+        tab.visit(long_game.link())
         tab.click("Play your own")
       }
       :reload => tab.reload()
@@ -105,7 +105,7 @@ test "a tab that has missed a save can't lose it, whatever is pressed there" {
   match press {
     "nothing" => {}
     "Play again" => finish(tab)
-    "Play your own" => tab.visit(long_game_link)
+    "Play your own" => tab.visit(long_game.link())
     else => wait(2s)
   }
 
@@ -125,14 +125,13 @@ test "a tab that has missed a save can't lose it, whatever is pressed there" {
 }
 
 test "other tabs follow a change of water, but a shared round stays on its own" {
-  (a, b, c) = (open_for_two(), open_tab("/"), open_tab(long_game_link))
-  play(a, long_game[..3])
+  (a, b, c) = (open_three_notes(), open_tab("/"), open_tab(long_game.link()))
   put(b, "re", 13)
   b.click("Water: Calm")
   choose_water(a, "Breezy")
-  expect named_water(b) == "Breezy" and lanterns(b).size == 3 and look_at(b) == look_at(a)
+  expect water(b) == "Breezy" and lanterns(b).size == 3 and look_at(b) == look_at(a)
   expect b.texts(css(".moon .left")) == ["18 petals left"]
-  expect tune(c) == long_game_tune and named_water(c) == "Calm" and not offers_water(c)
+  expect tune(c) == long_game.tune and water(c) == "Calm" and not offers_water(c)
 }
 
 // The notes that this tab still shows would fit on Breezy, and clash on Choppy.
@@ -143,13 +142,13 @@ test "in a tab that has missed a save, any choice of water only brings it up to 
   miss_a_save(tab, newer)
   plays = Speaker.play.calls.size
   choose_water(tab, each("Breezy", "Choppy", "Calm"))
-  expect lanterns(tab) == ["mi"] and named_water(tab) == "Calm" and said(tab)[0] == "Moon's turn"
+  expect lanterns(tab) == ["mi"] and water(tab) == "Calm" and said(tab)[0] == "Moon's turn"
   expect Speaker.play.calls.size == plays and tab.stored(:local, "game") == newer
 }
 
 test "a change of water that ends the game is sung only in its own tab" {
   a = open_for_two()
-  play(a, [("mi", 12), ("la", 4), ("mi", 14), ("la", 9), ("mi", 2), ("la", 6), ("mi", 16)])
+  play(a, lost_on_choppy)
   (b, plays) = (open_tab("/"), Speaker.play.calls.size)
   b.click("Water: Calm")
   choose_water(a, "Choppy")
@@ -169,7 +168,7 @@ test "three tabs that play, undo and change the water in turn all show the same 
     is_refused = said(tab)[0] == "Those two clash on {wanted}"
     for other in tabs {
       expect tune(other) == before.tune
-      expect named_water(other) == if is_refused { before.water } else { wanted }
+      expect water(other) == if is_refused { before.water } else { wanted }
     }
   }
 }
@@ -243,17 +242,17 @@ test "another tab doesn't answer while you listen, but does once you've stopped 
 }
 
 test "a shared round sings on while another tab plays, and leaving it disturbs nobody" {
-  (guest, other) = (open_tab(long_game_link), open_for_two())
+  (guest, other) = (open_tab(long_game.link()), open_for_two())
   guest.click("Hear it")
   put(other, "mi", 1)
   put(other, "fa", 13)
-  expect guest.is_visible("Stop") and tune(guest) == long_game_tune
+  expect guest.is_visible("Stop") and tune(guest) == long_game.tune
   guest.click("Play your own")
   expect lanterns(guest) == ["mi"] and said(other)[0] == "Those two clash"
 }
 
 test "an Undo in another tab ends a look back at your own game, but not at a shared round" {
-  (a, b, c) = (open_finished(), open_tab("/"), open_tab(long_game_link))
+  (a, b, c) = (open_finished(), open_tab("/"), open_tab(long_game.link()))
   for tab in [a, c] { look_back(tab) }
   expect lanterns(a).size == 6 and lanterns(b).size == 12 and not is_looking_back(b)
   b.click("Undo")
@@ -262,7 +261,7 @@ test "an Undo in another tab ends a look back at your own game, but not at a sha
 
   // The look doesn't come back with the same last note.
   put(b, "re", 16)
-  expect tune(a) == long_game_tune and not is_looking_back(a) and a.is_visible("Look back")
+  expect tune(a) == long_game.tune and not is_looking_back(a) and a.is_visible("Look back")
 }
 
 test "a change of game in another tab ends a look back, even one that's still being worked out" {
@@ -279,7 +278,7 @@ test "a change of game in another tab ends a look back, even one that's still be
 
 test "a try in a tab that has missed a save keeps the newest game" {
   tab = open_finished()
-  if each(true, false) { tab.visit(long_game_link) }
+  if each(true, false) { tab.visit(long_game.link()) }
   tab.click("Look back")
   jump_to(tab, 2)
   miss_a_save(tab, `{"your_side":"sun","game":"choppy-c3e2g1"}`)
@@ -301,8 +300,7 @@ test "Last game ends a look back in a tab that has missed a save, and only bring
 
 // It shows mi 1, re 8 and sol 5 on Calm, and Moon holds re.
 fn open_outdated(newer: Str) -> BrowserTab {
-  tab = open_for_two()
-  play(tab, long_game[..3])
+  tab = open_three_notes()
   tab.click("Choose re")
   miss_a_save(tab, newer)
   tab
@@ -313,7 +311,7 @@ test "a tab that has missed a change of water doesn't refuse a note by the old o
   tab = open_outdated(newer)
   plays = Speaker.play.calls.size
   tab.click(css("#beat-13"))
-  expect lanterns(tab).size == 3 and named_water(tab) == "Breezy" and said(tab)[0] == "Moon's turn"
+  expect lanterns(tab).size == 3 and water(tab) == "Breezy" and said(tab)[0] == "Moon's turn"
   expect tab.texts(css(".left")) == ["24 petals left", "18 petals left"]
   expect Speaker.play.calls.size == plays and tab.stored(:local, "game") == newer
   put(tab, "re", 13)
@@ -350,15 +348,14 @@ test "whatever an outdated tab shows, any lily or Hint only brings it up to date
     plays = Speaker.play.calls.size
     if press == "h" { tab.press(press) } else { tab.press_in(css(press), "enter") }
     wait(100ms)
-    expect tune(tab) == "- - mi - re - do - - - - - - - - -" and named_water(tab) == "Choppy"
+    expect tune(tab) == "- - mi - re - do - - - - - - - - -" and water(tab) == "Choppy"
     expect said(tab) == ["Moon's turn", "Sun put “do” on beat 7."]
     expect Speaker.play.calls.size == plays and tab.stored(:local, "game") == newer
   }
 }
 
 test "a hint isn't given if a save is missed while it's being worked out" {
-  tab = open_for_two()
-  play(tab, long_game[..3])
+  tab = open_three_notes()
   tab.click("Hint")
   plays = Speaker.play.calls.size
   miss_a_save(tab, `{"your_side":"sun","game":"calm-"}`)
@@ -368,17 +365,17 @@ test "a hint isn't given if a save is missed while it's being worked out" {
 }
 
 test "a shared round stays when a lily or Hint finds a newer save" {
-  tab = open_tab(long_game_link)
+  tab = open_tab(long_game.link())
   miss_a_save(tab, `{"your_side":"sun","game":"calm-a3"}`)
   if each(true, false) { tab.press("h") } else { tab.press_in(css("#beat-4"), "enter") }
   wait(1s)
-  expect tune(tab) == long_game_tune and said(tab)[0] == "A round for you"
+  expect tune(tab) == long_game.tune and said(tab)[0] == "A round for you"
 }
 
 test "a tab that can't save still refuses and hints by its own game" {
   tab = open_for_two()
   tab.set_storage_full(true)
-  play(tab, long_game[..3])
+  play(tab, three_notes.notes)
   put(tab, "re", 13)
   expect said(tab)[0] == "Those two clash"
   tab.click("Hint")

@@ -1,9 +1,9 @@
 // Page tests of Try from here.
 import test_tabs { BrowserTab, css, open_tab, wait }
-import ./helpers/games { long_game, long_game_link, long_game_tune }
+import ./helpers/games { long_game, three_notes }
 import ./helpers/hearing { SilentSpeaker }
-import ./helpers/opening { open_finished, open_for_two }
-import ./helpers/pressing { begin, finish, jump_to, look_back, play, put }
+import ./helpers/opening { open_finished, open_three_notes }
+import ./helpers/pressing { begin, finish, jump_to, look_back, put }
 import ./helpers/reading { is_looking_back, lanterns, look_at, marked, players, said, tune, water }
 import ./speaker { Speaker }
 
@@ -16,8 +16,7 @@ fn try_from(tab: BrowserTab, step: Int) {
 }
 
 test "a try from a shared round is a game between friends, and keeps your own game" {
-  tab = open_for_two()
-  play(tab, long_game[..3])
+  tab = open_three_notes()
   tab.visit("/?round=choppy-m3i4k3o4e3c6a1l4g1d4p3")
   look_back(tab)
   expect tab.texts(css(".note-list button:has(small)")) == ["mi 5 slip", "fa 12 last slip"]
@@ -30,13 +29,13 @@ test "a try from a shared round is a game between friends, and keeps your own ga
   tab.reload()
   expect tune(tab) == "do - la - mi - - la fa - mi - mi - fa -"
   tab.click("Last game")
-  expect tune(tab) == "mi - - - sol - - re - - - - - - - -" and water(tab) == "Calm"
+  expect tune(tab) == three_notes.tune and water(tab) == "Calm"
 }
 
 test "a try from a shared round doesn't take the rival of your own game" {
   tab = open_tab("/")
   begin(tab, ["Heron", "Breezy"])
-  tab.visit(long_game_link)
+  tab.visit(long_game.link())
   try_from(tab, 1)
   wait(5s)
   expect players(tab) == ["Sun", "Moon"] and water(tab) == "Calm" and lanterns(tab) == ["mi"]
@@ -48,11 +47,11 @@ test "an untouched try never displaces the kept game, even after a reload, but a
   tab.reload()
   begin(tab, [])
   tab.click("Last game")
-  expect tune(tab) == long_game_tune
+  expect tune(tab) == long_game.tune
   try_from(tab, 6)
   put(tab, "do", 2)
   tab.click("Last game")
-  expect tune(tab) == long_game_tune
+  expect tune(tab) == long_game.tune
   tab.click("Last game")
   expect tune(tab) == "mi do - - sol - - re - fa - la - - mi -"
 }
@@ -91,7 +90,7 @@ test "a try that was kept still knows which of its notes were copied" {
   tab.click("Last game")
   tab.reload()
   for button in ["Last game", "Undo", "Last game"] { tab.click(button) }
-  expect tune(tab) == long_game_tune and not tab.is_visible("Last game")
+  expect tune(tab) == long_game.tune and not tab.is_visible("Last game")
 }
 
 test "there's a try from the empty ring and from before the last note, but not from after it" {

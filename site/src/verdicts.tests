@@ -1,6 +1,6 @@
 // Page tests of what Look back says about a game.
 import test_tabs { BrowserTab, css, open_tab, wait }
-import ./helpers/games { long_game_link, long_game_tune }
+import ./helpers/games { long_game }
 import ./helpers/hearing { SilentSpeaker, heard }
 import ./helpers/opening { open_finished, skip_to }
 import ./helpers/pressing { begin, jump_to, look_back }
@@ -77,7 +77,7 @@ test "a game that was lost by its first note opens on the empty ring, and names 
 test "against a rival, it says which side was yours" {
   tab = open_tab("/")
   begin(tab, ["Moon", "Choppy"])
-  skip_to(tab, "choppy", "m3i4k3o4e3c6a1l4g1d4p3")
+  skip_to(tab, "choppy-m3i4k3o4e3c6a1l4g1d4p3")
   look_back(tab)
   expect findings(tab)[0] == "The turning point was Moon's “fa” on beat 12. You were Moon."
 }
@@ -92,7 +92,7 @@ test "while it's working, it says so and shows no guess" {
 }
 
 test "a step that's chosen while it's working is kept" {
-  tab = open_tab(long_game_link)
+  tab = open_tab(long_game.link())
   tab.click("Look back")
   jump_to(tab, 5)
   expect verdict(tab) == ["Working it out…", "After 5 notes, it's Moon's move."]
@@ -106,5 +106,5 @@ test "leaving while it's working drops the work" {
   tab.click("Done")
   tab.click("Listen")
   wait(1s)
-  expect not is_looking_back(tab) and tune(tab) == long_game_tune and tab.is_visible("Stop")
+  expect not is_looking_back(tab) and tune(tab) == long_game.tune and tab.is_visible("Stop")
 }

@@ -1,7 +1,7 @@
 // What a page test does. Beats are counted from 1, as the page shows them.
 import random { Rng }
 import test_tabs { BrowserTab, css, wait }
-import ./reading { named_water }
+import ./reading { water }
 
 pub fn begin(tab: BrowserTab, options: [Str]) {
   tab.click("New game")
@@ -27,14 +27,6 @@ pub fn play(tab: BrowserTab, moves: [(Text, Int)]) {
   for (note, beat) in moves { put(tab, note, beat) }
 }
 
-// Every odd beat gets do or la, and then no note can lead from one to the next. Moon wins.
-pub fn play_short_game(tab: BrowserTab) {
-  for beat in [1, 5, 9, 13] {
-    put(tab, "do", beat)
-    put(tab, "la", beat + 2)
-  }
-}
-
 // Puts the note that's held on the first lily that takes it, if it's a person's turn.
 pub fn put_anywhere(tab: BrowserTab) {
   if tab.count(css(".fits")) > 0 { tab.click(css(".fits:not(.fits ~ *)")) }
@@ -47,7 +39,7 @@ pub fn finish(tab: BrowserTab) {
 }
 
 pub fn choose_water(tab: BrowserTab, label: Str) {
-  tab.click("Water: {named_water(tab)}")
+  tab.click("Water: {water(tab)}")
   tab.click(label)
 }
 

@@ -17,18 +17,19 @@ pub fn said(tab: BrowserTab) -> List<Text> { tab.texts(css(".commentary [role=st
 
 pub fn players(tab: BrowserTab) -> List<Text> { tab.texts(css(".hand h2")) }
 
-// Each water has its own number of beats before the second voice comes in.
+// The water that's named beside Listen. The voices' parts have to go by it, which shows in where
+// the second voice comes in.
 pub fn water(tab: BrowserTab) -> Text {
-  match tab.attribute(css(".part.second .entry"), "x") else panic("the voice has no entry") {
-    "64" => "Calm"
-    "32" => "Breezy"
-    "48" => "Choppy"
-    else => panic("the voice comes in at an unknown beat")
+  name = tab.texts(css(".on-water .name")).join(" ")
+  expect tab.attribute(css(".part.second .entry"), "x") == match name {
+    "Calm" => "64"
+    "Breezy" => "32"
+    "Choppy" => "48"
+    else => panic("the water has an unknown name")
   }
-}
 
-// The water's name beside Listen.
-pub fn named_water(tab: BrowserTab) -> Text { tab.texts(css(".on-water .name")).join(" ") }
+  name
+}
 
 pub fn offers_water(tab: BrowserTab) -> Bool { tab.count(css(".on-water button")) > 0 }
 
