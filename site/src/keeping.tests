@@ -1,9 +1,10 @@
 import test_tabs { open_tab, wait }
 import ./helpers/games { short_game }
 import ./helpers/hearing { SilentSpeaker }
-import ./helpers/opening { open_for_two }
+import ./helpers/opening { open_for_two, open_saved, open_saved_text }
 import ./helpers/pressing { begin, play, put }
 import ./helpers/reading { lanterns, said }
+import ./helpers/saves { Save }
 import ./speaker { Speaker }
 
 with test_tabs, Speaker = SilentSpeaker {}
@@ -30,9 +31,12 @@ test "a reload keeps a game for two, and an undo" {
 }
 
 test "a damaged save gives a new game" {
-  tab = open_tab("/")
-  tab.store(:local, "game", each("oops", `{"your_side":"sun","game":"calm-a3e4"}`))
-  tab.reload()
+  tab = if each(true, false) {
+    open_saved_text("oops")
+  } else {
+    open_saved(Save { game: "calm-a3e4" })
+  }
+
   expect lanterns(tab).is_empty() and said(tab)[0] == "Your turn"
 }
 

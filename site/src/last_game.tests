@@ -3,9 +3,10 @@ import random
 import test_tabs { BrowserTab, css, open_tab, wait }
 import ./helpers/games { long_game, three_notes }
 import ./helpers/hearing { SilentSpeaker }
-import ./helpers/opening { open_for_two, open_three_notes }
+import ./helpers/opening { open_for_two, open_saved, open_three_notes }
 import ./helpers/pressing { begin, begin_any, finish, pick, play, put, put_anywhere }
 import ./helpers/reading { Sight, lanterns, look_at, players, said, tune, water }
+import ./helpers/saves { Save }
 import ./speaker { Speaker }
 
 with test_tabs, Speaker = SilentSpeaker {}
@@ -54,23 +55,18 @@ test "a new game that's begun from a shared round keeps your own game, and not t
 }
 
 test "a game that was saved before there was a last game opens, and can be kept" {
-  tab = open_tab("/")
-  tab.store(:local, "game", `{"rival":"heron","your_side":"moon","game":"breezy-a3h2e5"}`)
-  tab.reload()
-  saved = look_at(tab)
-  expect saved.tune == three_notes.tune and saved.water == "Breezy"
-  expect saved.players == ["Heron", "You"] and not tab.is_visible("Last game")
+  tab = open_saved(Save { rival: "heron", your_side: "moon", game: "breezy-a3h2e5" })
+  opened = look_at(tab)
+  expect opened.tune == three_notes.tune and opened.water == "Breezy"
+  expect opened.players == ["Heron", "You"] and not tab.is_visible("Last game")
   begin(tab, ["A friend", "Calm"])
   tab.click("Last game")
-  expect look_at(tab) == saved
+  expect look_at(tab) == opened
 }
 
 test "a saved game that breaks a rule is dropped, and the other one isn't" {
   (game, last) = each(("calm-a3", "calm-a3e4"), ("calm-a3e4", "calm-a3"))
-  tab = open_tab("/")
-  saved = `{"your_side":"sun","game":"GAME","last":{"your_side":"sun","game":"LAST"}}`
-  tab.store(:local, "game", saved.replace("GAME", game).replace("LAST", last))
-  tab.reload()
+  tab = open_saved(Save { game }.with_last(Save { game: last }))
   if last == "calm-a3" { tab.click("Last game") }
   expect lanterns(tab) == ["mi"] and not tab.is_visible("Last game")
 }

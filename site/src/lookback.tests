@@ -5,6 +5,7 @@ import ./helpers/hearing { SilentSpeaker, heard }
 import ./helpers/opening { open_finished, open_for_two }
 import ./helpers/pressing { begin, jump_to, look_back, play, put }
 import ./helpers/reading { is_looking_back, lanterns, look_at, said, tune }
+import ./helpers/saves { saved_text }
 import ./speaker { Speaker }
 
 with test_tabs, Speaker = SilentSpeaker {}
@@ -80,7 +81,7 @@ test "opening, Earlier, a jump and leaving all fall silent" {
 
 test "lilies, Hint and Undo do nothing, and nothing is saved" {
   tab = open_finished()
-  (finished, saved) = (look_at(tab), tab.stored(:local, "game"))
+  (finished, first_save) = (look_at(tab), saved_text(tab))
   look_back(tab)
   jump_to(tab, 6)
   tab.press_in(css("#beat-2"), "enter")
@@ -90,7 +91,7 @@ test "lilies, Hint and Undo do nothing, and nothing is saved" {
   expect Speaker.play.calls.is_empty() and not tab.is_visible("Undo")
   if each(true, false) { tab.click("Done") } else { tab.press("escape") }
   expect look_at(tab) == finished and said(tab)[0] == "Moon wins" and tab.is_focused("Look back")
-  expect tab.stored(:local, "game") == saved and tab.stored_keys(:local) == ["game"]
+  expect saved_text(tab) == first_save and tab.stored_keys(:local) == ["game"]
 }
 
 test "a reload, New game or Last game ends it, but a dialog that's dismissed doesn't" {

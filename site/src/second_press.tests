@@ -1,9 +1,11 @@
 // Page tests of pressing a button, and then the same spot of the screen again.
-import test_tabs { BrowserTab, css, open_tab, wait }
+import test_tabs { BrowserTab, css, wait }
 import ./helpers/games { long_game, one_note }
 import ./helpers/hearing { SilentSpeaker }
+import ./helpers/opening { open_saved }
 import ./helpers/pressing { jump_to, look_back }
 import ./helpers/reading { is_looking_back, lanterns, said, tune, water }
+import ./helpers/saves { Save, saved, saved_text }
 import ./speaker { Speaker }
 
 with test_tabs, Speaker = SilentSpeaker {}
@@ -13,18 +15,15 @@ const small_sizes = [(820, 1180), (768, 1024), (375, 667), (667, 375)]
 
 // The long game is showing, and the last game is sol 4 on Breezy.
 fn open_both(size: (Int, Int)) -> BrowserTab {
-  saved = `{"your_side":"sun","game":"GAME","last":{"your_side":"sun","game":"LAST"}}`
-  tab = open_tab("/")
-  tab.store(:local, "game", saved.replace("GAME", long_game.text).replace("LAST", one_note.text))
-  tab.reload()
+  tab = open_saved(Save { game: long_game.text }.with_last(Save { game: one_note.text }))
   tab.resize(size.0, size.1)
   tab
 }
 
 // The game, and then the last game.
 fn saved_games(tab: BrowserTab) -> List<Text> {
-  saved = tab.stored(:local, "game") else panic("nothing is saved")
-  saved.split('"').list().filter(part => part.has('-')).map(part => "{part}")
+  save = saved(tab)
+  if save.last is some(last) { [save.game, last.game] } else { [save.game] }
 }
 
 // The middle of a button on the screen, once it has been scrolled into view.
@@ -78,7 +77,7 @@ test "clicks on one spot of Earlier or Later step through the whole game, and sa
   set_time_limit(120s)
   sizes = large_sizes[..] + small_sizes
   tab = open_both(sizes[each(0..sizes.size)])
-  saved = tab.stored(:local, "game")
+  first_save = saved_text(tab)
   look_back(tab)
   jump_to(tab, 11)
   tab.click("Later")
@@ -94,7 +93,7 @@ test "clicks on one spot of Earlier or Later step through the whole game, and sa
     expect is_looking_back(tab) and lanterns(tab).size == notes
   }
 
-  expect tab.stored(:local, "game") == saved
+  expect saved_text(tab) == first_save
 }
 
 test "on an upright tablet, two clicks on Look back change neither game" {

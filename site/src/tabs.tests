@@ -1,7 +1,7 @@
 // Page tests of several tabs that share one game.
 import random
 import test_tabs { BrowserTab, css, open_tab, wait }
-import ./helpers/games { long_game, lost_on_choppy, three_notes }
+import ./helpers/games { long_game, lost_on_choppy, other_game, three_notes }
 import ./helpers/hearing { SilentSpeaker }
 import ./helpers/opening { open_finished, open_for_two, open_three_notes }
 import ./helpers/pressing {
@@ -10,6 +10,7 @@ import ./helpers/pressing {
 import ./helpers/reading {
   is_looking_back, lanterns, look_at, marked, offers_water, said, tune, water,
 }
+import ./helpers/saves { Save, miss_a_save, saved_text, store }
 import ./speaker { Speaker }
 
 with test_tabs, Speaker = SilentSpeaker {}
@@ -93,9 +94,6 @@ test "whatever is done in any tab, they all show what a new tab would" {
   }
 }
 
-// A tab that's frozen, or that was left by a link, isn't told what the others save.
-fn miss_a_save(tab: BrowserTab, saved: Str) { tab.store(:local, "game", saved, is_heard: false) }
-
 test "a tab that has missed a save can't lose it, whatever is pressed there" {
   press = each("#beat-1", "Undo", "Last game", "Play again", "Play your own", "Begin", "nothing")
   tab = open_tab("/")
@@ -110,7 +108,7 @@ test "a tab that has missed a save can't lose it, whatever is pressed there" {
   }
 
   if press == "Begin" { tab.click("New game") }
-  miss_a_save(tab, `{"your_side":"sun","game":"choppy-c3e2g1"}`)
+  miss_a_save(tab, Save { game: other_game.text })
   match press {
     "nothing" => {}
     "#beat-1" => put_anywhere(tab)
@@ -120,7 +118,7 @@ test "a tab that has missed a save can't lose it, whatever is pressed there" {
   wait(5s)
   if press == "Begin" { tab.click("Last game") }
   for shown in [tab, open_tab("/")] {
-    expect tune(shown) == "- - mi - re - do - - - - - - - - -" and said(shown)[0] == "Moon's turn"
+    expect tune(shown) == other_game.tune and said(shown)[0] == "Moon's turn"
   }
 }
 
@@ -138,12 +136,12 @@ test "other tabs follow a change of water, but a shared round stays on its own" 
 test "in a tab that has missed a save, any choice of water only brings it up to date" {
   tab = open_for_two()
   play(tab, [("mi", 15), ("fa", 2)])
-  newer = `{"your_side":"sun","game":"calm-a3"}`
+  newer = Save { game: "calm-a3" }
   miss_a_save(tab, newer)
   plays = Speaker.play.calls.size
   choose_water(tab, each("Breezy", "Choppy", "Calm"))
   expect lanterns(tab) == ["mi"] and water(tab) == "Calm" and said(tab)[0] == "Moon's turn"
-  expect Speaker.play.calls.size == plays and tab.stored(:local, "game") == newer
+  expect Speaker.play.calls.size == plays and saved_text(tab) == newer.text()
 }
 
 test "a change of water that ends the game is sung only in its own tab" {
@@ -177,10 +175,10 @@ test "tabs that can't hear each other give the same answer, and save the same te
   (a, b) = (open_tab("/"), open_tab("/", browser: "apart"))
   begin(a, [each("Duckling", "Heron", "Loon"), "Moon"])
   for _ in 0..3 {
-    b.store(:local, "game", a.stored(:local, "game"))
+    store(b, saved_text(a))
     wait(5s)
     expect not said(a)[0].ends_with("is thinking…") and look_at(b) == look_at(a)
-    expect b.stored(:local, "game") == a.stored(:local, "game")
+    expect saved_text(b) == saved_text(a)
     put_anywhere(a)
   }
 }
@@ -281,11 +279,11 @@ test "a try in a tab that has missed a save keeps the newest game" {
   if each(true, false) { tab.visit(long_game.link()) }
   tab.click("Look back")
   jump_to(tab, 2)
-  miss_a_save(tab, `{"your_side":"sun","game":"choppy-c3e2g1"}`)
+  miss_a_save(tab, Save { game: other_game.text })
   tab.click("Try from here")
   expect tune(tab) == "mi - - - - - - re - - - - - - - -"
   tab.click("Last game")
-  expect tune(tab) == "- - mi - re - do - - - - - - - - -"
+  expect tune(tab) == other_game.tune
 }
 
 test "Last game ends a look back in a tab that has missed a save, and only brings it up to date" {
@@ -293,13 +291,13 @@ test "Last game ends a look back in a tab that has missed a save, and only bring
   tab.click("Play again")
   put(tab, "do", 1)
   for button in ["Last game", "Look back"] { tab.click(button) }
-  miss_a_save(tab, `{"your_side":"sun","game":"choppy-c3e2g1"}`)
+  miss_a_save(tab, Save { game: other_game.text })
   tab.click("Last game")
-  expect not is_looking_back(tab) and tune(tab) == "- - mi - re - do - - - - - - - - -"
+  expect not is_looking_back(tab) and tune(tab) == other_game.tune
 }
 
 // It shows mi 1, re 8 and sol 5 on Calm, and Moon holds re.
-fn open_outdated(newer: Str) -> BrowserTab {
+fn open_outdated(newer: Save) -> BrowserTab {
   tab = open_three_notes()
   tab.click("Choose re")
   miss_a_save(tab, newer)
@@ -307,19 +305,19 @@ fn open_outdated(newer: Str) -> BrowserTab {
 }
 
 test "a tab that has missed a change of water doesn't refuse a note by the old one" {
-  newer = `{"your_side":"sun","game":"breezy-a3h2e5"}`
+  newer = Save { game: "breezy-a3h2e5" }
   tab = open_outdated(newer)
   plays = Speaker.play.calls.size
   tab.click(css("#beat-13"))
   expect lanterns(tab).size == 3 and water(tab) == "Breezy" and said(tab)[0] == "Moon's turn"
   expect tab.texts(css(".left")) == ["24 petals left", "18 petals left"]
-  expect Speaker.play.calls.size == plays and tab.stored(:local, "game") == newer
+  expect Speaker.play.calls.size == plays and saved_text(tab) == newer.text()
   put(tab, "re", 13)
   expect lanterns(tab).size == 4 and tab.texts(css(".left")) == ["11 petals left", "13 petals left"]
 }
 
 test "in a tab that has missed a new game, Hint or a lily only shows the empty ring" {
-  tab = open_outdated(`{"your_side":"sun","game":"calm-"}`)
+  tab = open_outdated(Save { game: "calm-" })
   tab.click(each("Hint", css("#beat-1")))
   wait(1s)
   expect lanterns(tab).is_empty()
@@ -334,23 +332,23 @@ test "whatever an outdated tab shows, any lily or Hint only brings it up to date
   tab = open_tab("/")
   showing = Showing.all[each(0..Showing.all.size)]
   older = match showing {
-    :your_turn => `{"your_side":"sun","game":"calm-a3h2e5"}`
-    :rivals_turn => `{"rival":"heron","your_side":"sun","game":"calm-a3h2e5"}`
-    :finished | :looking_back => `{"your_side":"sun","game":"calm-a3h2e5j4o3l6n1c6i3b4g3p2"}`
+    :your_turn => Save { game: three_notes.text }
+    :rivals_turn => Save { rival: "heron", game: three_notes.text }
+    :finished | :looking_back => Save { game: long_game.text }
   }
 
   // In the first of those, re would find these beats taken, too far a leap, free, and a clash.
   for press in ["#beat-1", "#beat-4", "#beat-10", "#beat-13", "h"] {
-    tab.store(:local, "game", older)
+    store(tab, older.text())
     if showing == :looking_back { look_back(tab) }
-    newer = `{"your_side":"sun","game":"choppy-c3e2g1"}`
+    newer = Save { game: other_game.text }
     miss_a_save(tab, newer)
     plays = Speaker.play.calls.size
     if press == "h" { tab.press(press) } else { tab.press_in(css(press), "enter") }
     wait(100ms)
-    expect tune(tab) == "- - mi - re - do - - - - - - - - -" and water(tab) == "Choppy"
+    expect tune(tab) == other_game.tune and water(tab) == "Choppy"
     expect said(tab) == ["Moon's turn", "Sun put “do” on beat 7."]
-    expect Speaker.play.calls.size == plays and tab.stored(:local, "game") == newer
+    expect Speaker.play.calls.size == plays and saved_text(tab) == newer.text()
   }
 }
 
@@ -358,7 +356,7 @@ test "a hint isn't given if a save is missed while it's being worked out" {
   tab = open_three_notes()
   tab.click("Hint")
   plays = Speaker.play.calls.size
-  miss_a_save(tab, `{"your_side":"sun","game":"calm-"}`)
+  miss_a_save(tab, Save { game: "calm-" })
   wait(1s)
   expect lanterns(tab).is_empty() and said(tab)[0] == "Sun's turn"
   expect tab.count(css(".hinted")) == 0 and Speaker.play.calls.size == plays
@@ -366,7 +364,7 @@ test "a hint isn't given if a save is missed while it's being worked out" {
 
 test "a shared round stays when a lily or Hint finds a newer save" {
   tab = open_tab(long_game.link())
-  miss_a_save(tab, `{"your_side":"sun","game":"calm-a3"}`)
+  miss_a_save(tab, Save { game: "calm-a3" })
   if each(true, false) { tab.press("h") } else { tab.press_in(css("#beat-4"), "enter") }
   wait(1s)
   expect tune(tab) == long_game.tune and said(tab)[0] == "A round for you"

@@ -2,9 +2,10 @@
 import test_tabs { BrowserTab, css, open_tab, wait }
 import ./helpers/games { long_game, three_notes }
 import ./helpers/hearing { SilentSpeaker }
-import ./helpers/opening { open_finished, open_three_notes }
+import ./helpers/opening { open_finished, open_saved, open_three_notes }
 import ./helpers/pressing { begin, finish, jump_to, look_back, put }
 import ./helpers/reading { is_looking_back, lanterns, look_at, marked, players, said, tune, water }
+import ./helpers/saves { Save }
 import ./speaker { Speaker }
 
 with test_tabs, Speaker = SilentSpeaker {}
@@ -106,9 +107,6 @@ test "there's a try from the empty ring and from before the last note, but not f
 }
 
 test "a save that has more copied notes than notes is dropped" {
-  tab = open_tab("/")
-  copied = each(-1, 2)
-  tab.store(:local, "game", "\{\"your_side\":\"sun\",\"game\":\"calm-a3\",\"copied\":{copied}}")
-  tab.reload()
+  tab = open_saved(Save { game: "calm-a3", copied: each(-1, 2) })
   expect lanterns(tab).is_empty() and said(tab)[0] == "Your turn"
 }

@@ -5,6 +5,7 @@ import ./helpers/hearing { SilentSpeaker, heard }
 import ./helpers/opening { open_for_two, open_three_notes, skip_to }
 import ./helpers/pressing { begin, choose_water, look_back, play, put }
 import ./helpers/reading { lanterns, look_at, offers_water, players, said, tune, water }
+import ./helpers/saves { saved_text }
 import ./speaker { Speaker }
 import ./threads { curve }
 
@@ -104,7 +105,7 @@ test "a side with no note on the new water loses, and the finished game is that 
 test "a water on which two notes would clash is refused, and the pair is named, marked and sung" {
   tab = open_for_two()
   play(tab, [("mi", 15), ("fa", 2)])
-  (before, saved) = (look_at(tab), tab.stored(:local, "game"))
+  (before, first_save) = (look_at(tab), saved_text(tab))
   tab.click("Hint")
   wait(1s)
   choose_water(tab, "Choppy")
@@ -116,7 +117,7 @@ test "a water on which two notes would clash is refused, and the pair is named, 
   expect tab.count(css("#beat-2.at-fault, #beat-15.at-fault")) == 2
   expect tab.name_of(css(".square.at-fault")) == "fa with mi: not allowed"
   expect tab.count(css(".hinted")) == 0 and water(tab) == "Calm" and tune(tab) == before.tune
-  expect tab.stored(:local, "game") == saved
+  expect saved_text(tab) == first_save
 
   // The next refusal is of a note, on the water that the game is still on.
   put(tab, "sol", 6)
@@ -131,12 +132,12 @@ test "a change ends a hint and the singing, but choosing the same water does not
   busy = each("hint", "hint on its way", "round")
   tab.click(if busy == "round" { "Listen" } else { "Hint" })
   if busy == "hint" { wait(1s) }
-  (label, saved) = (each("Calm", "Breezy"), tab.stored(:local, "game"))
+  (label, first_save) = (each("Calm", "Breezy"), saved_text(tab))
   choose_water(tab, label)
   wait(1s)
   is_same = label == "Calm"
   expect (tab.is_visible("Stop") or said(tab)[0] == "Loon whispers") == is_same
-  expect (tab.stored(:local, "game") == saved) == is_same
+  expect (saved_text(tab) == first_save) == is_same
 }
 
 // On Choppy, Loon's move after these is la on beat 6 (rivals.tests).

@@ -42,6 +42,13 @@ pub const one_note = Sample {
   tune: "- - - sol - - - - - - - - - - - -",
 }
 
+// This stands for whatever another tab has played.
+pub const other_game = Sample {
+  notes: [("mi", 3), ("re", 5), ("do", 7)],
+  text: "choppy-c3e2g1",
+  tune: "- - mi - re - do - - - - - - - - -",
+}
+
 // Moon has eleven legal notes after these on Calm, and none on Choppy.
 pub const lost_on_choppy: List<(Text, Int)> = [
   ("mi", 12), ("la", 4), ("mi", 14), ("la", 9), ("mi", 2), ("la", 6), ("mi", 16),

@@ -2,6 +2,7 @@
 import test_tabs { BrowserTab, open_tab }
 import ./games { long_game, three_notes }
 import ./pressing { begin, play }
+import ./saves { Save, saved, store }
 
 pub fn open_for_two() -> BrowserTab {
   tab = open_tab("/")
@@ -16,16 +17,23 @@ pub fn open_three_notes() -> BrowserTab {
   tab
 }
 
-// Skips ahead in a game that has just begun, by writing this one into its save.
-pub fn skip_to(tab: BrowserTab, game: Str) {
-  saved = tab.stored(:local, "game") else panic("no game has begun")
-  tab.store(:local, "game", saved.replace("{game.cut('-').0}-", game))
+// Two friends have just played the long game.
+pub fn open_finished() -> BrowserTab { open_saved(Save { game: long_game.text }) }
+
+pub fn open_saved(save: Save) -> BrowserTab { open_saved_text(save.text()) }
+
+pub fn open_saved_text(text: Str) -> BrowserTab {
+  tab = open_tab("/")
+  store(tab, text)
   tab.reload()
+  tab
 }
 
-// Two friends have just played the long game.
-pub fn open_finished() -> BrowserTab {
-  tab = open_for_two()
-  skip_to(tab, long_game.text)
-  tab
+// Skips ahead in a game that has just begun on the same water. The rest of the save stays, so the
+// rival and the side are those that New game chose.
+pub fn skip_to(tab: BrowserTab, game: Str) {
+  begun = saved(tab)
+  expect begun.game == "{game.cut('-').0}-"
+  store(tab, Save { ..begun, game }.text())
+  tab.reload()
 }
