@@ -1,9 +1,9 @@
 import test_tabs { open_tab, wait }
-import ./helpers/games { short_game }
+import ./helpers/games { long_game, short_game, three_notes }
 import ./helpers/hearing { SilentSpeaker }
 import ./helpers/opening { open_for_two, open_saved, open_saved_text }
-import ./helpers/pressing { begin, play, put }
-import ./helpers/reading { lanterns, said }
+import ./helpers/pressing { begin, choose_water, play, put }
+import ./helpers/reading { lanterns, said, tune, water }
 import ./helpers/saves { Save }
 import ./speaker { Speaker }
 
@@ -75,4 +75,35 @@ test "a link that breaks a rule is dropped, and leaves your own game as it was" 
 test "random presses and reloads never break the page" {
   set_time_limit(120s)
   open_tab(each("/", short_game.link())).run_random_steps(60)
+}
+
+test "a tab that can't save still refuses and hints by its own game" {
+  tab = open_for_two()
+  tab.set_storage_full(true)
+  play(tab, three_notes.notes)
+  put(tab, "re", 13)
+  expect said(tab)[0] == "Those two clash"
+  tab.click("Hint")
+  wait(1s)
+  expect said(tab)[0] == "Loon whispers" and lanterns(tab).size == 3
+}
+
+test "games go on, and come back, though the browser can't save them" {
+  tab = open_for_two()
+  tab.set_storage_full(true)
+  play(tab, long_game.notes[..2])
+  begin(tab, [])
+  tab.click("Last game")
+  expect lanterns(tab) == ["mi", "re"]
+  expect tab.is_visible("Your changes couldn't be saved on this device.")
+}
+
+test "the water can be changed though the browser can't save" {
+  tab = open_for_two()
+  tab.set_storage_full(true)
+  play(tab, three_notes.notes)
+  for label in ["Breezy", "Choppy"] {
+    choose_water(tab, label)
+    expect water(tab) == label and tune(tab) == three_notes.tune
+  }
 }

@@ -3,7 +3,7 @@ import random
 import test_tabs { BrowserTab, css, open_tab, wait }
 import ./helpers/games { long_game, three_notes }
 import ./helpers/hearing { SilentSpeaker }
-import ./helpers/opening { open_for_two, open_saved, open_three_notes }
+import ./helpers/opening { open_saved, open_three_notes }
 import ./helpers/pressing { begin, begin_any, finish, pick, play, put, put_anywhere }
 import ./helpers/reading { Sight, lanterns, look_at, players, said, tune, water }
 import ./helpers/saves { Save }
@@ -69,16 +69,6 @@ test "a saved game that breaks a rule is dropped, and the other one isn't" {
   tab = open_saved(Save { game }.with_last(Save { game: last }))
   if last == "calm-a3" { tab.click("Last game") }
   expect lanterns(tab) == ["mi"] and not tab.is_visible("Last game")
-}
-
-test "games go on, and come back, though the browser can't save them" {
-  tab = open_for_two()
-  tab.set_storage_full(true)
-  play(tab, long_game.notes[..2])
-  begin(tab, [])
-  tab.click("Last game")
-  expect lanterns(tab) == ["mi", "re"]
-  expect tab.is_visible("Your changes couldn't be saved on this device.")
 }
 
 type Step = place | wait_for_rival | undo | play_again | new_game | last_game | see_link | reload

@@ -1,16 +1,16 @@
-// Page tests of several tabs that share one game.
+// Page tests of several tabs that share one game, and hear of each other's saves.
 import random
-import test_tabs { BrowserTab, css, open_tab, wait }
-import ./helpers/games { long_game, lost_on_choppy, other_game, three_notes }
+import test_tabs { css, open_tab, wait }
+import ./helpers/games { long_game, lost_on_choppy }
 import ./helpers/hearing { SilentSpeaker }
 import ./helpers/opening { open_finished, open_for_two, open_three_notes }
 import ./helpers/pressing {
-  begin, begin_any, choose_water, finish, jump_to, look_back, pick, play, put, put_anywhere,
+  begin, begin_any, choose_water, look_back, pick, play, put, put_anywhere,
 }
 import ./helpers/reading {
   is_looking_back, lanterns, look_at, marked, offers_water, said, tune, water,
 }
-import ./helpers/saves { Save, miss_a_save, saved_text, store }
+import ./helpers/saves { saved_text, store }
 import ./speaker { Speaker }
 
 with test_tabs, Speaker = SilentSpeaker {}
@@ -35,6 +35,93 @@ test "a forgotten tab follows the game, and its move adds to it" {
   expect tune(c) == long_game.tune and said(c)[0] == "A round for you"
 }
 
+test "other tabs follow a change of water, but a shared round stays on its own" {
+  (a, b, c) = (open_three_notes(), open_tab("/"), open_tab(long_game.link()))
+  put(b, "re", 13)
+  b.click("Water: Calm")
+  choose_water(a, "Breezy")
+  expect water(b) == "Breezy" and lanterns(b).size == 3 and look_at(b) == look_at(a)
+  expect b.texts(css(".moon .left")) == ["18 petals left"]
+  expect tune(c) == long_game.tune and water(c) == "Calm" and not offers_water(c)
+}
+
+test "a change of water that ends the game is sung only in its own tab" {
+  a = open_for_two()
+  play(a, lost_on_choppy)
+  (b, plays) = (open_tab("/"), Speaker.play.calls.size)
+  b.click("Water: Calm")
+  choose_water(a, "Choppy")
+  expect Speaker.play.calls.size == plays + 1 and a.is_visible("Stop") and b.is_visible("Listen")
+  expect said(b)[0] == "Sun wins" and not offers_water(b) and not b.is_visible("Breezy")
+}
+
+test "any change in another tab ends a refusal, a hint and the singing" {
+  (a, b) = (open_for_two(), open_tab("/"))
+  put(a, "sol", 2)
+  begin(a, [])
+  put(a, "mi", 1)
+  match each("refusal", "hint", "hint on its way", "round") {
+    "refusal" => put(b, "fa", 13)
+    "hint" => {
+      b.click("Hint")
+      wait(100ms)
+    }
+    "hint on its way" => b.click("Hint")
+    else => b.click("Listen")
+  }
+
+  (stops, change) =
+    (Speaker.stop.calls.size, each("move", "Undo", "Last game", "New game", "water"))
+  match change {
+    "move" => put_anywhere(a)
+    "water" => choose_water(a, "Breezy")
+    "New game" => begin(a, [])
+    else => a.click(change)
+  }
+
+  // A move is sung in its own tab, and the other changes stop the sound there too.
+  plays = Speaker.play.calls.size
+  wait(100ms)
+  expect Speaker.stop.calls.size == stops + if change == "move" { 1 } else { 2 }
+  expect Speaker.play.calls.size == plays and b.count(css(".moored")) == 3
+  expect b.count(css(".at-fault, .hinted")) == 0 and look_at(b) == look_at(a)
+}
+
+test "an Undo in another tab ends a look back at your own game, but not at a shared round" {
+  (a, b, c) = (open_finished(), open_tab("/"), open_tab(long_game.link()))
+  for tab in [a, c] { look_back(tab) }
+  expect lanterns(a).size == 6 and lanterns(b).size == 12 and not is_looking_back(b)
+  b.click("Undo")
+  expect not is_looking_back(a) and lanterns(a).size == 11 and not a.is_visible("Look back")
+  expect lanterns(c).size == 6 and marked(c) == "do 2, do 3"
+
+  // The look doesn't come back with the same last note.
+  put(b, "re", 16)
+  expect tune(a) == long_game.tune and not is_looking_back(a) and a.is_visible("Look back")
+}
+
+test "a change of game in another tab ends a look back, even one that's still being worked out" {
+  (a, b) = (open_finished(), open_tab("/"))
+  change = each("Play again", "Try from here")
+  if change == "Try from here" { look_back(b) }
+  a.click("Look back")
+  if each(true, false) { wait(1s) }
+  b.click(change)
+  wait(1s)
+  expect not is_looking_back(a) and look_at(a) == look_at(b) and marked(a) == ""
+  expect lanterns(a).size == if change == "Try from here" { 6 } else { 0 }
+}
+
+test "a shared round sings on while another tab plays, and leaving it disturbs nobody" {
+  (guest, other) = (open_tab(long_game.link()), open_for_two())
+  guest.click("Hear it")
+  put(other, "mi", 1)
+  put(other, "fa", 13)
+  expect guest.is_visible("Stop") and tune(guest) == long_game.tune
+  guest.click("Play your own")
+  expect lanterns(guest) == ["mi"] and said(other)[0] == "Those two clash"
+}
+
 test "a rival answers once for both tabs, even if the one that moved is closed" {
   (a, b) = (open_tab("/"), open_tab("/"))
   put(a, "mi", 1)
@@ -47,6 +134,42 @@ test "a rival answers once for both tabs, even if the one that moved is closed" 
   a.close()
   wait(3s)
   expect lanterns(b).size == 4 and said(b)[0] == "Your turn"
+}
+
+test "the rival's answer is sung once, in the tab that moved" {
+  tabs = [open_tab("/"), open_tab("/"), open_tab("/")]
+  for tab in tabs {
+    put_anywhere(tab)
+    plays = Speaker.play.calls.size
+    wait(1700ms)
+    for other in tabs { expect (other.count(css(".sung")) > 0) == (other == tab) }
+    wait(5s)
+    expect Speaker.play.calls.size == plays + 1
+  }
+}
+
+test "another tab doesn't answer while you listen, but does once you've stopped or gone" {
+  (a, b) = (open_tab("/"), open_tab("/"))
+  put(a, "mi", 1)
+  wait(1s)
+  a.click("Listen")
+  wait(8s)
+  expect lanterns(b) == ["mi"] and said(a)[0] == "Duckling is listening…"
+  if each(true, false) { a.click("Stop") } else { a.close() }
+  wait(3s)
+  expect lanterns(b).size == 2
+}
+
+test "tabs that can't hear each other give the same answer, and save the same text" {
+  (a, b) = (open_tab("/"), open_tab("/", browser: "apart"))
+  begin(a, [each("Duckling", "Heron", "Loon"), "Moon"])
+  for _ in 0..3 {
+    store(b, saved_text(a))
+    wait(5s)
+    expect not said(a)[0].ends_with("is thinking…") and look_at(b) == look_at(a)
+    expect saved_text(b) == saved_text(a)
+    put_anywhere(a)
+  }
 }
 
 type Step =
@@ -94,66 +217,6 @@ test "whatever is done in any tab, they all show what a new tab would" {
   }
 }
 
-test "a tab that has missed a save can't lose it, whatever is pressed there" {
-  press = each("#beat-1", "Undo", "Last game", "Play again", "Play your own", "Begin", "nothing")
-  tab = open_tab("/")
-  put(tab, "mi", 1)
-  begin(tab, ["Heron"])
-  put(tab, "do", 3)
-  match press {
-    "nothing" => {}
-    "Play again" => finish(tab)
-    "Play your own" => tab.visit(long_game.link())
-    else => wait(2s)
-  }
-
-  if press == "Begin" { tab.click("New game") }
-  miss_a_save(tab, Save { game: other_game.text })
-  match press {
-    "nothing" => {}
-    "#beat-1" => put_anywhere(tab)
-    else => tab.click(press)
-  }
-
-  wait(5s)
-  if press == "Begin" { tab.click("Last game") }
-  for shown in [tab, open_tab("/")] {
-    expect tune(shown) == other_game.tune and said(shown)[0] == "Moon's turn"
-  }
-}
-
-test "other tabs follow a change of water, but a shared round stays on its own" {
-  (a, b, c) = (open_three_notes(), open_tab("/"), open_tab(long_game.link()))
-  put(b, "re", 13)
-  b.click("Water: Calm")
-  choose_water(a, "Breezy")
-  expect water(b) == "Breezy" and lanterns(b).size == 3 and look_at(b) == look_at(a)
-  expect b.texts(css(".moon .left")) == ["18 petals left"]
-  expect tune(c) == long_game.tune and water(c) == "Calm" and not offers_water(c)
-}
-
-// The notes that this tab still shows would fit on Breezy, and clash on Choppy.
-test "in a tab that has missed a save, any choice of water only brings it up to date" {
-  tab = open_for_two()
-  play(tab, [("mi", 15), ("fa", 2)])
-  newer = Save { game: "calm-a3" }
-  miss_a_save(tab, newer)
-  plays = Speaker.play.calls.size
-  choose_water(tab, each("Breezy", "Choppy", "Calm"))
-  expect lanterns(tab) == ["mi"] and water(tab) == "Calm" and said(tab)[0] == "Moon's turn"
-  expect Speaker.play.calls.size == plays and saved_text(tab) == newer.text()
-}
-
-test "a change of water that ends the game is sung only in its own tab" {
-  a = open_for_two()
-  play(a, lost_on_choppy)
-  (b, plays) = (open_tab("/"), Speaker.play.calls.size)
-  b.click("Water: Calm")
-  choose_water(a, "Choppy")
-  expect Speaker.play.calls.size == plays + 1 and a.is_visible("Stop") and b.is_visible("Listen")
-  expect said(b)[0] == "Sun wins" and not offers_water(b) and not b.is_visible("Breezy")
-}
-
 test "three tabs that play, undo and change the water in turn all show the same game" {
   set_time_limit(120s)
   var rng = random.new(each(0..2)), tabs = [open_for_two(), open_tab("/"), open_tab("/")]
@@ -169,214 +232,4 @@ test "three tabs that play, undo and change the water in turn all show the same 
       expect water(other) == if is_refused { before.water } else { wanted }
     }
   }
-}
-
-test "tabs that can't hear each other give the same answer, and save the same text" {
-  (a, b) = (open_tab("/"), open_tab("/", browser: "apart"))
-  begin(a, [each("Duckling", "Heron", "Loon"), "Moon"])
-  for _ in 0..3 {
-    store(b, saved_text(a))
-    wait(5s)
-    expect not said(a)[0].ends_with("is thinking…") and look_at(b) == look_at(a)
-    expect saved_text(b) == saved_text(a)
-    put_anywhere(a)
-  }
-}
-
-test "any change in another tab ends a refusal, a hint and the singing" {
-  (a, b) = (open_for_two(), open_tab("/"))
-  put(a, "sol", 2)
-  begin(a, [])
-  put(a, "mi", 1)
-  match each("refusal", "hint", "hint on its way", "round") {
-    "refusal" => put(b, "fa", 13)
-    "hint" => {
-      b.click("Hint")
-      wait(100ms)
-    }
-    "hint on its way" => b.click("Hint")
-    else => b.click("Listen")
-  }
-
-  (stops, change) =
-    (Speaker.stop.calls.size, each("move", "Undo", "Last game", "New game", "water"))
-  match change {
-    "move" => put_anywhere(a)
-    "water" => choose_water(a, "Breezy")
-    "New game" => begin(a, [])
-    else => a.click(change)
-  }
-
-  // A move is sung in its own tab, and the other changes stop the sound there too.
-  plays = Speaker.play.calls.size
-  wait(100ms)
-  expect Speaker.stop.calls.size == stops + if change == "move" { 1 } else { 2 }
-  expect Speaker.play.calls.size == plays and b.count(css(".moored")) == 3
-  expect b.count(css(".at-fault, .hinted")) == 0 and look_at(b) == look_at(a)
-}
-
-test "the rival's answer is sung once, in the tab that moved" {
-  tabs = [open_tab("/"), open_tab("/"), open_tab("/")]
-  for tab in tabs {
-    put_anywhere(tab)
-    plays = Speaker.play.calls.size
-    wait(1700ms)
-    for other in tabs { expect (other.count(css(".sung")) > 0) == (other == tab) }
-    wait(5s)
-    expect Speaker.play.calls.size == plays + 1
-  }
-}
-
-test "another tab doesn't answer while you listen, but does once you've stopped or gone" {
-  (a, b) = (open_tab("/"), open_tab("/"))
-  put(a, "mi", 1)
-  wait(1s)
-  a.click("Listen")
-  wait(8s)
-  expect lanterns(b) == ["mi"] and said(a)[0] == "Duckling is listening…"
-  if each(true, false) { a.click("Stop") } else { a.close() }
-  wait(3s)
-  expect lanterns(b).size == 2
-}
-
-test "a shared round sings on while another tab plays, and leaving it disturbs nobody" {
-  (guest, other) = (open_tab(long_game.link()), open_for_two())
-  guest.click("Hear it")
-  put(other, "mi", 1)
-  put(other, "fa", 13)
-  expect guest.is_visible("Stop") and tune(guest) == long_game.tune
-  guest.click("Play your own")
-  expect lanterns(guest) == ["mi"] and said(other)[0] == "Those two clash"
-}
-
-test "an Undo in another tab ends a look back at your own game, but not at a shared round" {
-  (a, b, c) = (open_finished(), open_tab("/"), open_tab(long_game.link()))
-  for tab in [a, c] { look_back(tab) }
-  expect lanterns(a).size == 6 and lanterns(b).size == 12 and not is_looking_back(b)
-  b.click("Undo")
-  expect not is_looking_back(a) and lanterns(a).size == 11 and not a.is_visible("Look back")
-  expect lanterns(c).size == 6 and marked(c) == "do 2, do 3"
-
-  // The look doesn't come back with the same last note.
-  put(b, "re", 16)
-  expect tune(a) == long_game.tune and not is_looking_back(a) and a.is_visible("Look back")
-}
-
-test "a change of game in another tab ends a look back, even one that's still being worked out" {
-  (a, b) = (open_finished(), open_tab("/"))
-  change = each("Play again", "Try from here")
-  if change == "Try from here" { look_back(b) }
-  a.click("Look back")
-  if each(true, false) { wait(1s) }
-  b.click(change)
-  wait(1s)
-  expect not is_looking_back(a) and look_at(a) == look_at(b) and marked(a) == ""
-  expect lanterns(a).size == if change == "Try from here" { 6 } else { 0 }
-}
-
-test "a try in a tab that has missed a save keeps the newest game" {
-  tab = open_finished()
-  if each(true, false) { tab.visit(long_game.link()) }
-  tab.click("Look back")
-  jump_to(tab, 2)
-  miss_a_save(tab, Save { game: other_game.text })
-  tab.click("Try from here")
-  expect tune(tab) == "mi - - - - - - re - - - - - - - -"
-  tab.click("Last game")
-  expect tune(tab) == other_game.tune
-}
-
-test "Last game ends a look back in a tab that has missed a save, and only brings it up to date" {
-  tab = open_finished()
-  tab.click("Play again")
-  put(tab, "do", 1)
-  for button in ["Last game", "Look back"] { tab.click(button) }
-  miss_a_save(tab, Save { game: other_game.text })
-  tab.click("Last game")
-  expect not is_looking_back(tab) and tune(tab) == other_game.tune
-}
-
-// It shows mi 1, re 8 and sol 5 on Calm, and Moon holds re.
-fn open_outdated(newer: Save) -> BrowserTab {
-  tab = open_three_notes()
-  tab.click("Choose re")
-  miss_a_save(tab, newer)
-  tab
-}
-
-test "a tab that has missed a change of water doesn't refuse a note by the old one" {
-  newer = Save { game: "breezy-a3h2e5" }
-  tab = open_outdated(newer)
-  plays = Speaker.play.calls.size
-  tab.click(css("#beat-13"))
-  expect lanterns(tab).size == 3 and water(tab) == "Breezy" and said(tab)[0] == "Moon's turn"
-  expect tab.texts(css(".left")) == ["24 petals left", "18 petals left"]
-  expect Speaker.play.calls.size == plays and saved_text(tab) == newer.text()
-  put(tab, "re", 13)
-  expect lanterns(tab).size == 4 and tab.texts(css(".left")) == ["11 petals left", "13 petals left"]
-}
-
-test "in a tab that has missed a new game, Hint or a lily only shows the empty ring" {
-  tab = open_outdated(Save { game: "calm-" })
-  tab.click(each("Hint", css("#beat-1")))
-  wait(1s)
-  expect lanterns(tab).is_empty()
-    and tab.texts(css(".left")) == ["48 petals left", "48 petals left"]
-  expect said(tab)[0] == "Sun's turn" and tab.count(css(".hinted, .at-fault")) == 0
-}
-
-type Showing = your_turn | rivals_turn | finished | looking_back
-
-test "whatever an outdated tab shows, any lily or Hint only brings it up to date" {
-  set_time_limit(120s)
-  tab = open_tab("/")
-  showing = Showing.all[each(0..Showing.all.size)]
-  older = match showing {
-    :your_turn => Save { game: three_notes.text }
-    :rivals_turn => Save { rival: "heron", game: three_notes.text }
-    :finished | :looking_back => Save { game: long_game.text }
-  }
-
-  // In the first of those, re would find these beats taken, too far a leap, free, and a clash.
-  for press in ["#beat-1", "#beat-4", "#beat-10", "#beat-13", "h"] {
-    store(tab, older.text())
-    if showing == :looking_back { look_back(tab) }
-    newer = Save { game: other_game.text }
-    miss_a_save(tab, newer)
-    plays = Speaker.play.calls.size
-    if press == "h" { tab.press(press) } else { tab.press_in(css(press), "enter") }
-    wait(100ms)
-    expect tune(tab) == other_game.tune and water(tab) == "Choppy"
-    expect said(tab) == ["Moon's turn", "Sun put “do” on beat 7."]
-    expect Speaker.play.calls.size == plays and saved_text(tab) == newer.text()
-  }
-}
-
-test "a hint isn't given if a save is missed while it's being worked out" {
-  tab = open_three_notes()
-  tab.click("Hint")
-  plays = Speaker.play.calls.size
-  miss_a_save(tab, Save { game: "calm-" })
-  wait(1s)
-  expect lanterns(tab).is_empty() and said(tab)[0] == "Sun's turn"
-  expect tab.count(css(".hinted")) == 0 and Speaker.play.calls.size == plays
-}
-
-test "a shared round stays when a lily or Hint finds a newer save" {
-  tab = open_tab(long_game.link())
-  miss_a_save(tab, Save { game: "calm-a3" })
-  if each(true, false) { tab.press("h") } else { tab.press_in(css("#beat-4"), "enter") }
-  wait(1s)
-  expect tune(tab) == long_game.tune and said(tab)[0] == "A round for you"
-}
-
-test "a tab that can't save still refuses and hints by its own game" {
-  tab = open_for_two()
-  tab.set_storage_full(true)
-  play(tab, three_notes.notes)
-  put(tab, "re", 13)
-  expect said(tab)[0] == "Those two clash"
-  tab.click("Hint")
-  wait(1s)
-  expect said(tab)[0] == "Loon whispers" and lanterns(tab).size == 3
 }

@@ -170,16 +170,6 @@ test "the keyboard can pass over one water to choose another, and keeps its plac
     and tab.is_focused("Water: Choppy")
 }
 
-test "the water can be changed though the browser can't save" {
-  tab = open_for_two()
-  tab.set_storage_full(true)
-  play(tab, three_notes.notes)
-  for label in ["Breezy", "Choppy"] {
-    choose_water(tab, label)
-    expect water(tab) == label and tune(tab) == three_notes.tune
-  }
-}
-
 test "How to play mentions the change" {
   tab = open_tab("/")
   tab.click("How to play")
