@@ -1,8 +1,9 @@
-// Page tests of the chart, the threads and the preview.
+// Page tests of the chart, the threads, the preview and the note that's held.
 import test_tabs { BrowserTab, css, open_tab, wait }
+import ./helpers/games { crossroads, short_game }
 import ./helpers/hearing { SilentSpeaker, heard }
 import ./helpers/opening { open_for_two, skip_to }
-import ./helpers/pressing { begin, put }
+import ./helpers/pressing { begin, play, put }
 import ./speaker { Speaker }
 import ./threads { curve }
 
@@ -102,7 +103,7 @@ test "after a refusal, a note that's chosen by key is previewed on the same lily
 test "a press that places nothing leaves the mouse or the keyboard aiming, but not a finger" {
   tab = open_tab("/")
   begin(tab, ["Loon", "Choppy"])
-  skip_to(tab, "choppy-a3h4j3l6n1")
+  skip_to(tab, crossroads)
 
   // The press comes before Loon's answer, or is refused after it. Sol fits there, but mi doesn't.
   wait(each(0s, 2s))
@@ -117,4 +118,15 @@ test "a press that places nothing leaves the mouse or the keyboard aiming, but n
   wait(2s)
   tab.press("3")
   expect tab.texts(css(".preview")).join("") == if means == "finger" { "" } else { "sol" }
+}
+
+test "a note that fits nowhere is swapped for one that does" {
+  tab = open_for_two()
+  play(tab, short_game.notes[..7])
+  put(tab, "re", 15)
+  expect tab.is_disabled("Choose do") and tab.attribute("Choose mi", "aria-pressed") == "true"
+
+  // Nor can its key choose it.
+  for key in ["2", "1"] { tab.press(key) }
+  expect heard() == "1:mi 0-1"
 }

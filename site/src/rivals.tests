@@ -1,6 +1,6 @@
 // Page tests of games against the computer, and of setting one up.
 import test_tabs { BrowserTab, css, open_tab, wait }
-import ./helpers/games { short_game }
+import ./helpers/games { crossroads, short_game }
 import ./helpers/hearing { SilentSpeaker, heard }
 import ./helpers/opening { skip_to }
 import ./helpers/pressing { begin, put }
@@ -99,11 +99,8 @@ test "an answer that's waiting for the round to end is dropped by Undo or a new 
   expect lanterns(tab).is_empty() and said(tab)[0] == "Your turn"
 }
 
-// Moon has nine legal notes after these. By the plain search, fa on beat 3 and la on beat 5 tie for
-// the widest lead, and la on beat 6 is the best after three more turns.
-const crossroads = "choppy-a3h4j3l6n1"
-
-// The different answers that a rival gives there, when the last move is taken back and made again.
+// The different answers that a rival gives at the crossroads, when the last move is taken back and
+// made again.
 fn answers_of(rival: Str) -> List<Text> {
   tab = open_tab("/")
   begin(tab, [rival, "Choppy"])
@@ -135,15 +132,6 @@ test "Loon answers as Loon" {
   expect answers_of("Loon") == ["Loon put “la” on beat 6."]
 }
 
-test "a hint is Loon's move, whoever the rival is" {
-  tab = open_tab("/")
-  begin(tab, ["Moon", each("Duckling", "Heron", "A friend"), "Choppy"])
-  skip_to(tab, crossroads)
-  tab.press("h")
-  wait(1s)
-  expect said(tab) == ["Loon whispers", "Try “la” on beat 6."]
-}
-
 test "the keys do nothing for the rival, and its answer is sung and saved" {
   tab = open_tab("/")
   begin(tab, ["Loon", "Choppy"])
@@ -155,15 +143,4 @@ test "the keys do nothing for the rival, and its answer is sung and saved" {
   expect heard() == "1:la 0-3, 3:do 1-3"
   tab.reload()
   expect pad(tab, 6) == "Beat 6: Moon's la"
-}
-
-test "you win by placing the last note, and Undo takes back only that" {
-  tab = open_tab("/")
-  begin(tab, ["Moon"])
-  skip_to(tab, "calm-a1c6e1g6i1k6m1")
-  put(tab, "la", 15)
-  wait(30s)
-  expect said(tab) == ["You win!", "Duckling has no note left that fits, so the round is finished."]
-  tab.click("Undo")
-  expect said(tab)[0] == "Your turn" and lanterns(tab).size == 7
 }

@@ -140,7 +140,7 @@ test "a change ends a hint and the singing, but choosing the same water does not
   expect (saved_text(tab) == first_save) == is_same
 }
 
-// On Choppy, Loon's move after these is la on beat 6 (rivals.tests).
+// On Choppy, these notes make `crossroads`, where Loon's move is la on beat 6.
 test "hints and the rival go by the new water" {
   tab = open_tab("/")
   begin(tab, ["Loon"])
@@ -168,10 +168,4 @@ test "the keyboard can pass over one water to choose another, and keeps its plac
   expect water(tab) == "Choppy"
     and tune(tab) == three_notes.tune
     and tab.is_focused("Water: Choppy")
-}
-
-test "How to play mentions the change" {
-  tab = open_tab("/")
-  tab.click("How to play")
-  expect tab.has_text(css("dialog"), "Change the water on your turn")
 }

@@ -49,6 +49,10 @@ pub const other_game = Sample {
   tune: "- - mi - re - do - - - - - - - - -",
 }
 
+// Moon has nine legal notes after these. By the plain search, fa on beat 3 and la on beat 5 tie for
+// the widest lead, and la on beat 6 is the best after three more turns.
+pub const crossroads = "choppy-a3h4j3l6n1"
+
 // Moon has eleven legal notes after these on Calm, and none on Choppy.
 pub const lost_on_choppy: List<(Text, Int)> = [
   ("mi", 12), ("la", 4), ("mi", 14), ("la", 9), ("mi", 2), ("la", 6), ("mi", 16),

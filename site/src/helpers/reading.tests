@@ -55,3 +55,7 @@ pub fn marked(tab: BrowserTab) -> Text {
     })
     .join(", ")
 }
+
+pub fn boat_is_at(tab: BrowserTab, voice: Str, place: Str) -> Bool {
+  (tab.attribute(css(".boat.{voice}"), "style") else "").contains(place)
+}

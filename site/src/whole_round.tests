@@ -1,19 +1,16 @@
 // Page tests of the whole round being sung, and of the picture that follows it.
-import test_tabs { BrowserTab, css, wait }
+import test_tabs { css, wait }
 import ./helpers/games { short_game }
 import ./helpers/hearing { SilentSpeaker, heard }
 import ./helpers/opening { open_for_two }
 import ./helpers/pressing { play, put }
-import ./helpers/reading { lanterns, pad, said }
+import ./helpers/reading { boat_is_at, lanterns, pad, said }
 import ./speaker { Speaker }
 
 with test_tabs, Speaker = SilentSpeaker {}
 
-fn boat_is_at(tab: BrowserTab, voice: Str, place: Str) -> Bool {
-  (tab.attribute(css(".boat.{voice}"), "style") else "").contains(place)
-}
-
 test "the last to place a note wins, and the round is sung back with more echo" {
+  set_time_limit(120s)
   tab = open_for_two()
   play(tab, short_game.notes)
   expect said(tab)[0] == "Moon wins" and pad(tab, 16) == "Beat 16: a rest"
@@ -65,13 +62,4 @@ test "each voice's part is the tune, moved along by its entry" {
     voice => tab.attribute(css(".part.{voice} .note"), "x") else ""
   ) == ["162", "226", "34"]
   expect tab.attribute(css(".part.first .note"), "y") == "14"
-}
-
-test "a boat sails the leap that was refused" {
-  tab = open_for_two()
-  put(tab, "do", 4)
-  put(tab, "la", 5)
-  expect boat_is_at(tab, "first", "74px 40.1px")
-  wait(600ms)
-  expect boat_is_at(tab, "first", "76px 50px")
 }

@@ -1,8 +1,9 @@
-// Page tests of what's sent to the speaker.
-import test_tabs { css }
+// Page tests of the short sounds: a chosen note, a placed one, a refusal and a square of the chart.
+import test_tabs { css, wait }
 import ./helpers/hearing { SilentSpeaker, heard }
 import ./helpers/opening { open_for_two }
 import ./helpers/pressing { begin, put }
+import ./helpers/reading { boat_is_at }
 import ./speaker { Speaker }
 
 with test_tabs, Speaker = SilentSpeaker {}
@@ -62,4 +63,13 @@ test "the sound can be turned off and on" {
   expect Speaker.set_muted.calls.map(call => call.args.is_muted) == [true, false]
   tab.press("m")
   expect Speaker.set_muted.calls.last()?.args.is_muted == true and tab.is_visible("Unmute")
+}
+
+test "a boat sails the leap that was refused" {
+  tab = open_for_two()
+  put(tab, "do", 4)
+  put(tab, "la", 5)
+  expect boat_is_at(tab, "first", "74px 40.1px")
+  wait(600ms)
+  expect boat_is_at(tab, "first", "76px 50px")
 }
