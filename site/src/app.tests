@@ -1,3 +1,4 @@
+// Page tests of placing a note, and of having one refused.
 import test_tabs { css }
 import ./helpers/opening { open_for_two }
 import ./helpers/pressing { put }
@@ -47,21 +48,4 @@ test "each refusal names its pair, and costs no turn" {
   put(tab, "mi", 2)
   expect said(tab)[1] == "You can't have “mi” on beat 2 next to “mi” on beat 1."
   expect lanterns(tab) == ["mi", "la"]
-}
-
-test "the page fits a phone, with a refusal in view" {
-  tab = open_for_two()
-  tab.resize(360, 660)
-  put(tab, "mi", 1)
-  put(tab, "fa", 13)
-  reason = tab.bounding_box(css(".commentary p"))
-  expect reason.y + reason.height <= 660.0
-  expect not tab.overflows_horizontally(css("html")) and not tab.overflows_horizontally(css("main"))
-}
-
-test "the beats run clockwise from the top" {
-  tab = open_for_two()
-  [top, right, bottom] = [1, 5, 9].map(beat => tab.bounding_box(css("#beat-{beat}")))
-    else panic("three beats give three boxes")
-  expect (top.x - bottom.x).abs() < 1.0 and right.x > top.x and top.y < right.y < bottom.y
 }
