@@ -1,9 +1,10 @@
+// Page tests of the save: reloads, saves that are damaged or old, and a browser that can't save.
 import test_tabs { open_tab, wait }
 import ./helpers/games { long_game, short_game, three_notes }
 import ./helpers/hearing { SilentSpeaker }
 import ./helpers/opening { open_for_two, open_saved, open_saved_text }
 import ./helpers/pressing { begin, choose_water, play, put }
-import ./helpers/reading { lanterns, said, tune, water }
+import ./helpers/reading { lanterns, look_at, said, tune, water }
 import ./helpers/saves { Save }
 import ./speaker { Speaker }
 
@@ -40,41 +41,26 @@ test "a damaged save gives a new game" {
   expect lanterns(tab).is_empty() and said(tab)[0] == "Your turn"
 }
 
-test "a finished round can be shared" {
-  tab = open_for_two()
-  play(tab, short_game.notes)
-  tab.click("Share")
-  expect (tab.copied() else "").ends_with(short_game.link())
+test "a saved game that breaks a rule is dropped, and the other one isn't" {
+  (game, last) = each(("calm-a3", "calm-a3e4"), ("calm-a3e4", "calm-a3"))
+  tab = open_saved(Save { game }.with_last(Save { game: last }))
+  if last == "calm-a3" { tab.click("Last game") }
+  expect lanterns(tab) == ["mi"] and not tab.is_visible("Last game")
 }
 
-test "a shared round is sung, and leaves your own game as it was" {
-  tab = open_for_two()
-  put(tab, "mi", 2)
-  tab.visit(short_game.link())
-  tab.press("u")
-  expect said(tab)[0] == "A round for you" and lanterns(tab).size == 8
-  tab.click("Hear it")
-  expect tab.is_visible("Stop")
-  tab.click("Play your own")
-  expect lanterns(tab) == ["mi"] and tab.address() == "/" and tab.is_visible("Listen")
+test "a save that has more copied notes than notes is dropped" {
+  tab = open_saved(Save { game: "calm-a3", copied: each(-1, 2) })
+  expect lanterns(tab).is_empty() and said(tab)[0] == "Your turn"
 }
 
-test "a link that was cut short says so" {
-  tab = open_tab(each("/?round=calm-a1c", "/?round=calm-a1c6"))
-  expect tab.is_visible("That link doesn't hold a finished round.") and lanterns(tab).is_empty()
-}
-
-test "a link that breaks a rule is dropped, and leaves your own game as it was" {
-  tab = open_for_two()
-  put(tab, "mi", 2)
-  tab.visit(short_game.link() + "b3")
-  expect tab.is_visible("That link doesn't hold a finished round.")
-  expect lanterns(tab) == ["mi"] and tab.address() == "/"
-}
-
-test "random presses and reloads never break the page" {
-  set_time_limit(120s)
-  open_tab(each("/", short_game.link())).run_random_steps(60)
+test "a game that was saved before there was a last game opens, and can be kept" {
+  tab = open_saved(Save { rival: "heron", your_side: "moon", game: "breezy-a3h2e5" })
+  opened = look_at(tab)
+  expect opened.tune == three_notes.tune and opened.water == "Breezy"
+  expect opened.players == ["Heron", "You"] and not tab.is_visible("Last game")
+  begin(tab, ["A friend", "Calm"])
+  tab.click("Last game")
+  expect look_at(tab) == opened
 }
 
 test "a tab that can't save still refuses and hints by its own game" {
@@ -106,4 +92,9 @@ test "the water can be changed though the browser can't save" {
     choose_water(tab, label)
     expect water(tab) == label and tune(tab) == three_notes.tune
   }
+}
+
+test "random presses and reloads never break the page" {
+  set_time_limit(120s)
+  open_tab(each("/", short_game.link())).run_random_steps(60)
 }

@@ -3,10 +3,9 @@ import random
 import test_tabs { BrowserTab, css, open_tab, wait }
 import ./helpers/games { long_game, three_notes }
 import ./helpers/hearing { SilentSpeaker }
-import ./helpers/opening { open_saved, open_three_notes }
+import ./helpers/opening { open_three_notes }
 import ./helpers/pressing { begin, begin_any, finish, pick, play, put, put_anywhere }
 import ./helpers/reading { Sight, lanterns, look_at, players, said, tune, water }
-import ./helpers/saves { Save }
 import ./speaker { Speaker }
 
 with test_tabs, Speaker = SilentSpeaker {}
@@ -52,23 +51,6 @@ test "a new game that's begun from a shared round keeps your own game, and not t
   expect said(tab)[0] == "Moon's turn"
   tab.click("Last game")
   expect tune(tab) == "do - - - - - - - - - - - - - - -" and water(tab) == "Choppy"
-}
-
-test "a game that was saved before there was a last game opens, and can be kept" {
-  tab = open_saved(Save { rival: "heron", your_side: "moon", game: "breezy-a3h2e5" })
-  opened = look_at(tab)
-  expect opened.tune == three_notes.tune and opened.water == "Breezy"
-  expect opened.players == ["Heron", "You"] and not tab.is_visible("Last game")
-  begin(tab, ["A friend", "Calm"])
-  tab.click("Last game")
-  expect look_at(tab) == opened
-}
-
-test "a saved game that breaks a rule is dropped, and the other one isn't" {
-  (game, last) = each(("calm-a3", "calm-a3e4"), ("calm-a3e4", "calm-a3"))
-  tab = open_saved(Save { game }.with_last(Save { game: last }))
-  if last == "calm-a3" { tab.click("Last game") }
-  expect lanterns(tab) == ["mi"] and not tab.is_visible("Last game")
 }
 
 type Step = place | wait_for_rival | undo | play_again | new_game | last_game | see_link | reload

@@ -2,10 +2,9 @@
 import test_tabs { BrowserTab, css, open_tab, wait }
 import ./helpers/games { long_game, three_notes }
 import ./helpers/hearing { SilentSpeaker }
-import ./helpers/opening { open_finished, open_saved, open_three_notes }
+import ./helpers/opening { open_finished, open_three_notes }
 import ./helpers/pressing { begin, finish, jump_to, look_back, put }
 import ./helpers/reading { is_looking_back, lanterns, look_at, marked, players, said, tune, water }
-import ./helpers/saves { Save }
 import ./speaker { Speaker }
 
 with test_tabs, Speaker = SilentSpeaker {}
@@ -104,9 +103,4 @@ test "there's a try from the empty ring and from before the last note, but not f
   jump_to(tab, step)
   tab.click("Try from here")
   expect lanterns(tab).size == step and tab.is_visible("Last game")
-}
-
-test "a save that has more copied notes than notes is dropped" {
-  tab = open_saved(Save { game: "calm-a3", copied: each(-1, 2) })
-  expect lanterns(tab).is_empty() and said(tab)[0] == "Your turn"
 }
