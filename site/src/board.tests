@@ -4,6 +4,7 @@ import ./helpers/games { crossroads, short_game }
 import ./helpers/hearing { SilentSpeaker, heard }
 import ./helpers/opening { open_for_two, skip_to }
 import ./helpers/pressing { begin, play, put }
+import ./helpers/reading { tune }
 import ./speaker { Speaker }
 import ./threads { curve }
 
@@ -129,4 +130,14 @@ test "a note that fits nowhere is swapped for one that does" {
   // Nor can its key choose it.
   for key in ["2", "1"] { tab.press(key) }
   expect heard() == "1:mi 0-1"
+}
+
+test "each side keeps hold of the note that it chose, until a reload" {
+  tab = open_for_two()
+  play(tab, [("sol", 1), ("la", 4)])
+  for beat in [7, 10] { tab.click(css("#beat-{beat}")) }
+  expect tune(tab) == "sol - - la - - sol - - la - - - - - -"
+  expect tab.attribute("Choose sol", "aria-pressed") == "true"
+  tab.reload()
+  expect tab.attribute("Choose do", "aria-pressed") == "true"
 }

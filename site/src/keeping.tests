@@ -4,8 +4,8 @@ import ./helpers/games { long_game, short_game, three_notes }
 import ./helpers/hearing { SilentSpeaker }
 import ./helpers/opening { open_for_two, open_saved, open_saved_text }
 import ./helpers/pressing { begin, choose_water, play, put }
-import ./helpers/reading { lanterns, look_at, said, tune, water }
-import ./helpers/saves { Save }
+import ./helpers/reading { lanterns, look_at, players, said, tune, water }
+import ./helpers/saves { Save, saved, saved_text }
 import ./speaker { Speaker }
 
 with test_tabs, Speaker = SilentSpeaker {}
@@ -51,6 +51,32 @@ test "a saved game that breaks a rule is dropped, and the other one isn't" {
 test "a save that has more copied notes than notes is dropped" {
   tab = open_saved(Save { game: "calm-a3", copied: each(-1, 2) })
   expect lanterns(tab).is_empty() and said(tab)[0] == "Your turn"
+}
+
+test "a saved last game is dropped unless a person has placed a note in it" {
+  (game, is_kept) = each(("calm-a3", false), ("calm-a3h2", true))
+  last = Save { rival: "heron", your_side: "moon", game }
+  tab = open_saved(Save { game: three_notes.text }.with_last(last))
+  expect tune(tab) == three_notes.tune and tab.is_visible("Last game") == is_kept
+}
+
+test "a save with every field opens, and one with no last game has just the other five" {
+  tab = open_saved_text(
+    `{"rival":"heron","your_side":"sun","game":"calm-a3h2e5j4o3l6",`
+      + `"last":{"rival":"loon","your_side":"moon","game":"breezy-a3h2e5","copied":1},`
+      + `"seed":5,"copied":6}`
+  )
+
+  expect lanterns(tab).size == 6
+    and players(tab) == ["You", "Heron"]
+    and said(tab)[0] == "Your turn"
+  tab.click("Last game")
+  expect tune(tab) == three_notes.tune and water(tab) == "Breezy"
+  expect players(tab) == ["Loon", "You"] and not tab.is_visible("Last game")
+  next_seed = saved(tab).seed else panic("the save has no seed")
+  expect saved(tab)
+    == Save { rival: "loon", your_side: "moon", game: "breezy-a3h2e5", copied: 1, seed: next_seed }
+  expect not saved_text(tab).contains("last")
 }
 
 test "a game that was saved before there was a last game opens, and can be kept" {

@@ -59,6 +59,34 @@ test "the beats run clockwise from the top" {
   expect (top.x - bottom.x).abs() < 1.0 and right.x > top.x and top.y < right.y < bottom.y
 }
 
+fn is_below(lower: BoundingBox, upper: BoundingBox) -> Bool { lower.y >= upper.y + upper.height }
+
+test "on a low screen, the notes move beside the ring at 560 wide, and have no counts of beats" {
+  tab = open_three_notes()
+  expect tab.is_visible(css(".hand small"))
+  for width in [559, 560] {
+    tab.resize(width, 375)
+    ring = tab.bounding_box(css(".ring"))
+    hands = tab.bounding_boxes(css(".hand"))
+    expect hands.size == 2 and not tab.is_visible(css(".hand small"))
+    for hand in hands {
+      expect is_below(hand, ring) == (width == 559)
+      expect (hand.x >= ring.x + ring.width) == (width == 560)
+    }
+  }
+}
+
+test "Hint and Undo are below the prompt up to 1000 wide, and above it from there on" {
+  tab = open_three_notes()
+  for width in [1000, 1001] {
+    tab.resize(width, 700)
+    prompt = tab.bounding_box(css(".commentary [role=status]"))
+    for button in ["Hint", "Undo"].map(it => tab.bounding_box(it)) {
+      expect if width == 1000 { is_below(button, prompt) } else { is_below(prompt, button) }
+    }
+  }
+}
+
 test "the page fits a phone, with a refusal in view" {
   tab = open_for_two()
   tab.resize(360, 660)

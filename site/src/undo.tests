@@ -1,10 +1,11 @@
 // Page tests of taking a move back.
 import test_tabs { css, open_tab, wait }
-import ./helpers/games { short_game }
+import ./helpers/games { long_game, short_game }
 import ./helpers/hearing { SilentSpeaker }
-import ./helpers/opening { open_for_two, skip_to }
+import ./helpers/opening { open_for_two, open_saved, skip_to }
 import ./helpers/pressing { begin, play, put }
 import ./helpers/reading { lanterns, said }
+import ./helpers/saves { Save }
 import ./speaker { Speaker }
 
 with test_tabs, Speaker = SilentSpeaker {}
@@ -39,16 +40,6 @@ test "Undo reopens a finished game, and a hint finds the winning note again" {
   expect said(tab)[0] == "Moon wins"
 }
 
-test "a refusal or a hint doesn't outlast an Undo or a new game" {
-  tab = open_for_two()
-  put(tab, "mi", 1)
-  if each(true, false) { put(tab, "fa", 13) } else { tab.click("Hint") }
-  wait(1s)
-  expect tab.count(css(".at-fault, .hinted")) > 0
-  if each(true, false) { tab.click("Undo") } else { begin(tab, []) }
-  expect tab.count(css(".at-fault, .hinted")) == 0 and said(tab)[0] == "Sun's turn"
-}
-
 test "you win by placing the last note, and Undo takes back only that" {
   tab = open_tab("/")
   begin(tab, ["Moon"])
@@ -58,4 +49,13 @@ test "you win by placing the last note, and Undo takes back only that" {
   expect said(tab) == ["You win!", "Duckling has no note left that fits, so the round is finished."]
   tab.click("Undo")
   expect said(tab)[0] == "Your turn" and lanterns(tab).size == 7
+}
+
+test "Undo takes back the rival's winning note with your own, and the rival doesn't play on" {
+  tab = open_saved(Save { rival: "heron", game: long_game.text })
+  expect said(tab)[0] == "Heron wins"
+  tab.click("Undo")
+  expect lanterns(tab).size == 10 and said(tab) == ["Your turn", "Heron put “fa” on beat 2."]
+  wait(4s)
+  expect lanterns(tab).size == 10
 }

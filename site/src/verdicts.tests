@@ -74,6 +74,16 @@ test "a game that was lost by its first note opens on the empty ring, and names 
   expect findings(tab)[1] == "Marked ★ to keep the win: “fa” on beats 1, 7, 9, 11, 13 and 15."
 }
 
+test "a game that fills all sixteen beats can be stepped through to its end" {
+  tab = open_tab("/?round=calm-g3l4a3h2e5d6k3j2i3p4m3f4o3b4c5n2")
+  expect lanterns(tab).size == 16
+  look_back(tab)
+  expect lanterns(tab).size == 10 and slips(tab).size == 7
+  expect findings(tab)[0] == "The turning point was Sun's “mi” on beat 13."
+  for _ in 0..6 { tab.click("Later") }
+  expect verdict(tab) == ["Moon can force a win", "After all 16 notes, Sun has no move."]
+}
+
 test "against a rival, it says which side was yours" {
   tab = open_tab("/")
   begin(tab, ["Moon", "Choppy"])
