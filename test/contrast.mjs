@@ -51,7 +51,7 @@ async function show(scene, theme) {
   // The page's clock is stopped, so that nothing moves between two pictures.
   await player.run(async (awaited) => {
     named("Begin")?.focus()
-    while (!all(awaited)[0]) await settle()
+    await until(awaited, () => all(awaited)[0])
     window.setTimeout = () => 0
     for (let timer = setInterval(() => {}); timer > 0; timer--) clearTimeout(timer)
   }, scene.awaited ?? "main")
@@ -64,14 +64,10 @@ async function photograph(selector) {
     const picture = await createImageBitmap(new Blob([Uint8Array.from(atob(data), (it) => it.charCodeAt())]))
     const canvas = new OffscreenCanvas(picture.width, picture.height).getContext("2d", { willReadFrequently: true })
     canvas.drawImage(picture, 0, 0)
-    const linear = (level) => ((level / 255 + 0.055) / 1.055) ** 2.4
     return all(selector).map((element) => {
       const { x, y, width, height } = element.getBoundingClientRect()
       const { data } = canvas.getImageData(x - 1, y - 1, Math.ceil(width) + 2, Math.ceil(height) + 2)
-      const lights = Array.from({ length: data.length / 4 }, (_, at) => {
-        const [r, g, b] = data.subarray(4 * at, 4 * at + 3)
-        return 0.2126 * linear(r) + 0.7152 * linear(g) + 0.0722 * linear(b) + 0.05
-      })
+      const lights = Array.from({ length: data.length / 4 }, (_, at) => lightness(data.subarray(4 * at, 4 * at + 3)))
       return { name: nameOf(element.control ?? element), width: Math.ceil(width) + 2, lights }
     })
   }, { data, selector })

@@ -10,18 +10,15 @@ after(() => browser.close())
 // This runs in the page. It presses each key on beat 5, and returns those that moved the focus,
 // and those that were kept from the browser.
 async function pressEach({ keys, held }) {
-  const pause = () => new Promise((resolve) => setTimeout(resolve, 10))
-  for (let tries = 0; tries < 2000 && !document.querySelector("#beat-5"); tries++) await pause()
-
-  const lily = document.querySelector("#beat-5")
+  const lily = await until("the ring", () => named("beat-5"))
   const [moved, taken] = [[], []]
   for (const key of keys) {
     lily.focus()
-    const press = new KeyboardEvent("keydown", { key, bubbles: true, cancelable: true, ...held })
-    lily.dispatchEvent(press)
-    await pause()
+    const event = new KeyboardEvent("keydown", { key, bubbles: true, cancelable: true, ...held })
+    lily.dispatchEvent(event)
+    await sleep(10)
     if (document.activeElement !== lily) moved.push(key)
-    if (press.defaultPrevented) taken.push(key)
+    if (event.defaultPrevented) taken.push(key)
   }
   return { moved, taken }
 }

@@ -20,26 +20,20 @@ after(() => browser.close())
 async function lookBack({ fault }) {
   if (fault === "unsupported") delete window.Worker
 
-  const sleep = (ms) => new Promise((resolve) => setTimeout(resolve, ms))
-  async function until(isReady) {
-    for (let tries = 0; tries < 1500 && !isReady(); tries++) await sleep(20)
-  }
-
-  const all = (selector) => [...document.querySelectorAll(selector)]
   const shown = () => ({
     heading: all(".stepper h2")[0].textContent,
     notes: all(".lantern").length,
     marked: all(".marked").length,
   })
 
-  await until(() => all("#look-back")[0])
+  await settle()
   const began = performance.now()
-  all("#look-back")[0].click()
+  await press("Look back")
   await sleep(30)
   all(".note-list button")[1].click()
   await sleep(0)
   const meanwhile = shown()
-  await until(() => shown().heading !== meanwhile.heading)
+  await until("a verdict", () => shown().heading !== meanwhile.heading)
   return { meanwhile, atLast: shown(), seconds: (performance.now() - began) / 1000 }
 }
 

@@ -7,27 +7,17 @@ import { launch } from "./support/chromium.mjs"
 const browser = await launch(process.env.SITE)
 after(() => browser.close())
 
-// This runs in the page. It presses the buttons that have these ids or labels, waits for an element
-// that matches `awaited`, and returns what's shown.
+// This runs in the page. It presses these buttons, waits for an element that matches `awaited`, and
+// returns what's shown.
 async function pressAndRead({ presses, awaited }) {
   navigator.clipboard.writeText = () => Promise.reject(new DOMException("", "NotAllowedError"))
 
-  const all = (selector) => [...document.querySelectorAll(selector)]
-  async function waitFor(name, find) {
-    for (let tries = 0; tries < 1000; tries++) {
-      await new Promise((resolve) => setTimeout(resolve, 20))
-      if (find()) return find()
-    }
-    throw new Error(`"${name}" never came`)
-  }
-
   for (const name of presses) {
-    const isNamed = (it) => [it.id, it.ariaLabel, it.textContent.trim()].includes(name)
-    const button = await waitFor(name, () => all("button:enabled, input").find(isNamed))
-    button.click()
+    await press(name)
+    await settle()
   }
 
-  await waitFor(awaited, () => all(awaited)[0])
+  await until(awaited, () => all(awaited)[0])
   return {
     origin: location.origin,
     link: all("dialog[open] input")[0]?.value,

@@ -15,26 +15,19 @@ const browser = await launch(process.env.SITE, (request, response) => {
 })
 after(() => browser.close())
 
-// This runs in the page. It returns what's said once that has the awaited words, or after 20 s.
+// This runs in the page. It returns what's said once that has the awaited words.
 async function pressAndWait({ fault, button, awaited }) {
   if (fault === "unsupported") delete window.Worker
 
-  async function until(isReady) {
-    for (let tries = 0; tries < 400 && !isReady(); tries++) {
-      await new Promise((resolve) => setTimeout(resolve, 50))
-    }
-  }
-
-  const said = () => document.querySelector(".commentary [role=status]")?.textContent
-  await until(said)
-  document.querySelector(button).click()
-  await until(() => said().includes(awaited))
+  const said = () => all(".commentary [role=status]")[0].textContent
+  await press(button)
+  await until(`"${awaited}"`, () => said().includes(awaited))
   return said()
 }
 
 const searches = {
-  "the rival answers": { button: "#beat-1", awaited: "Duckling put" },
-  "a hint comes": { button: ".commentary button", awaited: "Loon whispers" },
+  "the rival answers": { button: "beat-1", awaited: "Duckling put" },
+  "a hint comes": { button: "Hint", awaited: "Loon whispers" },
 }
 
 for (const fault of ["stalled", "missing", "unsupported"]) {

@@ -10,14 +10,9 @@ after(() => browser.close())
 // This runs in the page. It gives a thread's width in pixels, and its least contrast with the
 // colors of the water that lie under the ring.
 async function measure({ selector }) {
-  for (let tries = 0; tries < 2000 && !document.querySelector(".lit"); tries++) {
-    await new Promise((resolve) => setTimeout(resolve, 10))
-  }
-
-  await new Promise((resolve) => setTimeout(resolve, 500))
+  await until("a lit thread", () => all(".lit")[0])
+  await sleep(500)
   const colors = (text) => text.match(/rgba?\(.*?\)/g).map((it) => it.match(/[\d.]+/g).map(Number))
-  const linear = (level) => ((level / 255 + 0.055) / 1.055) ** 2.4
-  const light = ([r, g, b]) => 0.2126 * linear(r) + 0.7152 * linear(g) + 0.0722 * linear(b) + 0.05
 
   const thread = document.querySelector(selector)
   const style = getComputedStyle(thread)
@@ -28,7 +23,7 @@ async function measure({ selector }) {
   const scale = style.vectorEffect === "non-scaling-stroke" ? 1 : thread.getScreenCTM().a
   return {
     width: parseFloat(style.strokeWidth) * scale,
-    contrast: Math.min(...waters.map((water) => light(over(water)) / light(water))),
+    contrast: Math.min(...waters.map((water) => lightness(over(water)) / lightness(water))),
   }
 }
 

@@ -5,6 +5,7 @@ import { mkdtemp, readFile, rm } from "node:fs/promises"
 import { createServer } from "node:http"
 import { tmpdir } from "node:os"
 import { extname, join } from "node:path"
+import { addHelpers } from "./in_page.mjs"
 
 const types = { ".html": "text/html", ".js": "text/javascript", ".svg": "image/svg+xml" }
 
@@ -71,6 +72,7 @@ export async function launch(site, intercept = () => false) {
     const { targetId } = await send("Target.createTarget", { url: "about:blank", browserContextId })
     const { sessionId } = await send("Target.attachToTarget", { targetId, flatten: true })
     await send("Page.enable", {}, sessionId)
+    await send("Page.addScriptToEvaluateOnNewDocument", { source: `(${addHelpers})()` }, sessionId)
 
     return {
       send: (method, params) => send(method, params, sessionId),
@@ -83,7 +85,7 @@ export async function launch(site, intercept = () => false) {
         await arrival
       },
 
-      // Returns what `inPage(argument)` gives in the page.
+      // Returns what `inPage(argument)` gives in the page, where it can use in_page.mjs's helpers.
       async run(inPage, argument) {
         const expression = `(${inPage})(${JSON.stringify(argument)})`
         const call = { expression, awaitPromise: true, returnByValue: true }

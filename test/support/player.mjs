@@ -36,22 +36,8 @@ export function drawScreen(kinds) {
   return { width, height, touch: pick([true, false]), lettering: pick([0, between(-3, 9) / 100]) }
 }
 
-// This runs in the page, before the page's own script.
-function addHelpers() {
-  window.all = (selector) => [...document.querySelectorAll(selector)]
-  window.nameOf = (control) => control.id.match(/beat-.*/)?.[0] ?? control.ariaLabel ?? control.textContent.trim()
-  window.named = (name) => all("button, input").find((control) => nameOf(control) === name)
-
-  // Waits until the page is drawn, and Look back has worked its game out.
-  window.settle = async () => {
-    do await new Promise((resolve) => setTimeout(resolve, 5))
-    while (!all(".pad")[0] || all(".stepper h2")[0]?.textContent.startsWith("Working"))
-  }
-}
-
 export async function openPlayer(browser) {
   const tab = await browser.open()
-  await tab.send("Page.addScriptToEvaluateOnNewDocument", { source: `(${addHelpers})()` })
 
   return {
     ...tab,
@@ -74,7 +60,7 @@ export async function openPlayer(browser) {
         if (lettering) sheet.replaceSync(`main * { letter-spacing: ${lettering}em !important }`)
         document.adoptedStyleSheets.push(sheet)
         for (const name of presses) {
-          named(name).click()
+          await press(name)
           await settle()
         }
       }, { presses, lettering })

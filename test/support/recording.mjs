@@ -35,23 +35,13 @@ async function recordInPage({ seconds, presses, isDry, secondsPerNode, sampleRat
     })
   }
 
-  const pause = () => new Promise((resolve) => setTimeout(resolve, 20))
-  async function press(name) {
-    for (let tries = 0; tries < 500; tries++) {
-      const button = [...document.querySelectorAll("button:enabled, input")].find((it) =>
-        [it.id, it.ariaLabel, it.textContent.trim()].includes(name),
-      )
-      button?.click()
-      await pause()
-      if (button) return
-    }
-    throw new Error(`there's no button "${name}"`)
-  }
-
   const pressing = presses.map(async ([time, ...names]) => {
     await context.suspend(time)
     now = time
-    for (const name of names) await press(name)
+    for (const name of names) {
+      await press(name)
+      await sleep(20)
+    }
     await carryOn()
   })
   const [sound] = await Promise.all([context.startRendering(), ...pressing])
@@ -59,7 +49,7 @@ async function recordInPage({ seconds, presses, isDry, secondsPerNode, sampleRat
   return { ears: [0, 1].map((ear) => sound.getChannelData(ear).join()), readyAt: now }
 }
 
-// Each of `presses` is a time, and then the ids or labels of the buttons to press at that time.
+// Each of `presses` is a time, and then the names of the buttons to press at that time.
 // A dry recording leaves out the lake's echo, and `secondsPerNode` makes the device a slow one.
 // `readyAt` is when the page had dealt with the last press, which is when its picture sets off.
 export async function record(browser, seconds, presses, options = {}) {
