@@ -4,7 +4,8 @@
 import assert from "node:assert/strict"
 import { after, test } from "node:test"
 import { launch } from "./support/chromium.mjs"
-import { finished, openPlayer, saveOf, threeNotes } from "./support/player.mjs"
+import { longGame, saveOf, threeNotes } from "./support/games.mjs"
+import { openPlayer } from "./support/player.mjs"
 
 const browser = await launch(process.env.SITE)
 const player = await openPlayer(browser)
@@ -16,7 +17,7 @@ const prompt = { saved: saveOf(threeNotes) }
 const hint = { saved: saveOf(threeNotes), presses: ["Hint"], awaited: ".hinted" }
 const listening = { saved: saveOf(threeNotes), presses: ["Listen"], awaited: ".playhead" }
 const waters = { saved: saveOf(threeNotes), presses: ["Water: Calm"], awaited: ".waters :focus" }
-const lookingBack = { saved: saveOf(finished), presses: ["Look back"] }
+const lookingBack = { saved: saveOf(longGame), presses: ["Look back"] }
 
 // All that the page tells you with a line, a fill or a glow. Each is a scene, the elements, and the
 // class or attribute that marks them. Where there's none, it's the elements that have to be seen.

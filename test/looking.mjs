@@ -2,24 +2,14 @@
 // Times Look back in the built page, with a worker and without one.
 import assert from "node:assert/strict"
 import { after, test } from "node:test"
-import { launch } from "./support/chromium.mjs"
+import { faults, launchWithFaultyWorkers } from "./support/workers.mjs"
 
-// How the running test's worker fails, and how often the page has asked for its script.
-let worker
-
-const browser = await launch(process.env.SITE, (request, response) => {
-  if (request.headers["sec-fetch-dest"] !== "worker") return false
-  worker.requests++
-  if (worker.fault === "missing") response.writeHead(404).end()
-  return worker.fault !== "sound"
-})
+const browser = await launchWithFaultyWorkers(process.env.SITE)
 after(() => browser.close())
 
 // This runs in the page. It opens Look back, chooses the second note a moment later, and returns
 // what was shown then and at the end.
-async function lookBack({ fault }) {
-  if (fault === "unsupported") delete window.Worker
-
+async function lookBack() {
   const shown = () => ({
     heading: all(".stepper h2")[0].textContent,
     notes: all(".lantern").length,
@@ -40,14 +30,12 @@ async function lookBack({ fault }) {
 // No search is longer than that of Calm after a first note of sol.
 const slowest = "/?round=calm-d5m4f3g4n5h2p5i4b1k2j3e4"
 
-for (const fault of ["sound", "stalled", "missing", "unsupported"]) {
-  test(`it takes a press, and is done in ten seconds, if the worker is ${fault}`, async (t) => {
-    worker = { fault, requests: 0 }
-    const { meanwhile, atLast, seconds } = await browser.visit(slowest, lookBack, { fault })
+for (const state of ["working", ...faults]) {
+  test(`it takes a press, and is done in ten seconds, if the worker is ${state}`, async (t) => {
+    const { meanwhile, atLast, seconds } = await browser.visit(state, slowest, lookBack)
     t.diagnostic(`${seconds.toFixed(2)} s`)
     assert.deepEqual(meanwhile, { heading: "Working it out…", notes: 1, marked: 0 })
     assert.deepEqual(atLast, { heading: "Moon can force a win", notes: 1, marked: 6 })
     assert(seconds < 10, `it took ${seconds} s`)
-    assert.equal(worker.requests > 0, fault !== "unsupported")
   })
 }

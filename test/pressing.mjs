@@ -4,9 +4,8 @@
 import assert from "node:assert/strict"
 import { after, test } from "node:test"
 import { launch } from "./support/chromium.mjs"
-import {
-  drawScreen, finished, largeScreens, oneNote, openPlayer, pick, saveOf, smallScreens, threeNotes,
-} from "./support/player.mjs"
+import { linkTo, longGame, oneNote, saveOf, threeNotes } from "./support/games.mjs"
+import { drawScreen, largeScreens, openPlayer, pick, smallScreens } from "./support/player.mjs"
 
 const browser = await launch(process.env.SITE)
 const player = await openPlayer(browser)
@@ -15,13 +14,13 @@ after(() => browser.close())
 // Nobody here has a rival, so only a press can change a save. `missed` is a save that the tab
 // isn't told of, so a press may bring up quite another game.
 const scenes = [
-  { saved: saveOf(finished, oneNote) },
-  { saved: saveOf(finished) },
-  { saved: saveOf(oneNote, finished) },
+  { saved: saveOf(longGame, oneNote) },
+  { saved: saveOf(longGame) },
+  { saved: saveOf(oneNote, longGame) },
   { saved: saveOf("choppy-p3n4", threeNotes), presses: ["Water: Choppy", "Breezy"] },
-  { saved: saveOf(finished, oneNote), address: `/?round=${finished}` },
-  { saved: saveOf(finished, oneNote), presses: ["Look back"] },
-  { saved: saveOf(threeNotes, finished), missed: saveOf(finished, oneNote) },
+  { saved: saveOf(longGame, oneNote), address: linkTo(longGame) },
+  { saved: saveOf(longGame, oneNote), presses: ["Look back"] },
+  { saved: saveOf(threeNotes, longGame), missed: saveOf(longGame, oneNote) },
 ]
 
 // Every button that can be pressed and is one of a kind, and one of those that come in sets.

@@ -3,6 +3,7 @@
 import assert from "node:assert/strict"
 import { after, test } from "node:test"
 import { launch } from "./support/chromium.mjs"
+import { linkTo, longGame } from "./support/games.mjs"
 
 const browser = await launch(process.env.SITE)
 after(() => browser.close())
@@ -34,7 +35,7 @@ test("Share shows the round's whole link, and that opens the round", async () =>
   })
   const presses = ["New game", "A friend", "Begin", ...game, "Share"]
   const { origin, link } = await browser.visit("/", pressAndRead, { presses, awaited: "dialog" })
-  assert.equal(link, `${origin}/?round=calm-a3h2e5j4o3l6n1c6i3b4g3p2`)
+  assert.equal(link, origin + linkTo(longGame))
 
   const address = link.slice(origin.length)
   const { tune } = await browser.visit(address, pressAndRead, { presses: [], awaited: ".lantern" })

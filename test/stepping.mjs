@@ -4,16 +4,15 @@
 import assert from "node:assert/strict"
 import { after, test } from "node:test"
 import { launch } from "./support/chromium.mjs"
-import {
-  between, drawScreen, finished, largeScreens, oneNote, openPlayer, pick, saveOf, smallScreens,
-} from "./support/player.mjs"
+import { longGame, oneNote, saveOf } from "./support/games.mjs"
+import { between, drawScreen, largeScreens, openPlayer, pick, smallScreens } from "./support/player.mjs"
 
 const browser = await launch(process.env.SITE)
 const player = await openPlayer(browser)
 after(() => browser.close())
 
 const saves = [
-  saveOf(finished, oneNote),
+  saveOf(longGame, oneNote),
   { ...saveOf("choppy-m3i4k3o4e3c6a1l4g1d4p3"), rival: "duckling" },
   { ...saveOf("calm-a1c6e1g6i1k6m1o6", oneNote), rival: "heron", your_side: "moon" },
 ]

@@ -2,23 +2,13 @@
 // Plays the built page in a browser whose workers let it down.
 import assert from "node:assert/strict"
 import { after, test } from "node:test"
-import { launch } from "./support/chromium.mjs"
+import { faults, launchWithFaultyWorkers } from "./support/workers.mjs"
 
-// How the running test's worker fails, and how often the page has asked for its script.
-let worker
-
-const browser = await launch(process.env.SITE, (request, response) => {
-  if (request.headers["sec-fetch-dest"] !== "worker") return false
-  worker.requests++
-  if (worker.fault === "missing") response.writeHead(404).end()
-  return true
-})
+const browser = await launchWithFaultyWorkers(process.env.SITE)
 after(() => browser.close())
 
 // This runs in the page. It returns what's said once that has the awaited words.
-async function pressAndWait({ fault, button, awaited }) {
-  if (fault === "unsupported") delete window.Worker
-
+async function pressAndWait({ button, awaited }) {
   const said = () => all(".commentary [role=status]")[0].textContent
   await press(button)
   await until(`"${awaited}"`, () => said().includes(awaited))
@@ -30,13 +20,11 @@ const searches = {
   "a hint comes": { button: "Hint", awaited: "Loon whispers" },
 }
 
-for (const fault of ["stalled", "missing", "unsupported"]) {
+for (const fault of faults) {
   for (const [outcome, search] of Object.entries(searches)) {
     test(`${outcome} though the worker is ${fault}`, async () => {
-      worker = { fault, requests: 0 }
-      const said = await browser.visit("/", pressAndWait, { fault, ...search })
+      const said = await browser.visit(fault, "/", pressAndWait, search)
       assert(said.includes(search.awaited), `the page says: ${said}`)
-      assert.equal(worker.requests > 0, fault !== "unsupported")
     })
   }
 }

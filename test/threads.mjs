@@ -3,6 +3,7 @@
 import assert from "node:assert/strict"
 import { after, test } from "node:test"
 import { launch } from "./support/chromium.mjs"
+import { linkTo, longGame } from "./support/games.mjs"
 
 const browser = await launch(process.env.SITE)
 after(() => browser.close())
@@ -28,7 +29,7 @@ async function measure({ selector }) {
 }
 
 test("an unlit thread is plain to see, and a lit one stands out from it", async () => {
-  const round = "/?round=calm-a3h2e5j4o3l6n1c6i3b4g3p2"
+  const round = linkTo(longGame)
   const unlit = await browser.visit(round, measure, { selector: ".thread:not(.lit)" })
   const lit = await browser.visit(round, measure, { selector: ".lit" })
   assert(unlit.width >= 1 && unlit.contrast >= 3, JSON.stringify(unlit))

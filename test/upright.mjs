@@ -4,7 +4,8 @@
 import assert from "node:assert/strict"
 import { after, test } from "node:test"
 import { launch } from "./support/chromium.mjs"
-import { drawScreen, finished, oneNote, openPlayer, saveOf, threeNotes } from "./support/player.mjs"
+import { linkTo, longGame, oneNote, saveOf, threeNotes } from "./support/games.mjs"
+import { drawScreen, openPlayer } from "./support/player.mjs"
 
 const browser = await launch(process.env.SITE)
 const player = await openPlayer(browser)
@@ -25,9 +26,9 @@ const scenes = {
   "a prompt": [playing, { saved: saveOf(threeNotes, oneNote) }],
   "a refused leap": [playing, { saved: saveOf("calm-p3"), presses: ["Choose la", "beat-1"] }],
   "a refused water": [playing, { saved: saveOf("choppy-p3n4"), presses: ["Water: Choppy", "Breezy"] }],
-  "a result": [playing, { saved: { ...saveOf(finished, oneNote), rival: "duckling" } }],
-  "a shared round": [playing, { saved: saveOf(oneNote), address: `/?round=${finished}` }],
-  "Look back": [lookingBack, { saved: saveOf(finished, oneNote), presses: ["Look back"] }],
+  "a result": [playing, { saved: { ...saveOf(longGame, oneNote), rival: "duckling" } }],
+  "a shared round": [playing, { saved: saveOf(oneNote), address: linkTo(longGame) }],
+  "Look back": [lookingBack, { saved: saveOf(longGame, oneNote), presses: ["Look back"] }],
 }
 
 // This runs in the page.

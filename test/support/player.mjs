@@ -1,14 +1,5 @@
 // Sets the built page up in a known state, on a chosen screen, and clicks it with a real mouse.
 
-export const threeNotes = "calm-a3h2e5"
-export const finished = "calm-a3h2e5j4o3l6n1c6i3b4g3p2"
-export const oneNote = "breezy-d5"
-
-// A save of games between friends.
-export function saveOf(game, last) {
-  return { your_side: "sun", game, last: last && { your_side: "sun", game: last } }
-}
-
 // The same numbers come on every run, unless SEED is set.
 let seed = Number(process.env.SEED ?? 1)
 
