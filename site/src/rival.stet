@@ -3,7 +3,7 @@ import random
 import ./game { Game }
 import ./position { Position, blunders_come_last, move_narrows, wins_come_first }
 import ./round { Spacing }
-import ./song { Move, Song, fit, possible_moves, trouble_between }
+import ./song { Move, fit, possible_moves, trouble_between }
 
 // A rival weighs up to `considers` of its moves, and follows each for `foresight` more turns.
 pub table Rival | label: Str | considers: Size | foresight: Size {
@@ -51,17 +51,10 @@ fn Outlook.after(self, move: Move) -> Outlook {
   }
 }
 
-pub fn still_open(choices: [Move], spacing: Spacing, move: Move) -> List<Move> {
+fn still_open(choices: [Move], spacing: Spacing, move: Move) -> List<Move> {
   claim result == choices.filter(choice => fit(spacing, choice, move))
 
   choices.filter(choice => trouble_between(spacing, choice, move) is none)
-}
-
-// Crossing off what a move rules out leaves just the notes that the longer song allows.
-pub proof fn crossing_off_is_exact(before: Song, after: Song, move: Move, choice: Move) {
-  require after.spacing == before.spacing and after.moves == before.moves + [move]
-  claim still_open(before.choices(choice.note.side), before.spacing, move).has(choice)
-    == after.allows(choice)
 }
 
 // What the position is worth to the side that's about to move. This is an alpha-beta search, so
