@@ -4,21 +4,21 @@ import ./concert
 import ./score { Tone }
 import ./session
 
-table Part | title: Str | joiner: Str | rule: Str {
+table Half | title: Str | joiner: Str | rule: Str {
   pairs    | "Pairs"    | "with"      | "Beats on one thread are sung at once. Notes one step apart clash."
   leaps    | "Leaps"    | "then"      | "From one beat to the next, the tune moves by one step or two."
 }
 
-fn Part.allows(self, a: Note, b: Note) -> Bool {
+fn Half.allows(self, a: Note, b: Note) -> Bool {
   if self == :pairs { can_pair(a, b) } else { can_leap(a, b) }
 }
 
-fn Part.example(self, a: Note, b: Note) -> List<Tone> {
+fn Half.example(self, a: Note, b: Note) -> List<Tone> {
   if self == :pairs { score.pair(a, b) } else { score.leap(a, b) }
 }
 
-// Whether this is the square that refused the latest move.
-fn Part.is_at_fault(self, row: Note, column: Note) -> Bool {
+// Whether this square is the reason why a note or a water has just been refused.
+fn Half.is_at_fault(self, row: Note, column: Note) -> Bool {
   conflict = session.refusal else return false
   (first, second) = conflict.in_sung_order()
   if first.note != row or second.note != column { return false }
@@ -26,17 +26,17 @@ fn Part.is_at_fault(self, row: Note, column: Note) -> Bool {
 }
 
 pub view Chart() {
-  for part in Part.all {
-    <section class="panel {part.name}">
-      <h2>{part.title}</h2>
-      <p>{part.rule}</p>
-      <Grid part={part}/>
+  for half in Half.all {
+    <section class="panel {half.name}">
+      <h2>{half.title}</h2>
+      <p>{half.rule}</p>
+      <Grid half={half}/>
     </section>
   }
 }
 
-view Grid(part: Part) {
-  <table aria-label={part.title}>
+view Grid(half: Half) {
+  <table aria-label={half.title}>
     <thead>
       <tr>
         <td></td>
@@ -48,7 +48,7 @@ view Grid(part: Part) {
         <tr>
           <th scope="row" class={row.side.name}>{row.name}</th>
           for column in Note.all {
-            <td><Square part={part} row={row} column={column}/></td>
+            <td><Square half={half} row={row} column={column}/></td>
           }
         </tr>
       }
@@ -56,16 +56,16 @@ view Grid(part: Part) {
   </table>
 }
 
-view Square(part: Part, row: Note, column: Note) {
-  live is_allowed = part.allows(row, column)
+view Square(half: Half, row: Note, column: Note) {
+  live is_allowed = half.allows(row, column)
   live verdict = if @is_allowed { "allowed" } else { "not allowed" }
 
   <button
     class="plain square"
     class.allowed={@is_allowed}
-    class.at-fault={part.is_at_fault(row, column)}
-    aria-label="{row.name} {part.joiner} {column.name}: {@verdict}"
-    on.click={concert.perform(part.example(row, column))}
+    class.at-fault={half.is_at_fault(row, column)}
+    aria-label="{row.name} {half.joiner} {column.name}: {@verdict}"
+    on.click={concert.perform(half.example(row, column))}
   >
     if @is_allowed { "✓" } else { "×" }
   </button>

@@ -21,6 +21,8 @@ pub const while_looking_back: List<Command<Action>> =
 
 var listener = Listener()
 
+// This is apart from `press` so that the list of shortcuts stays out of the proofs of app.stet's
+// claims about a missed save, which follow every way to a hint or a refusal.
 fn command_for(key: KeyEvent) -> Action? {
   @listener.press(key, if lookback.is_open { while_looking_back } else { commands })
 }

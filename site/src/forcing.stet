@@ -1,7 +1,7 @@
 // What it means to be able to force a win. This is the model that the solver's claims go by. It
 // works from the rules alone, and is never run.
 import ./position { Position }
-import ./round { Beat, Spacing }
+import ./round { Beat }
 import ./song { Move, fit, fits_all }
 
 pub spec fn is_legal(now: Position, move: Move) -> Bool {

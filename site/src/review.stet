@@ -1,7 +1,7 @@
 // Who could force a win at each step of a finished game, and where that changed hands. A step is
 // the number of notes that had been placed.
 import ./chart { Side }
-import ./forcing { can_force_win, is_legal, wins_with }
+import ./forcing { can_force_win, wins_with }
 import ./game { Game, side_of_turn }
 import ./position { Position }
 import ./solver

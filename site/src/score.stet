@@ -153,7 +153,7 @@ pub fn pair(a: Note, b: Note) -> List<Tone> {
   )
 }
 
-// A refused note, and the one in its way. A clash is sung by the two voices that would meet in it.
+// The two notes behind a refusal. A clash is sung by the two voices that would meet in it.
 pub fn refusal(spacing: Spacing, conflict: Conflict) -> List<Tone> {
   claim never panics
   claim terminates
@@ -161,7 +161,7 @@ pub fn refusal(spacing: Spacing, conflict: Conflict) -> List<Tone> {
   claim any tone in result { sings(tone, conflict.placed) }
   claim every tone in result { sings(tone, conflict.tried) or sings(tone, conflict.placed) }
 
-  // Game.play gives no other kind of conflict.
+  // Game.play and Game.on_water give no other kind of conflict.
   spec is_real = is_the_trouble(conflict.trouble, spacing, conflict.tried, conflict.placed)
   claim if is_real { is_singable(result) }
 

@@ -1,9 +1,9 @@
 // The game that's being played on this page, and all that the players can do to it.
 import widgets/toasts
 import ./background
-import ./chart { Note, Side }
+import ./chart { Note }
 import ./concert
-import ./game { Game, OutOfTurn }
+import ./game { OutOfTurn }
 import ./keeping
 import ./lookback
 import ./notation

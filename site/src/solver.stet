@@ -1,6 +1,6 @@
 // Works out who can force a win, by searching to the end of the game.
-import ./chart { Note, Side }
-import ./forcing { can_force_win, empty_beats, is_legal, openings_are_alike, wins_with }
+import ./chart { Side }
+import ./forcing { empty_beats, is_legal, openings_are_alike, wins_with }
 import ./game { Game }
 import ./petals { Petals, Place, move_at, place_count, place_of }
 import ./position { Position }

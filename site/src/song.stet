@@ -7,10 +7,12 @@ pub data Move { beat: Beat, note: Note }
 
 pub type Trouble = taken | clash | leap | repeat
 
-// Why `tried` was refused. `placed` is the note in the song that it doesn't go with.
+// Two notes that don't go together, and why. `placed` is in the song. `tried` is the note that was
+// refused, or, if it was a water that was refused, a later note that couldn't have been placed
+// there.
 pub data Conflict { trouble: Trouble, tried: Move, placed: Move }
 
-// Neighbors come in the order that the tune would have them. Otherwise the refused note is first.
+// Neighbors come in the order that the tune would have them. Otherwise `tried` is first.
 pub fn Conflict.in_sung_order(self) -> (Move, Move) {
   claim result == (@tried, @placed) or result == (@placed, @tried)
   claim if are_neighbors(@tried.beat, @placed.beat) {
