@@ -139,7 +139,7 @@ The third voice sings an octave lower. The chart judges only the notes that are 
 - Look back and the rivals don't allow for a later change of water. In a try, a change can take away a win that was forced.
 - They take the tables of the notes' semitones and the voices' entries as given. Which voice sings a refused leap, the third voice's octave, and how long a new note or a clash is held are only tested.
 - Playing, taking back, moving a game to other water, finding the winner, writing a game, reading any text, working out what's sung for a round, a new note or a refusal, choosing a move and finding the notes to mark always end, and never panic. That leaves out running out of memory, or of stack in a search, which is four calls deep for a rival and sixteen for a verdict. A panic in the rest of the page isn't ruled out.
-- `stet prove` says that five claims assume that `Spacing.beat_at` returns. That function finds a voice's beat at a given time. It could only overflow at a hugely negative time, and nothing is sung before time 0.
+- `stet prove` says that five claims assume that `Water.beat_at` returns. That function finds a voice's beat at a given time. It could only overflow at a hugely negative time, and nothing is sung before time 0.
 
 ## What's only tested
 

@@ -37,7 +37,7 @@ view Refusal(conflict: Conflict) {
   </h2>
   <p>
     {wording.explain(conflict)}
-    if session.refused_water is not none { " The water stays {session.setup.spacing.label}." }
+    if session.refused_water is not none { " The water stays {session.setup.water.label}." }
   </p>
 }
 

@@ -1,6 +1,6 @@
 // What's being sung now. The speaker is given a whole piece at once, and this counts along with it
 // so that the picture can follow.
-import ./round { Beat, Spacing, Voice, beat_count }
+import ./round { Beat, Voice, Water, beat_count }
 import ./score { Tone, tick_ms }
 import ./speaker { Speaker, lead_ms }
 
@@ -28,18 +28,14 @@ pub live sounding: List<Tone> =
   @performance.map(it => it.tones.filter(tone => tone.sounds_at(it.tick))) else []
 
 // Where on the ring a voice is, if it's taking part.
-pub fn beat_of(voice: Voice, spacing: Spacing) -> Beat? {
+pub fn beat_of(voice: Voice, water: Water) -> Beat? {
   Performance { tones, occasion, tick } = try @performance
   if occasion == :snippet {
     return (try tones.first_where(tone => tone.voice == voice and tone.end > tick)).beat
   }
 
-  beats_sung = tick - spacing.entry(voice)
-  if 0 <= beats_sung < beat_count * Int(occasion.laps) {
-    spacing.beat_at(voice, tick)
-  } else {
-    none
-  }
+  beats_sung = tick - water.entry(voice)
+  if 0 <= beats_sung < beat_count * Int(occasion.laps) { water.beat_at(voice, tick) } else { none }
 }
 
 pub action perform(tones: List<Tone>, occasion: Occasion = :snippet) {

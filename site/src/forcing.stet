@@ -5,7 +5,7 @@ import ./round { Beat }
 import ./song { Move, fit, fits_all }
 
 pub spec fn is_legal(now: Position, move: Move) -> Bool {
-  move.note.side == now.turn and fits_all(now.spacing, move, now.played)
+  move.note.side == now.turn and fits_all(now.water, move, now.played)
 }
 
 // The side that's about to move has a note after which the other side can't force a win. So a side
@@ -46,13 +46,13 @@ spec fn unshifted(move: Move, by: Beat) -> Move {
 // Turning the whole ring doesn't change who can force a win.
 proof fn turning_keeps_the_outcome(now: Position, turned: Position, by: Beat) {
   decreases empty_beats(now.played, 16)
-  require turned.spacing == now.spacing and turned.turn == now.turn
+  require turned.water == now.water and turned.turn == now.turn
   require turned.played == now.played.map(move => shifted(move, by))
   claim can_force_win(turned) == can_force_win(now)
 
   prove every move: Move { wins_with(turned, shifted(move, by)) == wins_with(now, move) } by {
     prove every placed in now.played {
-      fit(now.spacing, shifted(move, by), shifted(placed, by)) == fit(now.spacing, move, placed)
+      fit(now.water, shifted(move, by), shifted(placed, by)) == fit(now.water, move, placed)
     }
 
     if is_legal(now, move) {

@@ -1,6 +1,6 @@
 // Turns, and who wins.
 import ./chart { Side }
-import ./round { Spacing }
+import ./round { Water }
 import ./song { Conflict, Move, Song }
 
 pub data OutOfTurn {}
@@ -14,10 +14,10 @@ pub type Game { pub readonly song: Song }
   // The sides take turns, and each plays only its own notes.
   claim every i, move in @song.moves { move.note.side == side_of_turn(i) }
 
-pub fn Game.new(spacing: Spacing) -> Game {
-  claim result.song.spacing == spacing and result.song.moves.is_empty() and result.turn() == :sun
+pub fn Game.new(water: Water) -> Game {
+  claim result.song.water == water and result.song.moves.is_empty() and result.turn() == :sun
 
-  Game { song: Song(spacing) }
+  Game { song: Song(water) }
 }
 
 pub fn Game.turn(self) -> Side { side_of_turn(@song.moves.size) }
@@ -29,7 +29,7 @@ pub fn Game.play(edit self, move: Move) {
   claim succeeds == (move.note.side == old @turn() and (old @song).allows(move))
   claim if fails { identical(self, old self) } else { @song.moves == old @song.moves + [move] }
   claim if succeeds { @turn() != old @turn() }
-  claim @song.spacing == old @song.spacing
+  claim @song.water == old @song.water
 
   // A side that plays its own note is never refused without being told why.
   claim (fails OutOfTurn(_)) == (move.note.side != old @turn())
@@ -59,7 +59,7 @@ pub fn Game.take_back(edit self, side: Side) {
   claim never panics
   claim terminates
   spec before = old @song.moves
-  claim @song.spacing == old @song.spacing and @song.moves.is_prefix_of(before)
+  claim @song.water == old @song.water and @song.moves.is_prefix_of(before)
   claim if before.any(move => move.note.side == side) {
     // It's that side's turn again, and all that has gone is its move and any reply.
     @turn() == side and 1 <= before.size - @song.moves.size <= 2
@@ -74,7 +74,7 @@ pub fn Game.take_back(edit self, side: Side) {
 // The game as it stood after its first `count` notes.
 pub fn Game.as_of(self, count: Size) -> Game {
   require count <= @song.moves.size
-  claim result.song.spacing == @song.spacing and result.song.moves == @song.moves[..count]
+  claim result.song.water == @song.water and result.song.moves == @song.moves[..count]
 
   var earlier = copy self
   earlier.song.keep_first(count)
@@ -83,15 +83,15 @@ pub fn Game.as_of(self, count: Size) -> Game {
 
 // The game as if it had been on this water from the start. Fails with a Conflict if it couldn't
 // have been.
-pub fn Game.on_water(self, spacing: Spacing) -> Game {
+pub fn Game.on_water(self, water: Water) -> Game {
   claim never panics
   claim terminates
-  claim succeeds == @song.suits(spacing)
+  claim succeeds == @song.suits(water)
   claim if succeeds {
-    result.song.spacing == spacing and result.song.moves == @song.moves
+    result.song.water == water and result.song.moves == @song.moves
   }
 
-  claim if fails Conflict(conflict) { @song.would_clash(spacing, conflict) }
+  claim if fails Conflict(conflict) { @song.would_clash(water, conflict) }
 
-  Game { song: @song.on_water(spacing) }
+  Game { song: @song.on_water(water) }
 }

@@ -3,11 +3,11 @@ import ./helpers/games { game_from, named, written }
 import ./round { Voice }
 
 // Judges a tune by singing it through twice. It shares no code with the chart.
-fn sounds_right(spacing: Spacing, moves: [Move]) -> Bool {
+fn sounds_right(water: Water, moves: [Move]) -> Bool {
   pitches = Map.of(moves, move => (Int(move.beat), move.note.semitones))
   if pitches.size < moves.size { return false }
   for tick in 16..32 {
-    chord = Voice.all.filter_map(voice => pitches.get((tick - spacing.entry(voice)) % 16))
+    chord = Voice.all.filter_map(voice => pitches.get((tick - water.entry(voice)) % 16))
     if chord.any(a => chord.any(b => a - b is 1 | 2 | 6)) { return false }
     from = pitches.get(tick % 16) else continue
     to = pitches.get((tick + 1) % 16) else continue
@@ -17,15 +17,12 @@ fn sounds_right(spacing: Spacing, moves: [Move]) -> Bool {
   true
 }
 
-test "a move is accepted just when the round still sounds right" (
-  spacing: Spacing,
-  picks: List<u8>,
-) {
-  game = game_from(spacing, picks)
+test "a move is accepted just when the round still sounds right" (water: Water, picks: List<u8>) {
+  game = game_from(water, picks)
   for beat in round.all_beats() {
     for note in Note.all {
       move = Move { beat, note }
-      expect (game.song.conflict(move) is none) == sounds_right(spacing, game.song.moves + [move])
+      expect (game.song.conflict(move) is none) == sounds_right(water, game.song.moves + [move])
     }
   }
 }
@@ -37,8 +34,8 @@ test "a side can't play the other's notes" {
   expect game.play(Move { beat: 6, note: :do }) fails OutOfTurn {}
 }
 
-test "sixteen turns always give a winner" (spacing: Spacing, pick: u8) {
-  game = game_from(spacing, [pick; 16])
+test "sixteen turns always give a winner" (water: Water, pick: u8) {
+  game = game_from(water, [pick; 16])
   expect game.winner() == if game.song.moves.size % 2 == 1 { Side.sun } else { Side.moon }
 }
 
@@ -52,8 +49,8 @@ test "taking back a move takes back the reply too" {
 }
 
 test "the water can be changed just when the round still sounds right there" (
-  from: Spacing,
-  to: Spacing,
+  from: Water,
+  to: Water,
   picks: List<u8>,
 ) {
   game = game_from(from, picks)
@@ -63,16 +60,16 @@ test "the water can be changed just when the round still sounds right there" (
     return
   }
 
-  expect moved.song.spacing == to and moved.song.moves == game.song.moves
+  expect moved.song.water == to and moved.song.moves == game.song.moves
   expect sounds_right(to, game.song.moves)
 }
 
 test "a water is refused for the first note that couldn't have been placed there" {
   (text, water, pair) = each(
-    ("calm-a3c2", Spacing.breezy, "re 3, mi 1"),
-    ("calm-o3b4", Spacing.choppy, "fa 2, mi 15"),
-    ("choppy-a3e2", Spacing.calm, "re 5, mi 1"),
-    ("calm-a3j6l5c2", Spacing.breezy, "sol 12, la 10"),
+    ("calm-a3c2", Water.breezy, "re 3, mi 1"),
+    ("calm-o3b4", Water.choppy, "fa 2, mi 15"),
+    ("choppy-a3e2", Water.calm, "re 5, mi 1"),
+    ("calm-a3j6l5c2", Water.breezy, "sol 12, la 10"),
   )
 
   _ = written(text).on_water(water) catch conflict {

@@ -90,7 +90,7 @@ fn unpack(found: Saved) -> Shelf {
 
 fn unpack_contest(found: SavedContest) -> Contest? {
   game = try notation.read(found.game)
-  setup = Setup { rival: found.rival, your_side: found.your_side, spacing: game.song.spacing }
+  setup = Setup { rival: found.rival, your_side: found.your_side, water: game.song.water }
   if not (0 <= found.copied <= game.song.moves.size) { return none }
   Contest { setup, game, copied: found.copied }
 }

@@ -2,7 +2,7 @@
 import widgets/dialog { Dialog }
 import ./chart { Side }
 import ./rival { Rival }
-import ./round { Spacing }
+import ./round { Water }
 import ./session
 import ./wording
 
@@ -58,13 +58,13 @@ pub view NewGame(on.close) {
       </fieldset>
       <fieldset>
         <legend>"The water"</legend>
-        for spacing in Spacing.all {
+        for water in Water.all {
           <Option
             name="water"
-            label={spacing.label}
-            hint={wording.describe_water(spacing)}
-            checked={@draft.spacing == spacing}
-            on.change={@draft.spacing = spacing}
+            label={water.label}
+            hint={wording.describe_water(water)}
+            checked={@draft.water == water}
+            on.change={@draft.water = water}
           />
         }
       </fieldset>

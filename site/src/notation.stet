@@ -2,12 +2,12 @@
 // move is a letter for its beat and a digit for its note.
 import ./chart { Note }
 import ./game { Game }
-import ./round { Beat, Spacing }
+import ./round { Beat, Water }
 import ./song { Move }
 
 pub spec fn spells_game(text: [u8], game: Game) -> Bool {
-  (water, some(moves)) = text.cut('-') else return false
-  water == game.song.spacing.name and spells_moves(moves, game.song.moves)
+  (water_name, some(moves)) = text.cut('-') else return false
+  water_name == game.song.water.name and spells_moves(moves, game.song.moves)
 }
 
 pub spec fn spells_moves(text: [u8], moves: [Move]) -> Bool {
@@ -27,7 +27,7 @@ pub fn write(game: Game) -> Text {
     spells_moves(moves[..count].join(""), game.song.moves[..count])
   }
 
-  "{game.song.spacing.name}-{moves.join("")}"
+  "{game.song.water.name}-{moves.join("")}"
 }
 
 // The moves are played again one by one, so a text that breaks a rule gives none.
@@ -41,10 +41,10 @@ pub fn read(text: Str) -> Game? {
     if spells_game(text, meant) { result == meant }
   }
 
-  (water, some(moves)) = text.cut('-') else return none
-  var game = Game(try Spacing.from_name(water))
+  (water_name, some(moves)) = text.cut('-') else return none
+  var game = Game(try Water.from_name(water_name))
   for at, written in moves.bytes.chunks(2) {
-    invariant game.song.spacing.name == water and game.song.moves.size == at
+    invariant game.song.water.name == water_name and game.song.moves.size == at
 
     // The text that has been read spells the moves that have been played.
     invariant 2 * at <= moves.size and spells_moves(moves.bytes[..2 * at], game.song.moves)

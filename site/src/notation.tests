@@ -1,7 +1,7 @@
 import ./helpers/games { game_from }
 
-test "a game reads back as it was written" (spacing: Spacing, picks: List<u8>) {
-  game = game_from(spacing, picks)
+test "a game reads back as it was written" (water: Water, picks: List<u8>) {
+  game = game_from(water, picks)
   expect read(write(game)) == game
 }
 

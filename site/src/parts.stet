@@ -3,7 +3,7 @@ import icons { Icon }
 import ./concert
 import ./round { Voice, all_beats }
 import ./session
-import ./water { Water }
+import ./water_menu { WaterMenu }
 
 const column_width = 16
 const row_height = 30
@@ -12,7 +12,7 @@ pub view Parts() {
   <section class="panel">
     <header>
       <h2>"The round"</h2>
-      <Water/>
+      <WaterMenu/>
       <button class="small" disabled={not session.can_listen} on.click={session.toggle_listening()}>
         <Icon name={if concert.round_tick is none { icons.play } else { icons.square }}/>
         if concert.round_tick is none { "Listen" } else { "Stop" }
@@ -34,8 +34,8 @@ pub view Parts() {
 }
 
 fn describe_entries() -> Text {
-  spacing = session.current.song.spacing
-  "The second voice follows {spacing.second} beats behind the first, and the third {spacing.third}"
+  water = session.current.song.water
+  "The second voice follows {water.second} beats behind the first, and the third {water.third}"
 }
 
 view Part(voice: Voice) {
@@ -44,9 +44,9 @@ view Part(voice: Voice) {
   <g class="part {voice.name}" transform="translate(0 {Int(voice) * row_height})">
     <text x="-13" y="18">"{voice.number}"</text>
     <rect class="staff" width={round.beat_count * column_width} height="27" rx="3"/>
-    <rect class="entry" x={song.spacing.entry(voice) * column_width} width="1" height="27"/>
+    <rect class="entry" x={song.water.entry(voice) * column_width} width="1" height="27"/>
     for tick in all_beats() {
-      note = song.note_at(song.spacing.beat_at(voice, tick)) else continue
+      note = song.note_at(song.water.beat_at(voice, tick)) else continue
       <rect
         class="note {note.side.name}"
         x={tick * column_width + 2}

@@ -1,22 +1,22 @@
 // The model that the rivals' claims go by. It works from the rules alone, and is never run.
 import ./chart { Side }
 import ./game { Game }
-import ./round { Spacing }
+import ./round { Water }
 import ./song { Move, fit, fits_all, legal_moves }
 
-pub spec data Position { spacing: Spacing, played: List<Move>, turn: Side }
+pub spec data Position { water: Water, played: List<Move>, turn: Side }
 
 pub spec fn Position.of(game: Game) -> Position {
-  Position { spacing: game.song.spacing, played: game.song.moves, turn: game.turn() }
+  Position { water: game.song.water, played: game.song.moves, turn: game.turn() }
 }
 
 pub spec fn Position.after(self, move: Move) -> Position {
-  Position { spacing: @spacing, played: @played + [move], turn: @turn.other() }
+  Position { water: @water, played: @played + [move], turn: @turn.other() }
 }
 
 // The legal notes of the side that's about to move, and those of the other side.
-pub spec fn Position.mine(self) -> [Move] { legal_moves(@spacing, @played, @turn) }
-pub spec fn Position.theirs(self) -> [Move] { legal_moves(@spacing, @played, @turn.other()) }
+pub spec fn Position.mine(self) -> [Move] { legal_moves(@water, @played, @turn) }
+pub spec fn Position.theirs(self) -> [Move] { legal_moves(@water, @played, @turn.other()) }
 
 pub spec fn Position.is_won_by(self, move: Move) -> Bool { @after(move).mine().is_empty() }
 
@@ -26,8 +26,7 @@ pub spec fn Position.can_be_won_at_once(self) -> Bool {
 
 // The model's moves and wins are those of a real game.
 pub proof fn model_follows_game(before: Game, after: Game, move: Move) {
-  require after.song.spacing == before.song.spacing
-    and after.song.moves == before.song.moves + [move]
+  require after.song.water == before.song.water and after.song.moves == before.song.moves + [move]
   claim Position.of(before).after(move) == Position.of(after)
   claim Position.of(before).is_won_by(move) == (after.winner() == before.turn())
 }
@@ -54,12 +53,12 @@ pub spec fn highest(numbers: [Int]) -> Int {
 }
 
 // A move leaves just those legal notes that fit it, in the same order.
-pub proof fn move_narrows(spacing: Spacing, played: [Move], move: Move, options: [Move]) {
-  claim options.filter(it => fits_all(spacing, it, played + [move]))
-    == options.filter(it => fits_all(spacing, it, played)).filter(it => fit(spacing, it, move))
+pub proof fn move_narrows(water: Water, played: [Move], move: Move, options: [Move]) {
+  claim options.filter(it => fits_all(water, it, played + [move]))
+    == options.filter(it => fits_all(water, it, played)).filter(it => fit(water, it, move))
 
   if options.size > 0 {
-    move_narrows(spacing, played, move, options[..options.size - 1])
+    move_narrows(water, played, move, options[..options.size - 1])
   }
 }
 

@@ -73,7 +73,7 @@ pub fn Review.turning_point(self) -> Size? {
 
 // A marked note keeps the win, and any other hands it over. No note of the other side's takes it.
 pub proof fn only_a_marked_note_keeps_the_win(before: Verdict, after: Game, move: Move) {
-  require after.song.spacing == before.game.song.spacing
+  require after.song.water == before.game.song.water
     and after.song.moves == before.game.song.moves + [move]
   claim can_win(before.game.turn(), after) == before.marked.has(move)
   claim can_win(after.turn(), after) == not before.marked.has(move)

@@ -1,5 +1,5 @@
 import ./helpers/games { game_from, long_game, named, written }
-import ./round { Spacing }
+import ./round { Water }
 
 fn review_of(game: Game) -> Review {
   Review(game, List.filled_by(game.song.moves.size + 1, step => Verdict(game.as_of(step))))
@@ -24,11 +24,11 @@ expect story("calm-d5m4f3g4n5h2p5i4b1k2j3e4") == ("SMMMMMMMMMMMM", "sol 4", some
 expect story("choppy-m3i4k3o4e3c6a1l4g1d4p3") == ("SSSSSMMMSSSS", "mi 5, fa 12", some(7))
 
 test "whoever can force a win does, by any marked notes and against any replies" (
-  spacing: Spacing,
+  water: Water,
   opening: [u8; 3],
   picks: [u8; 13],
 ) {
-  var game = game_from(spacing, opening)
+  var game = game_from(water, opening)
   favorite = Verdict(game).favorite()
   for pick in picks {
     if game.winner() is not none { break }

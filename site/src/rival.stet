@@ -2,7 +2,7 @@
 import random
 import ./game { Game }
 import ./position { Position, blunders_come_last, move_narrows, wins_come_first }
-import ./round { Spacing }
+import ./round { Water }
 import ./song { Move, fit, possible_moves, trouble_between }
 
 // A rival weighs up to `considers` of its moves, and follows each for `foresight` more turns.
@@ -17,20 +17,15 @@ const win = 1000
 const unbounded = 2 * win
 
 // The legal notes of the side that's about to move, and those of the other side.
-type Outlook {
-  spacing: Spacing,
-  mine: List<Move>,
-  theirs: List<Move>,
-  position: ProofOnly<Position>,
-}
+type Outlook { water: Water, mine: List<Move>, theirs: List<Move>, position: ProofOnly<Position> }
   // However far a rival looks ahead, its lists are just those that the rules would give.
-  claim @spacing == @position.spacing
+  claim @water == @position.water
   claim @mine == @position.mine() and @theirs == @position.theirs()
 
 fn Outlook.of(game: Game) -> Outlook {
   (song, side) = (game.song, game.turn())
   Outlook {
-    spacing: song.spacing,
+    water: song.water,
     mine: song.choices(side),
     theirs: song.choices(side.other()),
     position: proof_only(Position.of(game)),
@@ -41,20 +36,20 @@ fn Outlook.of(game: Game) -> Outlook {
 fn Outlook.after(self, move: Move) -> Outlook {
   claim result.position == @position.after(move)
 
-  proof move_narrows(@spacing, @position.played, move, possible_moves(@position.turn, 16))
-  proof move_narrows(@spacing, @position.played, move, possible_moves(@position.turn.other(), 16))
+  proof move_narrows(@water, @position.played, move, possible_moves(@position.turn, 16))
+  proof move_narrows(@water, @position.played, move, possible_moves(@position.turn.other(), 16))
   Outlook {
-    spacing: @spacing,
-    mine: still_open(@theirs, @spacing, move),
-    theirs: still_open(@mine, @spacing, move),
+    water: @water,
+    mine: still_open(@theirs, @water, move),
+    theirs: still_open(@mine, @water, move),
     position: proof_only(@position.after(move)),
   }
 }
 
-fn still_open(choices: [Move], spacing: Spacing, move: Move) -> List<Move> {
-  claim result == choices.filter(choice => fit(spacing, choice, move))
+fn still_open(choices: [Move], water: Water, move: Move) -> List<Move> {
+  claim result == choices.filter(choice => fit(water, choice, move))
 
-  choices.filter(choice => trouble_between(spacing, choice, move) is none)
+  choices.filter(choice => trouble_between(water, choice, move) is none)
 }
 
 // What the position is worth to the side that's about to move. This is an alpha-beta search, so

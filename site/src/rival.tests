@@ -17,11 +17,8 @@ fn expect_best_move(rival: Rival, game: Game, turns: Int) {
   expect plain_worth(game, chosen, turns) == best
 }
 
-test "Heron wins at once if it can, or else takes the widest lead" (
-  spacing: Spacing,
-  picks: List<u8>,
-) {
-  expect_best_move(:heron, game_from(spacing, picks), 0)
+test "Heron wins at once if it can, or else takes the widest lead" (water: Water, picks: List<u8>) {
+  expect_best_move(:heron, game_from(water, picks), 0)
 }
 
 test "Loon finds the move that's best after three more turns" {
@@ -44,12 +41,8 @@ fn plain_worths(game: Game) -> List<Int> {
   game.song.choices(game.turn()).map(move => plain_worth(game, move, 0))
 }
 
-test "Duckling's move is the best of at least three" (
-  spacing: Spacing,
-  picks: List<u8>,
-  seed: Int,
-) {
-  game = game_from(spacing, picks)
+test "Duckling's move is the best of at least three" (water: Water, picks: List<u8>, seed: Int) {
+  game = game_from(water, picks)
   chosen = plain_worth(game, Rival.duckling.choose(game, seed) else return, 0)
   worths = plain_worths(game)
   expect worths.count(worth => worth <= chosen) >= min(3, worths.size)
@@ -76,7 +69,7 @@ fn wins(one: Rival, other: Rival) -> Int {
   var count = 0
   for seed in 0..12 {
     side = if seed % 2 == 0 { Side.sun } else { Side.moon }
-    var game = game_from(Spacing.all[seed % 3], [u8(seed), u8(seed * 7)])
+    var game = game_from(Water.all[seed % 3], [u8(seed), u8(seed * 7)])
     while (if game.turn() == side { one } else { other }).choose(game, seed) is some(move) {
       game.play(move)
     }

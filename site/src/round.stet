@@ -21,15 +21,16 @@ pub table Voice | number: Int {
   third         | 3
 }
 
-// The ticks at which the second and third voices come in. The third is always half a ring behind.
-// Otherwise the second player could win by mirroring each move on the far side of the ring.
-pub table Spacing | label: Str | second: Int | third: Int {
-  calm            | "Calm"     | 4           | 8
-  breezy          | "Breezy"   | 2           | 8
-  choppy          | "Choppy"   | 3           | 8
+// A water spaces the voices, by the ticks at which the second and third come in. The third is
+// always half a ring behind. Otherwise the second player could win by mirroring each move on the
+// far side of the ring.
+pub table Water | label: Str | second: Int | third: Int {
+  calm          | "Calm"     | 4           | 8
+  breezy        | "Breezy"   | 2           | 8
+  choppy        | "Choppy"   | 3           | 8
 }
 
-pub fn Spacing.entry(self, voice: Voice) -> Beat {
+pub fn Water.entry(self, voice: Voice) -> Beat {
   match voice {
     :first => 0
     :second => @second
@@ -38,19 +39,19 @@ pub fn Spacing.entry(self, voice: Voice) -> Beat {
 }
 
 // On any water, the voices come in one after another.
-claim every spacing: Spacing {
-  spacing.entry(:first) == 0 and 0 < spacing.entry(:second) < spacing.entry(:third)
+claim every water: Water {
+  water.entry(:first) == 0 and 0 < water.entry(:second) < water.entry(:third)
 }
 
 // Where a voice is at a tick, if it's singing then.
-pub fn Spacing.beat_at(self, voice: Voice, tick: Int) -> Beat {
+pub fn Water.beat_at(self, voice: Voice, tick: Int) -> Beat {
   claim (tick - @entry(voice) - result) % 16 == 0
 
   wrap(tick - @entry(voice))
 }
 
 // Whether one voice is ever on `a` while another is on `b`.
-pub fn Spacing.sound_together(self, a: Beat, b: Beat) -> Bool {
+pub fn Water.sound_together(self, a: Beat, b: Beat) -> Bool {
   claim result == any one: Voice {
     any other: Voice { one != other and @beat_at(other, a + @entry(one)) == b }
   }
@@ -59,12 +60,12 @@ pub fn Spacing.sound_together(self, a: Beat, b: Beat) -> Bool {
   gap == @second or gap == @third or gap == @third - @second
 }
 
-pub fn Spacing.partners(self, beat: Beat) -> List<Beat> {
+pub fn Water.partners(self, beat: Beat) -> List<Beat> {
   all_beats().filter(other => @sound_together(beat, other))
 }
 
 // Two voices that are on `a` and `b` at the same tick, in that order.
-pub fn Spacing.voices_on(self, a: Beat, b: Beat) -> (Voice, Voice)? {
+pub fn Water.voices_on(self, a: Beat, b: Beat) -> (Voice, Voice)? {
   claim (result is not none) == @sound_together(a, b)
   claim if result is some((one, other)) { @beat_at(other, a + @entry(one)) == b }
 

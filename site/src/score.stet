@@ -1,6 +1,6 @@
 // Everything that the page sings, written out as who sings which note, and when.
 import ./chart { Note, is_harsh }
-import ./round { Beat, Spacing, Voice, beat_count }
+import ./round { Beat, Voice, Water, beat_count }
 import ./song { Conflict, Move, Song, is_the_trouble }
 
 pub const tick_ms = 420
@@ -43,10 +43,10 @@ pub fn whole_round(song: Song, laps: u8) -> List<Tone> {
 
   // Every voice sings every note on every lap, and is silent before and after its laps.
   claim every voice: Voice {
-    has_part(result, song, voice, song.spacing.entry(voice) + 16 * laps)
+    has_part(result, song, voice, song.water.entry(voice) + 16 * laps)
   }
 
-  claim every tone in result { 0 <= tone.start - song.spacing.entry(tone.voice) < 16 * laps }
+  claim every tone in result { 0 <= tone.start - song.water.entry(tone.voice) < 16 * laps }
   claim is_singable(result)
 
   // Nobody ever hears a harsh interval, on any lap or between laps.
@@ -57,7 +57,7 @@ pub fn whole_round(song: Song, laps: u8) -> List<Tone> {
     invariant is_singable(tones) and has_first_parts(tones, song, laps, done)
     invariant every tone in tones { Int(tone.voice) < done }
 
-    entry: Int = song.spacing.entry(voice)
+    entry: Int = song.water.entry(voice)
     for tick in entry..entry + beat_count * Int(laps) {
       invariant is_singable(tones) and has_first_parts(tones, song, laps, done)
       invariant has_part(tones, song, voice, tick)
@@ -65,7 +65,7 @@ pub fn whole_round(song: Song, laps: u8) -> List<Tone> {
         Int(tone.voice) < done or (tone.voice == voice and tone.end <= tick)
       }
 
-      beat = song.spacing.beat_at(voice, tick)
+      beat = song.water.beat_at(voice, tick)
       note = song.note_at(beat) else continue
       tones.push(Tone { voice, note, beat, start: tick, end: tick + 1 })
     }
@@ -76,9 +76,9 @@ pub fn whole_round(song: Song, laps: u8) -> List<Tone> {
 
 // The voice sings every note of the song, each time that it comes round to it before `until`.
 pub spec fn has_part(tones: [Tone], song: Song, voice: Voice, until: Int) -> Bool {
-  every tick in Int(song.spacing.entry(voice))..until {
+  every tick in Int(song.water.entry(voice))..until {
     every move in song.moves {
-      if move.beat == (tick - song.spacing.entry(voice)) % 16 {
+      if move.beat == (tick - song.water.entry(voice)) % 16 {
         any tone in tones {
           tone.voice == voice and tone.start == tick and sings(tone, move)
         }
@@ -90,14 +90,14 @@ pub spec fn has_part(tones: [Tone], song: Song, voice: Voice, until: Int) -> Boo
 spec fn has_first_parts(tones: [Tone], song: Song, laps: u8, count: Int) -> Bool {
   every voice: Voice {
     if Int(voice) < count {
-      has_part(tones, song, voice, song.spacing.entry(voice) + 16 * laps)
+      has_part(tones, song, voice, song.water.entry(voice) + 16 * laps)
     }
   }
 }
 
 // The tone lasts one tick, and is the song's note for the beat that its voice has reached.
 pub spec fn is_from(song: Song, tone: Tone) -> Bool {
-  beat = song.spacing.beat_at(tone.voice, tone.start)
+  beat = song.water.beat_at(tone.voice, tone.start)
   tone.end == tone.start + 1
     and tone.beat == beat
     and song.moves.has(Move { beat, note: tone.note })
@@ -123,7 +123,7 @@ pub fn arrival(song: Song, move: Move) -> List<Tone> {
   claim every voice: Voice {
     every sung: Move {
       result.any(tone => tone.voice == voice and sings(tone, sung))
-        == (song.moves.has(sung) and sung.beat == song.spacing.beat_at(voice, move.beat))
+        == (song.moves.has(sung) and sung.beat == song.water.beat_at(voice, move.beat))
     }
   }
 
@@ -131,7 +131,7 @@ pub fn arrival(song: Song, move: Move) -> List<Tone> {
   claim is_singable(result) and not has_harsh_moment(result)
 
   Voice.all.filter_map(voice => {
-    beat = song.spacing.beat_at(voice, move.beat)
+    beat = song.water.beat_at(voice, move.beat)
     start = if voice == :first { 0 } else { 1 }
     some(Tone { voice, note: try song.note_at(beat), beat, start, end: 3 })
   })
@@ -154,7 +154,7 @@ pub fn pair(a: Note, b: Note) -> List<Tone> {
 }
 
 // The two notes behind a refusal. A clash is sung by the two voices that would meet in it.
-pub fn refusal(spacing: Spacing, conflict: Conflict) -> List<Tone> {
+pub fn refusal(water: Water, conflict: Conflict) -> List<Tone> {
   claim never panics
   claim terminates
   claim any tone in result { sings(tone, conflict.tried) }
@@ -162,7 +162,7 @@ pub fn refusal(spacing: Spacing, conflict: Conflict) -> List<Tone> {
   claim every tone in result { sings(tone, conflict.tried) or sings(tone, conflict.placed) }
 
   // Game.play and Game.on_water give no other kind of conflict.
-  spec is_real = is_the_trouble(conflict.trouble, spacing, conflict.tried, conflict.placed)
+  spec is_real = is_the_trouble(conflict.trouble, water, conflict.tried, conflict.placed)
   claim if is_real { is_singable(result) }
 
   // First each is heard alone. Neighbors come in the tune's order, even across the end of the loop.
@@ -179,7 +179,7 @@ pub fn refusal(spacing: Spacing, conflict: Conflict) -> List<Tone> {
         sings(a, conflict.tried)
           and sings(b, conflict.placed)
           and overlap(a, b)
-          and spacing.beat_at(b.voice, conflict.tried.beat + spacing.entry(a.voice))
+          and water.beat_at(b.voice, conflict.tried.beat + water.entry(a.voice))
             == conflict.placed.beat
       }
     }
@@ -191,7 +191,7 @@ pub fn refusal(spacing: Spacing, conflict: Conflict) -> List<Tone> {
   }
 
   (a, b) = conflict.in_sung_order()
-  (one, other) = spacing.voices_on(a.beat, b.beat) else (Voice.first, Voice.first)
+  (one, other) = water.voices_on(a.beat, b.beat) else (Voice.first, Voice.first)
   lead = Tone { voice: one, note: a.note, beat: a.beat, start: 0, end: 1 }
   reply = Tone { voice: other, note: b.note, beat: b.beat, start: 1, end: 2 }
   if conflict.trouble == :clash { together(lead, reply) } else { [lead, reply] }

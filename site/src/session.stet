@@ -8,7 +8,7 @@ import ./keeping
 import ./lookback
 import ./notation
 import ./rival { Rival }
-import ./round { Beat, Spacing }
+import ./round { Beat, Water }
 import ./score
 import ./setup { Setup }
 import ./shelf { Contest, Shelf }
@@ -24,7 +24,7 @@ pub var refusal: Conflict? = none
 pub var hint: Move? = none
 
 // The water that was asked for, if that's what was refused.
-pub var refused_water: Spacing? = none
+pub var refused_water: Water? = none
 
 // A guest is hearing a round that came in a link, which is never saved over their own game.
 var shared_round: Contest? = none
@@ -74,7 +74,7 @@ fn clear_remarks() {
 task arrive {
   text = keeping.linked_text() else return
   if notation.read(text) is some(sent) and sent.winner() is not none {
-    @shared_round = Contest { setup: Setup { rival: none, spacing: sent.song.spacing }, game: sent }
+    @shared_round = Contest { setup: Setup { rival: none, water: sent.song.water }, game: sent }
   } else {
     toasts.show("That link doesn't hold a finished round.", kind: :warning)
     keeping.forget_link()
@@ -146,13 +146,13 @@ pub fn undo() {
   switch_to(keeping.shelf.continued(earlier))
 }
 
-pub fn change_water(spacing: Spacing) {
+pub fn change_water(water: Water) {
   // A tab that has missed a save mustn't refuse a water for notes that may have gone.
   had_missed_a_save = keeping.catch_up()
-  if had_missed_a_save or not @can_move or spacing == @setup.spacing { return }
-  next = keeping.shelf.after_changing_water(spacing) catch conflict {
+  if had_missed_a_save or not @can_move or water == @setup.water { return }
+  next = keeping.shelf.after_changing_water(water) catch conflict {
     clear_remarks()
-    @refused_water = spacing
+    @refused_water = water
     return refuse(conflict)
   }
 
@@ -240,7 +240,7 @@ pub fn sing_arrival(move: Move) {
 
 fn refuse(conflict: Conflict) {
   @refusal = conflict
-  concert.perform(score.refusal(@refused_water else @current.song.spacing, conflict))
+  concert.perform(score.refusal(@refused_water else @current.song.water, conflict))
 }
 
 pub fn toggle_listening() {

@@ -1,10 +1,10 @@
 // Who is playing, and on what kind of water.
 import ./chart { Side }
 import ./rival { Rival }
-import ./round { Spacing }
+import ./round { Water }
 
 // With no rival, two people share the page, and `your_side` means nothing.
-pub data Setup { rival: Rival? = :duckling, your_side: Side = :sun, spacing: Spacing = :calm }
+pub data Setup { rival: Rival? = :duckling, your_side: Side = :sun, water: Water = :calm }
 
 pub fn Setup.rival_on(self, side: Side) -> Rival? {
   if side == @your_side { none } else { @rival }
@@ -12,7 +12,7 @@ pub fn Setup.rival_on(self, side: Side) -> Rival? {
 
 // The sides aren't even, so you and a rival take turns at being Sun.
 pub fn Setup.for_rematch(self) -> Setup {
-  claim result.rival == @rival and result.spacing == @spacing
+  claim result.rival == @rival and result.water == @water
   claim (result.your_side == @your_side) == (@rival is none)
 
   if @rival is none { self } else { Setup { ..self, your_side: @your_side.other() } }

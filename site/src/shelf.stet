@@ -1,14 +1,14 @@
 // The two games that are kept: the one that's being played, and the last one that was replaced.
 import ./game { Game, side_of_turn }
-import ./round { Spacing }
+import ./round { Water }
 import ./setup { Setup }
 import ./song { Conflict }
 
 // A game, and who is playing it. Its first `copied` notes came from another game, by Try from here.
 pub data Contest { setup: Setup, game: Game, copied: Size = 0 }
-  where setup.spacing == game.song.spacing and copied <= game.song.moves.size
+  where setup.water == game.song.water and copied <= game.song.moves.size
 
-pub fn Contest.new(setup: Setup) -> Contest { Contest { setup, game: Game(setup.spacing) } }
+pub fn Contest.new(setup: Setup) -> Contest { Contest { setup, game: Game(setup.water) } }
 
 // Another try at this game, from just after its first `count` notes.
 pub fn Contest.tried_from(self, count: Size) -> Contest {
@@ -38,7 +38,7 @@ pub fn Shelf.new(take current: Contest, take last: Contest?) -> Shelf {
 
 // The current game has had a move made, or taken back.
 pub fn Shelf.continued(self, game: Game) -> Shelf {
-  require game.song.spacing == @current.setup.spacing
+  require game.song.water == @current.setup.water
   claim result.current.game == game and result.current.setup == @current.setup
   claim result.last == @last
 
@@ -50,10 +50,10 @@ pub fn Shelf.continued(self, game: Game) -> Shelf {
 }
 
 // The current game goes on, on other water. Fails with a Conflict if its notes would clash there.
-pub fn Shelf.after_changing_water(self, spacing: Spacing) -> Shelf {
-  claim succeeds == @current.game.song.suits(spacing)
-  claim if fails Conflict(conflict) { @current.game.song.would_clash(spacing, conflict) }
-  claim if succeeds { result.current.setup == Setup { ..@current.setup, spacing } }
+pub fn Shelf.after_changing_water(self, water: Water) -> Shelf {
+  claim succeeds == @current.game.song.suits(water)
+  claim if fails Conflict(conflict) { @current.game.song.would_clash(water, conflict) }
+  claim if succeeds { result.current.setup == Setup { ..@current.setup, water } }
 
   // Nobody loses a note, a turn or their last game.
   claim if succeeds {
@@ -68,7 +68,7 @@ pub fn Shelf.after_changing_water(self, spacing: Spacing) -> Shelf {
       and result.current.is_worth_keeping() == @current.is_worth_keeping()
   }
 
-  (setup, game) = (Setup { ..@current.setup, spacing }, @current.game.on_water(spacing))
+  (setup, game) = (Setup { ..@current.setup, water }, @current.game.on_water(water))
   Shelf { ..self, current: Contest { ..@current, setup, game } }
 }
 
@@ -117,7 +117,7 @@ pub proof fn untouched_try_displaces_nothing(
   setup: Setup,
 ) {
   require before.current.is_worth_keeping() and count <= source.game.song.moves.size
-  require now.song.spacing == source.setup.spacing
+  require now.song.water == source.setup.water
   require every at, move in now.song.moves {
     at < count or source.setup.rival_on(move.note.side) is not none
   }

@@ -4,26 +4,26 @@ import ./forcing { empty_beats, is_legal, openings_are_alike, wins_with }
 import ./game { Game }
 import ./petals { Petals, Place, move_at, place_count, place_of }
 import ./position { Position }
-import ./round { Spacing }
+import ./round { Water }
 import ./song { Move, fits_all, trouble_between }
 
 // These are just the side's notes that fit all of those that were played.
-spec fn are_left(petals: Petals, side: Side, spacing: Spacing, played: [Move]) -> Bool {
+spec fn are_left(petals: Petals, side: Side, water: Water, played: [Move]) -> Bool {
   every place: Place {
-    petals.has(place) == fits_all(spacing, move_at(side, place), played)
+    petals.has(place) == fits_all(water, move_at(side, place), played)
   }
 }
 
-fn petals_left(side: Side, spacing: Spacing, played: [Move]) -> Petals {
-  claim are_left(result, side, spacing, played)
+fn petals_left(side: Side, water: Water, played: [Move]) -> Petals {
+  claim are_left(result, side, water, played)
 
   var left = Petals.empty()
   for place in 0..place_count {
     invariant every other: Place {
-      left.has(other) == (other < place and fits_all(spacing, move_at(side, other), played))
+      left.has(other) == (other < place and fits_all(water, move_at(side, other), played))
     }
 
-    if played.all(placed => trouble_between(spacing, move_at(side, place), placed) is none) {
+    if played.all(placed => trouble_between(water, move_at(side, place), placed) is none) {
       left = left.toggled(place)
     }
   }
@@ -35,22 +35,22 @@ fn petals_left(side: Side, spacing: Spacing, played: [Move]) -> Petals {
 data Spared { own: Petals, other: Petals }
 
 // One side, and what its note on each place would spare.
-type Player { side: Side, spacing: Spacing, spared: List<Spared> }
+type Player { side: Side, water: Water, spared: List<Spared> }
   claim @spared.size == place_count
   claim every place: Place {
-    are_left(@spared[place].own, @side, @spacing, [move_at(@side, place)])
-      and are_left(@spared[place].other, @side.other(), @spacing, [move_at(@side, place)])
+    are_left(@spared[place].own, @side, @water, [move_at(@side, place)])
+      and are_left(@spared[place].other, @side.other(), @water, [move_at(@side, place)])
   }
 
-fn Player.new(side: Side, spacing: Spacing) -> Player {
-  claim result.side == side and result.spacing == spacing
+fn Player.new(side: Side, water: Water) -> Player {
+  claim result.side == side and result.water == water
 
   spared = List.filled_by(place_count, place => Spared {
-    own: petals_left(side, spacing, [move_at(side, place)]),
-    other: petals_left(side.other(), spacing, [move_at(side, place)]),
+    own: petals_left(side, water, [move_at(side, place)]),
+    other: petals_left(side.other(), water, [move_at(side, place)]),
   })
 
-  Player { side, spacing, spared }
+  Player { side, water, spared }
 }
 
 // Whether this player, who is about to move, can force a win by beginning on that place.
@@ -63,9 +63,9 @@ fn Player.wins_on(
   now: ProofOnly<Position>,
 ) -> Bool {
   proved require @side == now.turn and opponent.side == now.turn.other()
-  proved require @spacing == now.spacing and opponent.spacing == now.spacing
-  proved require are_left(mine, @side, @spacing, now.played) and mine.has(place)
-  proved require are_left(theirs, opponent.side, @spacing, now.played)
+  proved require @water == now.water and opponent.water == now.water
+  proved require are_left(mine, @side, @water, now.played) and mine.has(place)
+  proved require are_left(theirs, opponent.side, @water, now.played)
   decreases empty_beats(now.played, 16)
   claim result == wins_with(now, move_at(@side, place))
 
@@ -128,9 +128,9 @@ fn winners_among(moves: [Move], game: Game) -> List<Move> {
 
   now: ProofOnly<Position> = proof_only(Position.of(game))
   (song, side) = (game.song, game.turn())
-  (player, opponent) = (Player(side, song.spacing), Player(side.other(), song.spacing))
-  mine = petals_left(side, song.spacing, song.moves)
-  theirs = petals_left(side.other(), song.spacing, song.moves)
+  (player, opponent) = (Player(side, song.water), Player(side.other(), song.water))
+  mine = petals_left(side, song.water, song.moves)
+  theirs = petals_left(side.other(), song.water, song.moves)
   moves.filter(move => player.wins_on(place_of(move), opponent, mine, theirs, now))
 }
 

@@ -14,10 +14,10 @@ test marks {
 }
 
 test "on the empty ring, mi wins on every beat, and so does sol unless the water is calm" {
-  spacing = each(Spacing.calm, Spacing.breezy, Spacing.choppy)
-  game = Game(spacing)
+  water = each(Water.calm, Water.breezy, Water.choppy)
+  game = Game(water)
   expect winning_moves(game) == game.song.choices(:sun)
-    .filter(move => { move.note == :mi or (move.note == :sol and spacing != :calm) })
+    .filter(move => { move.note == :mi or (move.note == :sol and water != :calm) })
 }
 
 // Plays out every line on a real game.
@@ -28,10 +28,10 @@ fn plainly_wins(game: Game, move: Move) -> Bool {
 }
 
 test "the solver agrees with a plain search, from the fifth note to the end" (
-  spacing: Spacing,
+  water: Water,
   picks: [u8; 5],
   more: List<u8>,
 ) {
-  game = game_from(spacing, picks[..] + more)
+  game = game_from(water, picks[..] + more)
   expect winning_moves(game) == game.song.choices(game.turn()).filter(it => plainly_wins(game, it))
 }

@@ -1,6 +1,6 @@
 // The song that the players build, and what stops a note from joining it.
 import ./chart { Note, Side, can_leap, can_pair }
-import ./round { Beat, Spacing, are_neighbors, beat_count }
+import ./round { Beat, Water, are_neighbors, beat_count }
 
 // One note on one beat, whether it has been played or is only being thought about.
 pub data Move { beat: Beat, note: Note }
@@ -25,42 +25,42 @@ pub fn Conflict.in_sung_order(self) -> (Move, Move) {
 }
 
 // The rule of the game, which the claims go by.
-pub spec fn fit(spacing: Spacing, a: Move, b: Move) -> Bool {
+pub spec fn fit(water: Water, a: Move, b: Move) -> Bool {
   a.beat != b.beat
-    and (if spacing.sound_together(a.beat, b.beat) { can_pair(a.note, b.note) })
+    and (if water.sound_together(a.beat, b.beat) { can_pair(a.note, b.note) })
     and (if are_neighbors(a.beat, b.beat) { can_leap(a.note, b.note) })
 }
 
-pub spec fn is_the_trouble(trouble: Trouble, spacing: Spacing, a: Move, b: Move) -> Bool {
+pub spec fn is_the_trouble(trouble: Trouble, water: Water, a: Move, b: Move) -> Bool {
   match trouble {
     :taken => a.beat == b.beat
-    :clash => spacing.sound_together(a.beat, b.beat) and not can_pair(a.note, b.note)
+    :clash => water.sound_together(a.beat, b.beat) and not can_pair(a.note, b.note)
     :leap => are_neighbors(a.beat, b.beat) and chart.steps_between(a.note, b.note) > 2
     :repeat => are_neighbors(a.beat, b.beat) and a.note == b.note
   }
 }
 
-pub fn trouble_between(spacing: Spacing, a: Move, b: Move) -> Trouble? {
-  claim (result is none) == fit(spacing, a, b)
-  claim if result is some(trouble) { is_the_trouble(trouble, spacing, a, b) }
+pub fn trouble_between(water: Water, a: Move, b: Move) -> Trouble? {
+  claim (result is none) == fit(water, a, b)
+  claim if result is some(trouble) { is_the_trouble(trouble, water, a, b) }
 
   if a.beat == b.beat { return :taken }
-  if not can_pair(a.note, b.note) and spacing.sound_together(a.beat, b.beat) { return :clash }
+  if not can_pair(a.note, b.note) and water.sound_together(a.beat, b.beat) { return :clash }
   if can_leap(a.note, b.note) or not are_neighbors(a.beat, b.beat) { return none }
   if a.note == b.note { :repeat } else { :leap }
 }
 
 // The moves are in the order that they were played.
-pub type Song { pub readonly spacing: Spacing, pub readonly moves: List<Move> }
+pub type Song { pub readonly water: Water, pub readonly moves: List<Move> }
   // Every note fits every other.
   claim every i, a in @moves {
-    every j, b in @moves { i == j or fit(@spacing, a, b) }
+    every j, b in @moves { i == j or fit(@water, a, b) }
   }
 
-pub fn Song.new(spacing: Spacing) -> Song { Song { spacing, moves: [] } }
+pub fn Song.new(water: Water) -> Song { Song { water, moves: [] } }
 
 pub spec fn Song.allows(self, move: Move) -> Bool {
-  every placed in @moves { fit(@spacing, move, placed) }
+  every placed in @moves { fit(@water, move, placed) }
 }
 
 pub fn Song.note_at(self, beat: Beat) -> Note? {
@@ -74,7 +74,7 @@ pub fn Song.note_at(self, beat: Beat) -> Note? {
 pub spec fn Song.refuses_with(self, tried: Move, conflict: Conflict) -> Bool {
   conflict.tried == tried
     and @moves.has(conflict.placed)
-    and is_the_trouble(conflict.trouble, @spacing, tried, conflict.placed)
+    and is_the_trouble(conflict.trouble, @water, tried, conflict.placed)
 }
 
 pub fn Song.conflict(self, tried: Move) -> Conflict? {
@@ -87,7 +87,7 @@ pub fn Song.conflict(self, tried: Move) -> Conflict? {
   }
 
   for placed in @moves {
-    if trouble_between(@spacing, tried, placed) is some(trouble) {
+    if trouble_between(@water, tried, placed) is some(trouble) {
       return Conflict { trouble, tried, placed }
     }
   }
@@ -98,7 +98,7 @@ pub fn Song.conflict(self, tried: Move) -> Conflict? {
 pub fn Song.add(edit self, move: Move) {
   claim succeeds == (old self).allows(move)
   claim if fails { identical(self, old self) } else { @moves == old @moves + [move] }
-  claim @spacing == old @spacing
+  claim @water == old @water
 
   if @conflict(move) is some(conflict) { fail conflict }
   @moves.push(move)
@@ -106,29 +106,29 @@ pub fn Song.add(edit self, move: Move) {
 
 pub fn Song.keep_first(edit self, count: Size) { @moves.truncate(count) }
 
-// Whether every note would still fit every other, if the voices were spaced this way.
-pub spec fn Song.suits(self, spacing: Spacing) -> Bool {
+// Whether every note would still fit every other, if the song were on this water.
+pub spec fn Song.suits(self, water: Water) -> Bool {
   every i, a in @moves {
-    every j, b in @moves { i == j or fit(spacing, a, b) }
+    every j, b in @moves { i == j or fit(water, a, b) }
   }
 }
 
 // The conflict names two notes that are really in the song, and would clash on that water.
-pub spec fn Song.would_clash(self, spacing: Spacing, conflict: Conflict) -> Bool {
+pub spec fn Song.would_clash(self, water: Water, conflict: Conflict) -> Bool {
   conflict.trouble == :clash
     and @moves.has(conflict.tried)
     and @moves.has(conflict.placed)
-    and is_the_trouble(:clash, spacing, conflict.tried, conflict.placed)
+    and is_the_trouble(:clash, water, conflict.tried, conflict.placed)
 }
 
 // The same notes on other water. Other beats are sung together there, so this may fail with a
 // Conflict.
-pub fn Song.on_water(self, spacing: Spacing) -> Song {
-  claim succeeds == @suits(spacing)
-  claim if succeeds { result.spacing == spacing and result.moves == @moves }
-  claim if fails Conflict(conflict) { @would_clash(spacing, conflict) }
+pub fn Song.on_water(self, water: Water) -> Song {
+  claim succeeds == @suits(water)
+  claim if succeeds { result.water == water and result.moves == @moves }
+  claim if fails Conflict(conflict) { @would_clash(water, conflict) }
 
-  var moved = Song(spacing)
+  var moved = Song(water)
   for move in @moves { moved.add(move) }
   moved
 }
@@ -150,12 +150,12 @@ pub spec fn possible_moves(side: Side, beats: Int) -> [Move] {
     + [Move { beat, note: low }, Move { beat, note: middle }, Move { beat, note: high }]
 }
 
-pub spec fn fits_all(spacing: Spacing, move: Move, played: [Move]) -> Bool {
-  every placed in played { fit(spacing, move, placed) }
+pub spec fn fits_all(water: Water, move: Move, played: [Move]) -> Bool {
+  every placed in played { fit(water, move, placed) }
 }
 
-pub spec fn legal_moves(spacing: Spacing, played: [Move], side: Side) -> [Move] {
-  possible_moves(side, 16).filter(move => fits_all(spacing, move, played))
+pub spec fn legal_moves(water: Water, played: [Move], side: Side) -> [Move] {
+  possible_moves(side, 16).filter(move => fits_all(water, move, played))
 }
 
 // The legal notes that a side has left.
@@ -165,7 +165,7 @@ pub fn Song.choices(self, side: Side) -> List<Move> {
   }
 
   // None is listed twice, so the list's size is the true count.
-  claim result == legal_moves(@spacing, @moves, side)
+  claim result == legal_moves(@water, @moves, side)
 
   var choices = List<Move>()
   for beat in 0..beat_count {
@@ -173,7 +173,7 @@ pub fn Song.choices(self, side: Side) -> List<Move> {
       choices.has(move) == (move.beat < beat and move.note.side == side and @allows(move))
     }
 
-    invariant choices == possible_moves(side, beat).filter(move => fits_all(@spacing, move, @moves))
+    invariant choices == possible_moves(side, beat).filter(move => fits_all(@water, move, @moves))
 
     for note in Note.all {
       move = Move { beat, note }

@@ -1,5 +1,5 @@
-fn song_of(spacing: Spacing, notes: [(Beat, Note)]) -> Song {
-  var song = Song(spacing)
+fn song_of(water: Water, notes: [(Beat, Note)]) -> Song {
+  var song = Song(water)
   for (beat, note) in notes { song.add(Move { beat, note }) }
   song
 }

@@ -1,6 +1,6 @@
 // What the page says about the game, in words that need no musical training.
 import ./chart { Note }
-import ./round { Spacing, beat_count }
+import ./round { Water, beat_count }
 import ./song { Conflict, Move, Trouble }
 
 pub fn name_move(move: Move) -> Text { "“{move.note.name}” on beat {move.beat + 1}" }
@@ -22,8 +22,8 @@ fn name_beats(beats: [Text]) -> Text? {
   "beats {beats[..beats.size - 1].join(", ")} and {last}"
 }
 
-pub fn describe_water(spacing: Spacing) -> Text {
-  "Voices follow {spacing.second} and {spacing.third} beats behind"
+pub fn describe_water(water: Water) -> Text {
+  "Voices follow {water.second} and {water.third} beats behind"
 }
 
 pub table name_trouble(trouble: Trouble) -> Str {

@@ -1,7 +1,7 @@
 // Games for the tests to use.
 import ../game { Game }
 import ../notation
-import ../round { Spacing }
+import ../round { Water }
 import ../song { Move }
 
 // One game in three forms, each written out by hand: the notes as they're placed, with beats
@@ -59,8 +59,8 @@ pub const lost_on_choppy: List<(Text, Int)> = [
 ]
 
 // Plays a game in which each number picks one of the legal moves.
-pub fn game_from(spacing: Spacing, picks: [u8]) -> Game {
-  var game = Game(spacing)
+pub fn game_from(water: Water, picks: [u8]) -> Game {
+  var game = Game(water)
   for pick in picks {
     choices = game.song.choices(game.turn())
     if choices.is_empty() { break }

@@ -2,12 +2,12 @@
 // keys can pass over a water without choosing it, which might lose the game.
 import icons { Icon }
 import widgets/menus { Menu, RadioItem }
-import ./round { Spacing }
+import ./round { Water }
 import ./session
 import ./wording
 
-pub view Water() {
-  live current = session.setup.spacing
+pub view WaterMenu() {
+  live current = session.setup.water
 
   <div class="on-water">
     if session.can_move {
@@ -21,16 +21,16 @@ pub view Water() {
           <span class="name">{@current.label}</span>
           <Icon name={icons.chevron_down}/>
         }
-        for spacing in Spacing.all {
+        for water in Water.all {
           <RadioItem
-            aria-label={spacing.label}
-            aria-description={wording.describe_water(spacing)}
-            checked={spacing == @current}
-            on.click={session.change_water(spacing)}
+            aria-label={water.label}
+            aria-description={wording.describe_water(water)}
+            checked={water == @current}
+            on.click={session.change_water(water)}
           >
             <span class="choice">
-              {spacing.label}
-              <small>{wording.describe_water(spacing)}</small>
+              {water.label}
+              <small>{wording.describe_water(water)}</small>
             </span>
           </RadioItem>
         }
