@@ -10,9 +10,9 @@ import ./lookback_view { NoteList, Stepper }
 import ./parts { Parts }
 import ./ring { Ring }
 import ./scenery { Scenery }
+import ./session
 import ./speaker { BrowserSpeaker, Speaker }
 import ./toolbar { Toolbar }
-import ./session
 
 with Speaker = BrowserSpeaker {}
 

@@ -13,7 +13,7 @@ table mooring(voice: Voice) -> Point {
 }
 
 pub view Boat(voice: Voice) {
-  live beat = concert.beat_of(voice, session.current.song.water)
+  live beat = concert.beat_of(voice, session.water)
   live note = concert.sounding.first_where(tone => tone.voice == voice)?.note
   live place = @beat.map(it => point_at(it, sailing_radius)) else mooring(voice)
 

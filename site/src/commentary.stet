@@ -37,18 +37,18 @@ view Refusal(conflict: Conflict) {
   </h2>
   <p>
     {wording.explain(conflict)}
-    if session.refused_water is not none { " The water stays {session.setup.water.label}." }
+    if session.refused_water is not none { " The water stays {session.water.label}." }
   </p>
 }
 
 view Result(winner: Side) {
-  (setup, loser) = (session.setup, winner.other())
+  (lineup, loser) = (session.lineup, winner.other())
 
   <h2 class="result {winner.name}">
-    if setup.is_you(winner) { "You win!" } else { "{setup.name(winner)} wins" }
+    if lineup.is_you(winner) { "You win!" } else { "{lineup.name(winner)} wins" }
   </h2>
   <p>
-    if setup.is_you(loser) { "You have" } else { "{setup.name(loser)} has" }
+    if lineup.is_you(loser) { "You have" } else { "{lineup.name(loser)} has" }
     " no note left that fits, so the round is finished."
   </p>
 }
@@ -56,7 +56,7 @@ view Result(winner: Side) {
 view Prompt() {
   <h2>{whose_turn()}</h2>
   if session.current.song.moves.last() is some(move) {
-    <p>"{session.setup.name(move.note.side)} put {wording.name_move(move)}."</p>
+    <p>"{session.lineup.name(move.note.side)} put {wording.name_move(move)}."</p>
   } else if session.can_move {
     <p>
       "Choose a note, and put it on a lily. Each petal is a note that still fits there. Make the other side run out first."
@@ -65,8 +65,8 @@ view Prompt() {
 }
 
 fn whose_turn() -> Text {
-  name = session.setup.name(session.turn)
-  if session.setup.is_you(session.turn) { return "Your turn" }
+  name = session.lineup.name(session.turn)
+  if session.lineup.is_you(session.turn) { return "Your turn" }
   if session.can_move { return "{name}'s turn" }
   if concert.round_tick is none { "{name} is thinking…" } else { "{name} is listening…" }
 }

@@ -11,7 +11,7 @@ pub view Hand(side: Side) {
   <section class="panel hand {side.name}" class.up={@is_up} aria-label="{side.label}'s notes">
     <header>
       <Icon name={if side == :sun { icons.sun } else { icons.moon }}/>
-      <h2>{session.setup.name(side)}</h2>
+      <h2>{session.lineup.name(side)}</h2>
       <span class="left">"{@choices.size.with_noun("petal", "petals")} left"</span>
     </header>
     <div class="notes">

@@ -5,10 +5,10 @@ import router
 import storage
 import ./chart { Side }
 import ./game { Game }
+import ./lineup { Lineup }
 import ./notation
 import ./rival { Rival }
 import ./session
-import ./setup { Setup }
 import ./shelf { Contest, Shelf }
 
 // Both games are in one value, so that neither is ever saved without the other.
@@ -73,10 +73,10 @@ fn pack(shelf: Shelf, seed: Int) -> Saved {
 }
 
 fn pack_contest(contest: Contest) -> SavedContest {
-  Contest { setup, game, copied } = contest
+  Contest { lineup, game, copied } = contest
   SavedContest {
-    rival: setup.rival,
-    your_side: setup.your_side,
+    rival: lineup.rival,
+    your_side: lineup.your_side,
     game: notation.write(game),
     copied,
   }
@@ -84,15 +84,16 @@ fn pack_contest(contest: Contest) -> SavedContest {
 
 fn unpack(found: Saved) -> Shelf {
   Saved { rival, your_side, game, last, copied, .. } = found
-  current = unpack_contest(SavedContest { rival, your_side, game, copied }) else Contest(Setup {})
+  current =
+    unpack_contest(SavedContest { rival, your_side, game, copied }) else Contest(Lineup {}, :calm)
   Shelf(current, if last is some(it) { unpack_contest(it) } else { none })
 }
 
 fn unpack_contest(found: SavedContest) -> Contest? {
   game = try notation.read(found.game)
-  setup = Setup { rival: found.rival, your_side: found.your_side, water: game.song.water }
+  lineup = Lineup { rival: found.rival, your_side: found.your_side }
   if not (0 <= found.copied <= game.song.moves.size) { return none }
-  Contest { setup, game, copied: found.copied }
+  Contest { lineup, game, copied: found.copied }
 }
 
 pub fn link_to(game: Game) -> Text {

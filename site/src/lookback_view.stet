@@ -1,9 +1,9 @@
 // The panels that take the commentary's place while you look back at a game.
 import ./game
+import ./lineup { Lineup }
 import ./lookback { Look }
 import ./review { Review, Verdict }
 import ./session
-import ./setup { Setup }
 import ./wording
 
 pub view LookBackButton() {
@@ -34,10 +34,7 @@ pub view Stepper(look: Look) {
         "Later"
       </button>
       if look.step < last_step {
-        <button
-          class="small primary"
-          on.click={session.start_try(look.contest.tried_from(look.step))}
-        >
+        <button class="small primary" on.click={session.start(look.contest.tried_from(look.step))}>
           "Try from here"
         </button>
       }
@@ -46,7 +43,7 @@ pub view Stepper(look: Look) {
       }
     </div>
     <div class="findings" role="status">
-      if lookback.review is some(review) { <p>{describe_turn(review, look.contest.setup)}</p> }
+      if lookback.review is some(review) { <p>{describe_turn(review, look.contest.lineup)}</p> }
       if lookback.verdict is some(verdict) { <p class="marks">{describe_marks(verdict)}</p> }
     </div>
   </section>
@@ -65,19 +62,19 @@ fn describe_marks(verdict: Verdict) -> Text {
   "Marked ★ to keep the win: {wording.name_moves(verdict.marked)}."
 }
 
-fn describe_turn(review: Review, setup: Setup) -> Text {
+fn describe_turn(review: Review, lineup: Lineup) -> Text {
   if review.turning_point() is some(step) {
     move = review.game.song.moves[step]
     side = move.note.side
-    return "The turning point was {side.label}'s {wording.name_move(move)}.{name_sides(setup)}"
+    return "The turning point was {side.label}'s {wording.name_move(move)}.{name_sides(lineup)}"
   }
 
   winner = review.game.turn().other()
-  "{winner.label} never gave {winner.other().label} a chance.{name_sides(setup)}"
+  "{winner.label} never gave {winner.other().label} a chance.{name_sides(lineup)}"
 }
 
-fn name_sides(setup: Setup) -> Text {
-  if setup.rival is none { "" } else { " You were {setup.your_side.label}." }
+fn name_sides(lineup: Lineup) -> Text {
+  if lineup.rival is none { "" } else { " You were {lineup.your_side.label}." }
 }
 
 pub view NoteList(look: Look) {

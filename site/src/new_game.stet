@@ -4,6 +4,7 @@ import ./chart { Side }
 import ./rival { Rival }
 import ./round { Water }
 import ./session
+import ./shelf { Contest }
 import ./wording
 
 table describe_rival(rival: Rival) -> Str {
@@ -13,12 +14,13 @@ table describe_rival(rival: Rival) -> Str {
 }
 
 pub view NewGame(on.close) {
-  var draft = session.setup
+  var lineup = session.lineup
+  var water = session.water
 
   <Dialog aria-label="New game" on.close={on.close()}>
     <form
       on.submit={
-        session.start(@draft)
+        session.start(Contest(@lineup, @water))
         on.close()
       }
     >
@@ -30,19 +32,19 @@ pub view NewGame(on.close) {
             name="rival"
             label={rival.label}
             hint={describe_rival(rival)}
-            checked={@draft.rival == rival}
-            on.change={@draft.rival = rival}
+            checked={@lineup.rival == rival}
+            on.change={@lineup.rival = rival}
           />
         }
         <Option
           name="rival"
           label="A friend"
           hint="On this screen"
-          checked={@draft.rival is none}
-          on.change={@draft.rival = none}
+          checked={@lineup.rival is none}
+          on.change={@lineup.rival = none}
         />
       </fieldset>
-      <fieldset disabled={@draft.rival is none}>
+      <fieldset disabled={@lineup.rival is none}>
         <legend>"Your side"</legend>
         for side in Side.all {
           notes = side.notes().map(note => note.name).join(", ")
@@ -51,8 +53,8 @@ pub view NewGame(on.close) {
             name="side"
             label={side.label}
             hint={hint}
-            checked={@draft.your_side == side}
-            on.change={@draft.your_side = side}
+            checked={@lineup.your_side == side}
+            on.change={@lineup.your_side = side}
           />
         }
       </fieldset>
@@ -63,8 +65,8 @@ pub view NewGame(on.close) {
             name="water"
             label={water.label}
             hint={wording.describe_water(water)}
-            checked={@draft.water == water}
-            on.change={@draft.water = water}
+            checked={@water == water}
+            on.change={@water = water}
           />
         }
       </fieldset>

@@ -34,7 +34,7 @@ pub view Parts() {
 }
 
 fn describe_entries() -> Text {
-  water = session.current.song.water
+  water = session.water
   "The second voice follows {water.second} beats behind the first, and the third {water.third}"
 }
 
@@ -44,9 +44,9 @@ view Part(voice: Voice) {
   <g class="part {voice.name}" transform="translate(0 {Int(voice) * row_height})">
     <text x="-13" y="18">"{voice.number}"</text>
     <rect class="staff" width={round.beat_count * column_width} height="27" rx="3"/>
-    <rect class="entry" x={song.water.entry(voice) * column_width} width="1" height="27"/>
+    <rect class="entry" x={session.water.entry(voice) * column_width} width="1" height="27"/>
     for tick in all_beats() {
-      note = song.note_at(song.water.beat_at(voice, tick)) else continue
+      note = song.note_at(session.water.beat_at(voice, tick)) else continue
       <rect
         class="note {note.side.name}"
         x={tick * column_width + 2}

@@ -23,7 +23,7 @@ fn legal_move_on(beat: Beat?) -> Move? {
 }
 
 fn would_fall(petal: Move) -> Bool {
-  @preview is some(move) and trouble_between(session.current.song.water, petal, move) is not none
+  @preview is some(move) and trouble_between(session.water, petal, move) is not none
 }
 
 fn is_marked(petal: Move) -> Bool { lookback.verdict is some(it) and it.marked.has(petal) }

@@ -5,12 +5,12 @@ import ./chart { Note }
 import ./concert
 import ./game { OutOfTurn }
 import ./keeping
+import ./lineup { Lineup }
 import ./lookback
 import ./notation
 import ./rival { Rival }
 import ./round { Beat, Water }
 import ./score
-import ./setup { Setup }
 import ./shelf { Contest, Shelf }
 import ./song { Conflict, Move }
 
@@ -38,8 +38,9 @@ var moon_note = Note.re
 
 live showing = @shared_round else keeping.shelf.current
 
-pub live setup = @showing.setup
+pub live lineup = @showing.lineup
 pub live current = @showing.game
+pub live water = @current.song.water
 
 // What's on the ring, which is an earlier step of the game while you look back.
 pub live shown = lookback.game else @current
@@ -48,7 +49,7 @@ pub live is_guest = @shared_round is not none
 pub live turn = @current.turn()
 pub live winner = @current.winner()
 pub live held_note = playable(if @turn == :sun { @sun_note } else { @moon_note })
-pub live can_move = @winner is none and @setup.rival_on(@turn) is none
+pub live can_move = @winner is none and @lineup.rival_on(@turn) is none
 pub live can_listen = not @shown.song.moves.is_empty()
 
 pub live can_bring_back = not @is_guest and keeping.shelf.last is not none
@@ -57,7 +58,7 @@ pub live can_undo = not @is_guest
   and not lookback.is_open
   and @current.song.moves.any(move => move.note.side == @side_to_undo)
 
-live side_to_undo = if @setup.rival is none { @turn.other() } else { @setup.your_side }
+live side_to_undo = if @lineup.rival is none { @turn.other() } else { @lineup.your_side }
 
 // Nobody is left holding a note that fits nowhere, if they have another that does.
 fn playable(wanted: Note) -> Note {
@@ -74,7 +75,7 @@ fn clear_remarks() {
 task arrive {
   text = keeping.linked_text() else return
   if notation.read(text) is some(sent) and sent.winner() is not none {
-    @shared_round = Contest { setup: Setup { rival: none, water: sent.song.water }, game: sent }
+    @shared_round = Contest { lineup: Lineup { rival: none }, game: sent }
   } else {
     toasts.show("That link doesn't hold a finished round.", kind: :warning)
     keeping.forget_link()
@@ -112,21 +113,13 @@ fn switch_to(next: Shelf) {
   if save(next, new_seed()) { show_own_game() }
 }
 
-// A new game is wanted whatever has been played meanwhile, so it replaces the newest.
-pub fn start(chosen: Setup) {
-  keeping.catch_up()
-  switch_to(keeping.shelf.after_new_game(chosen))
-}
-
-// So does a try.
-pub fn start_try(take next: Contest) {
+// A new game or a try is wanted whatever has been played meanwhile, so it replaces the newest.
+pub fn start(take next: Contest) {
   keeping.catch_up()
   switch_to(keeping.shelf.after_starting(next))
 }
 
-pub fn play_again() {
-  switch_to(keeping.shelf.after_new_game(@setup.for_rematch()))
-}
+pub fn play_again() { switch_to(keeping.shelf.after_starting(@showing.rematch())) }
 
 pub fn bring_back() { switch_to(keeping.shelf.after_last_game()) }
 
@@ -149,7 +142,7 @@ pub fn undo() {
 pub fn change_water(water: Water) {
   // A tab that has missed a save mustn't refuse a water for notes that may have gone.
   had_missed_a_save = keeping.catch_up()
-  if had_missed_a_save or not @can_move or water == @setup.water { return }
+  if had_missed_a_save or not @can_move or water == @water { return }
   next = keeping.shelf.after_changing_water(water) catch conflict {
     clear_remarks()
     @refused_water = water
@@ -181,7 +174,7 @@ fn advise(move: Move) {
 task answer {
   restart on @showing, keeping.seed, keeping.requests_to_wait
 
-  rival = @setup.rival_on(@turn) else return
+  rival = @lineup.rival_on(@turn) else return
   await sleep(if @is_following { thinking_time + head_start } else { thinking_time })
   move = await think(rival, keeping.seed) else return
   await until concert.round_tick is none
@@ -194,7 +187,7 @@ task delay_other_answers {
   run while concert.round_tick is not none and not @is_following
   restart on concert.round_tick
 
-  if @setup.rival_on(@turn) is not none and @winner is none { keeping.ask_others_to_wait() }
+  if @lineup.rival_on(@turn) is not none and @winner is none { keeping.ask_others_to_wait() }
 }
 
 fn new_seed() -> Int { Random.below(1_000_000) }
@@ -240,7 +233,7 @@ pub fn sing_arrival(move: Move) {
 
 fn refuse(conflict: Conflict) {
   @refusal = conflict
-  concert.perform(score.refusal(@refused_water else @current.song.water, conflict))
+  concert.perform(score.refusal(@refused_water else @water, conflict))
 }
 
 pub fn toggle_listening() {

@@ -1,31 +1,45 @@
 // The two games that are kept: the one that's being played, and the last one that was replaced.
 import ./game { Game, side_of_turn }
+import ./lineup { Lineup }
 import ./round { Water }
-import ./setup { Setup }
 import ./song { Conflict }
 
 // A game, and who is playing it. Its first `copied` notes came from another game, by Try from here.
-pub data Contest { setup: Setup, game: Game, copied: Size = 0 }
-  where setup.water == game.song.water and copied <= game.song.moves.size
+pub data Contest { lineup: Lineup, game: Game, copied: Size = 0 }
+  where copied <= game.song.moves.size
 
-pub fn Contest.new(setup: Setup) -> Contest { Contest { setup, game: Game(setup.water) } }
+pub fn Contest.new(lineup: Lineup, water: Water) -> Contest {
+  claim result.lineup == lineup and result.game.song.water == water
+  claim result.game.song.moves.is_empty()
+
+  Contest { lineup, game: Game(water) }
+}
+
+// The game that Play again begins.
+pub fn Contest.rematch(self) -> Contest {
+  claim result.lineup == @lineup.for_rematch() and result.game.song.water == @game.song.water
+  claim result.game.song.moves.is_empty()
+
+  Contest(@lineup.for_rematch(), @game.song.water)
+}
 
 // Another try at this game, from just after its first `count` notes.
 pub fn Contest.tried_from(self, count: Size) -> Contest {
   require count <= @game.song.moves.size
-  claim result.setup == @setup and result.game.song.moves == @game.song.moves[..count]
+  claim result.lineup == @lineup and result.game.song.water == @game.song.water
+  claim result.game.song.moves == @game.song.moves[..count]
   claim result.copied == count and not result.is_worth_keeping()
 
-  Contest { setup: @setup, game: @game.as_of(count), copied: count }
+  Contest { lineup: @lineup, game: @game.as_of(count), copied: count }
 }
 
 // Whether a person has placed any of its notes. Those that were copied don't count.
 pub fn Contest.is_worth_keeping(self) -> Bool {
   // Only a rival whose turn it was at the start can place a note before anyone else has.
-  spec rival_opens = @setup.rival is not none and @setup.your_side != side_of_turn(@copied)
+  spec rival_opens = @lineup.rival is not none and @lineup.your_side != side_of_turn(@copied)
   claim result == (@game.song.moves.size - @copied >= if rival_opens { 2 } else { 1 })
 
-  @game.song.moves[@copied..].any(move => @setup.rival_on(move.note.side) is none)
+  @game.song.moves[@copied..].any(move => @lineup.rival_on(move.note.side) is none)
 }
 
 pub type Shelf { pub readonly current: Contest, pub readonly last: Contest? }
@@ -38,8 +52,8 @@ pub fn Shelf.new(take current: Contest, take last: Contest?) -> Shelf {
 
 // The current game has had a move made, or taken back.
 pub fn Shelf.continued(self, game: Game) -> Shelf {
-  require game.song.water == @current.setup.water
-  claim result.current.game == game and result.current.setup == @current.setup
+  require game.song.water == @current.game.song.water
+  claim result.current.game == game and result.current.lineup == @current.lineup
   claim result.last == @last
 
   // A copied note that's been taken back is gone, so one that's placed there is the player's own.
@@ -53,7 +67,9 @@ pub fn Shelf.continued(self, game: Game) -> Shelf {
 pub fn Shelf.after_changing_water(self, water: Water) -> Shelf {
   claim succeeds == @current.game.song.suits(water)
   claim if fails Conflict(conflict) { @current.game.song.would_clash(water, conflict) }
-  claim if succeeds { result.current.setup == Setup { ..@current.setup, water } }
+  claim if succeeds {
+    result.current.game.song.water == water and result.current.lineup == @current.lineup
+  }
 
   // Nobody loses a note, a turn or their last game.
   claim if succeeds {
@@ -68,8 +84,7 @@ pub fn Shelf.after_changing_water(self, water: Water) -> Shelf {
       and result.current.is_worth_keeping() == @current.is_worth_keeping()
   }
 
-  (setup, game) = (Setup { ..@current.setup, water }, @current.game.on_water(water))
-  Shelf { ..self, current: Contest { ..@current, setup, game } }
+  Shelf { ..self, current: Contest { ..@current, game: @current.game.on_water(water) } }
 }
 
 // A new game or a try takes the current game's place.
@@ -78,13 +93,6 @@ pub fn Shelf.after_starting(self, take next: Contest) -> Shelf {
   claim result.last == if @current.is_worth_keeping() { some(@current) } else { @last }
 
   Shelf(next, if @current.is_worth_keeping() { @current } else { @last })
-}
-
-pub fn Shelf.after_new_game(self, setup: Setup) -> Shelf {
-  claim result.current.setup == setup and result.current.game.song.moves.is_empty()
-  claim result.last == if @current.is_worth_keeping() { some(@current) } else { @last }
-
-  @after_starting(Contest(setup))
 }
 
 pub fn Shelf.after_last_game(self) -> Shelf {
@@ -99,12 +107,19 @@ pub fn Shelf.after_last_game(self) -> Shelf {
 }
 
 // A new game never loses a person's notes. Nor does a second, if they haven't played in between.
-pub proof fn can_be_brought_back(before: Shelf, first: Setup, second: Setup) {
+pub proof fn can_be_brought_back(
+  before: Shelf,
+  first: Lineup,
+  first_water: Water,
+  second: Lineup,
+  second_water: Water,
+) {
   require before.current.is_worth_keeping()
 
-  spec once = before.after_new_game(first)
+  spec once = before.after_starting(Contest(first, first_water))
   claim once.after_last_game().current == before.current
-  claim once.after_new_game(second).after_last_game().current == before.current
+  claim once.after_starting(Contest(second, second_water)).after_last_game().current
+    == before.current
 }
 
 // Nor does a try. While no person has added to it, whatever a rival has, the game that it replaced
@@ -114,15 +129,16 @@ pub proof fn untouched_try_displaces_nothing(
   source: Contest,
   count: Size,
   now: Game,
-  setup: Setup,
+  lineup: Lineup,
+  water: Water,
 ) {
   require before.current.is_worth_keeping() and count <= source.game.song.moves.size
-  require now.song.water == source.setup.water
+  require now.song.water == source.game.song.water
   require every at, move in now.song.moves {
-    at < count or source.setup.rival_on(move.note.side) is not none
+    at < count or source.lineup.rival_on(move.note.side) is not none
   }
 
   spec trying = before.after_starting(source.tried_from(count)).continued(now)
   claim trying.after_last_game().current == before.current and trying.after_last_game().last is none
-  claim trying.after_new_game(setup).after_last_game().current == before.current
+  claim trying.after_starting(Contest(lineup, water)).after_last_game().current == before.current
 }

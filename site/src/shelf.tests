@@ -1,8 +1,8 @@
 import ./helpers/games { long_game, written }
 
 fn trying(count: Size, rival: Bool = false) -> Shelf {
-  setup = Setup { rival: if rival { :heron } else { none } }
-  source = Contest { setup, game: written(long_game.text) }
+  lineup = Lineup { rival: if rival { :heron } else { none } }
+  source = Contest { lineup, game: written(long_game.text) }
   Shelf(source, none).after_starting(source.tried_from(count))
 }
 
@@ -27,6 +27,6 @@ test "a rival's answer to a try doesn't make it worth keeping, but yours does" {
 test "a change of water keeps the last game, and doesn't make a try worth keeping" {
   changed = trying(3, rival: true).after_changing_water(:breezy)
   expect changed.current.game == written("breezy-a3h2e5") and changed.current.copied == 3
-  expect changed.current.setup == Setup { rival: :heron, water: :breezy }
+  expect changed.current.lineup == Lineup { rival: :heron }
   expect changed.last?.game == written(long_game.text) and not changed.current.is_worth_keeping()
 }

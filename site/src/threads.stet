@@ -8,7 +8,7 @@ const inner_edge = 32.4
 
 pub view Threads(aim: Beat?) {
   for from in all_beats() {
-    for to in session.current.song.water.partners(from).filter(other => other > from) {
+    for to in session.water.partners(from).filter(other => other > from) {
       <path class="thread" class.lit={is_lit([from, to], aim)} d={curve(from, to)}/>
     }
   }

@@ -7,25 +7,23 @@ import ./session
 import ./wording
 
 pub view WaterMenu() {
-  live current = session.setup.water
-
   <div class="on-water">
     if session.can_move {
       <Menu
         class="small"
-        aria-label="Water: {@current.label}"
+        aria-label="Water: {session.water.label}"
         popup_label="Change the water"
         popup_class="waters"
       >
         view label() {
-          <span class="name">{@current.label}</span>
+          <span class="name">{session.water.label}</span>
           <Icon name={icons.chevron_down}/>
         }
         for water in Water.all {
           <RadioItem
             aria-label={water.label}
             aria-description={wording.describe_water(water)}
-            checked={water == @current}
+            checked={water == session.water}
             on.click={session.change_water(water)}
           >
             <span class="choice">
@@ -37,7 +35,7 @@ pub view WaterMenu() {
       </Menu>
     } else {
       <span class="sr-only">"Water: "</span>
-      <span class="name">{@current.label}</span>
+      <span class="name">{session.water.label}</span>
     }
   </div>
 }
