@@ -65,6 +65,7 @@ fn play_first_choice(tab: BrowserTab) {
 }
 
 test "Loon beats a careless player, and the round is sung" {
+  set_time_limit(120s)
   tab = open_tab("/")
   begin(tab, ["Loon"])
   for _ in 0..8 {

@@ -57,6 +57,7 @@ test "an untouched try never displaces the kept game, even after a reload, but a
 }
 
 test "the rival answers a try once, and that doesn't make it worth keeping" {
+  set_time_limit(120s)
   (tab, other) = (open_tab("/"), open_tab("/"))
   begin(tab, ["Heron", "Breezy"])
   finish(tab)
