@@ -1,17 +1,20 @@
-// Where games are kept between visits: in the browser's storage, or in a link.
-import browser
+// Keeps the game and the last game in the browser's storage, where every tab shares them.
 import json { Json }
-import router
 import storage
 import ./chart { Side }
-import ./game { Game }
 import ./lineup { Lineup }
 import ./notation
 import ./rival { Rival }
 import ./session
 import ./shelf { Contest, Shelf }
 
+data SavedContest { rival: Rival?, your_side: Side, game: Text, copied: Int = 0 }
+
 // Both games are in one value, so that neither is ever saved without the other.
+//
+// The current game's fields are at the top level because the first saves held just one game, and
+// old saves have to go on opening. Only `new` and `current` need to know that. A format.Flat would
+// read them too, but would write the fields in another order, and so change the text of every save.
 data Saved {
   rival: Rival?,
   your_side: Side,
@@ -21,8 +24,16 @@ data Saved {
   copied: Int = 0,
 }
 
-data SavedContest { rival: Rival?, your_side: Side, game: Text, copied: Int = 0 }
 Saved is Json
+
+fn Saved.new(take current: SavedContest, take last: SavedContest?, seed: Int) -> Saved {
+  SavedContest { rival, your_side, game, copied } = take current
+  Saved { rival, your_side, game, last, seed, copied }
+}
+
+fn Saved.current(self) -> SavedContest {
+  SavedContest { rival: @rival, your_side: @your_side, game: @game, copied: @copied }
+}
 
 data Outdated {}
 
@@ -68,8 +79,7 @@ pub fn ask_others_to_wait() { @flag.set(not @flag.value) }
 fn pack(shelf: Shelf, seed: Int) -> Saved {
   claim unpack(result) == shelf and result.seed == seed
 
-  SavedContest { rival, your_side, game, copied } = pack_contest(shelf.current)
-  Saved { rival, your_side, game, last: shelf.last.map(pack_contest), seed, copied }
+  Saved(pack_contest(shelf.current), shelf.last.map(pack_contest), seed)
 }
 
 fn pack_contest(contest: Contest) -> SavedContest {
@@ -83,10 +93,8 @@ fn pack_contest(contest: Contest) -> SavedContest {
 }
 
 fn unpack(found: Saved) -> Shelf {
-  Saved { rival, your_side, game, last, copied, .. } = found
-  current =
-    unpack_contest(SavedContest { rival, your_side, game, copied }) else Contest(Lineup {}, :calm)
-  Shelf(current, if last is some(it) { unpack_contest(it) } else { none })
+  current = unpack_contest(found.current()) else Contest(Lineup {}, :calm)
+  Shelf(current, if found.last is some(it) { unpack_contest(it) } else { none })
 }
 
 fn unpack_contest(found: SavedContest) -> Contest? {
@@ -95,11 +103,3 @@ fn unpack_contest(found: SavedContest) -> Contest? {
   if not (0 <= found.copied <= game.song.moves.size) { return none }
   Contest { lineup, game, copied: found.copied }
 }
-
-pub fn link_to(game: Game) -> Text {
-  "{window.origin}{router.url.cut('?').0.cut('#').0}?round={notation.write(game)}"
-}
-
-pub fn linked_text() -> Text? { router.query("round") }
-
-pub fn forget_link() { router.replace("/") }

@@ -1,13 +1,11 @@
 // The game that's being played on this page, and all that the players can do to it.
-import widgets/toasts
 import ./background
 import ./chart { Note }
 import ./concert
 import ./game { OutOfTurn }
 import ./keeping
-import ./lineup { Lineup }
+import ./links
 import ./lookback
-import ./notation
 import ./rival { Rival }
 import ./round { Beat, Water }
 import ./score
@@ -26,9 +24,6 @@ pub var hint: Move? = none
 // The water that was asked for, if that's what was refused.
 pub var refused_water: Water? = none
 
-// A guest is hearing a round that came in a link, which is never saved over their own game.
-var shared_round: Contest? = none
-
 // Whether the latest change to the game was made in another tab.
 var is_following = false
 
@@ -36,7 +31,7 @@ var is_following = false
 var sun_note = Note.do
 var moon_note = Note.re
 
-live showing = @shared_round else keeping.shelf.current
+live showing = links.shared_round else keeping.shelf.current
 
 pub live lineup = @showing.lineup
 pub live current = @showing.game
@@ -45,7 +40,7 @@ pub live water = @current.song.water
 // What's on the ring, which is an earlier step of the game while you look back.
 pub live shown = lookback.game else @current
 
-pub live is_guest = @shared_round is not none
+pub live is_guest = links.shared_round is not none
 pub live turn = @current.turn()
 pub live winner = @current.winner()
 pub live held_note = playable(if @turn == :sun { @sun_note } else { @moon_note })
@@ -72,16 +67,6 @@ fn clear_remarks() {
   @hint = none
 }
 
-task arrive {
-  text = keeping.linked_text() else return
-  if notation.read(text) is some(sent) and sent.winner() is not none {
-    @shared_round = Contest { lineup: Lineup { rival: none }, game: sent }
-  } else {
-    toasts.show("That link doesn't hold a finished round.", kind: :warning)
-    keeping.forget_link()
-  }
-}
-
 // The game has been changed, so all that was about the old one ends.
 fn fall_quiet() {
   lookback.close()
@@ -105,8 +90,7 @@ fn save(next: Shelf, next_seed: Int) -> Bool {
 // Puts the saved game on the lake, and drops all that's being said or sung.
 fn show_own_game() {
   fall_quiet()
-  if @is_guest { keeping.forget_link() }
-  @shared_round = none
+  links.leave_shared_round()
 }
 
 fn switch_to(next: Shelf) {

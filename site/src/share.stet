@@ -1,6 +1,6 @@
 import widgets/dialog { Dialog }
 import widgets/toasts
-import ./keeping
+import ./links
 import ./session
 
 pub view ShareButton() {
@@ -8,7 +8,7 @@ pub view ShareButton() {
   var uncopied: Text? = none
 
   fn share() {
-    link = keeping.link_to(session.current)
+    link = links.link_to(session.current)
     if await Clipboard.write(link) {
       toasts.show("Copied a link that sings this round.", kind: :success)
     } else {
