@@ -8,9 +8,9 @@ import ./keeping
 import ./lookback
 import ./lookback_view { NoteList, Stepper }
 import ./parts { Parts }
+import ./remarks
 import ./ring { Ring }
 import ./scenery { Scenery }
-import ./session
 import ./speaker { BrowserSpeaker, Speaker }
 import ./toolbar { Toolbar }
 
@@ -20,8 +20,7 @@ with Speaker = BrowserSpeaker {}
 claim never uses Storage.set except [keeping.save, keeping.ask_others_to_wait]
 
 // Nothing is refused or hinted unless the tab has looked for a newer save, and found none.
-claim before session.refuse(_) { keeping.catch_up() returned false }
-claim before session.advise(_) { keeping.catch_up() returned false }
+claim before remarks.make(_) { keeping.catch_up() returned false }
 
 // How far down the page was scrolled at the latest press. It stays long enough for that, since a
 // page that got shorter would scroll back, and slide something else under the pointer.

@@ -1,8 +1,8 @@
 // The chart as the players see it. It's drawn from the same functions that judge their moves.
 import ./chart { Note, can_leap, can_pair }
 import ./concert
+import ./remarks
 import ./score { Tone }
-import ./session
 
 table Half | title: Str | joiner: Str | rule: Str {
   pairs    | "Pairs"    | "with"      | "Beats on one thread are sung at once. Notes one step apart clash."
@@ -19,7 +19,7 @@ fn Half.example(self, a: Note, b: Note) -> List<Tone> {
 
 // Whether this square is the reason why a note or a water has just been refused.
 fn Half.is_at_fault(self, row: Note, column: Note) -> Bool {
-  conflict = session.refusal else return false
+  conflict = remarks.conflict else return false
   (first, second) = conflict.in_sung_order()
   if first.note != row or second.note != column { return false }
   if self == :pairs { conflict.trouble == :clash } else { conflict.trouble is :leap | :repeat }

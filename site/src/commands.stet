@@ -1,6 +1,7 @@
 // The keyboard's shortcuts.
 import widgets/shortcuts { Command, Listener }
 import ./concert
+import ./holding
 import ./lookback
 import ./session
 
@@ -31,7 +32,7 @@ pub fn press(key: KeyEvent) {
   command = command_for(key) else return
   if key.repeat { return }
   match command {
-    :choose(index) => session.hold(session.turn.notes()[index])
+    :choose(index) => holding.choose(session.turn.notes()[index])
     :listen => session.toggle_listening()
     :hint => session.suggest()
     :undo => session.undo()

@@ -2,22 +2,19 @@
 import ./chart { Side }
 import ./concert
 import ./lookback_view { LookBackButton }
+import ./remarks { Remark }
 import ./session
 import ./share { ShareButton }
-import ./song { Conflict }
 import ./wording
 
 pub view Commentary() {
-  <section class="panel commentary" class.refused={session.refusal is not none}>
+  <section class="panel commentary" class.refused={remarks.conflict is not none}>
     <div role="status">
       if session.is_guest {
         <h2 class="result sun">"A round for you"</h2>
         <p>"Two players made this song, while trying to leave each other no room."</p>
-      } else if session.refusal is some(conflict) {
-        <Refusal conflict={conflict}/>
-      } else if session.hint is some(move) {
-        <h2>"Loon whispers"</h2>
-        <p>"Try {wording.name_move(move)}."</p>
+      } else if remarks.latest is some(remark) {
+        <RemarkWords remark={remark}/>
       } else if session.winner is some(side) {
         <Result winner={side}/>
       } else {
@@ -30,15 +27,21 @@ pub view Commentary() {
   </section>
 }
 
-view Refusal(conflict: Conflict) {
-  <h2>
-    {wording.name_trouble(conflict.trouble)}
-    if session.refused_water is some(water) { " on {water.label}" }
-  </h2>
-  <p>
-    {wording.explain(conflict)}
-    if session.refused_water is not none { " The water stays {session.water.label}." }
-  </p>
+view RemarkWords(remark: Remark) {
+  match remark {
+    :refused_note(conflict) => {
+      <h2>{wording.name_trouble(conflict.trouble)}</h2>
+      <p>{wording.explain(conflict)}</p>
+    }
+    :refused_water(water, conflict) => {
+      <h2>"{wording.name_trouble(conflict.trouble)} on {water.label}"</h2>
+      <p>"{wording.explain(conflict)} The water stays {session.water.label}."</p>
+    }
+    :hint(move) => {
+      <h2>"Loon whispers"</h2>
+      <p>"Try {wording.name_move(move)}."</p>
+    }
+  }
 }
 
 view Result(winner: Side) {

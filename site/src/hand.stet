@@ -1,6 +1,7 @@
 // One side's three notes, and how many legal moves it has left.
 import icons { Icon }
 import ./chart { Side }
+import ./holding
 import ./session
 
 pub view Hand(side: Side) {
@@ -19,9 +20,9 @@ pub view Hand(side: Side) {
         places = @choices.count(move => move.note == note)
         <button
           aria-label="Choose {note.name}"
-          aria-pressed={@can_choose and session.held_note == note}
+          aria-pressed={@can_choose and holding.note == note}
           disabled={not @can_choose or places == 0}
-          on.click={session.hold(note)}
+          on.click={holding.choose(note)}
         >
           <b>{note.name}</b>
           <small>{places.with_noun("beat", "beats")}</small>

@@ -5,7 +5,9 @@ import ./boats { Boat }
 import ./chart { Note }
 import ./concert
 import ./geometry { lily_radius, point_at }
+import ./holding
 import ./lookback
+import ./remarks
 import ./round { Beat, Voice, all_beats }
 import ./session
 import ./song { Move, trouble_between }
@@ -18,7 +20,7 @@ var aim: Beat? = none
 live preview = legal_move_on(@aim)
 
 fn legal_move_on(beat: Beat?) -> Move? {
-  move = Move { beat: try beat, note: session.held_note }
+  move = Move { beat: try beat, note: holding.note }
   if session.can_move and session.current.song.conflict(move) is none { move } else { none }
 }
 
@@ -70,10 +72,10 @@ view Pad(beat: Beat) {
     id="beat-{beat + 1}"
     class="plain pad {session.turn.name}"
     class.sung={concert.sounding.any(tone => tone.beat == beat)}
-    class.hinted={session.hint?.beat == beat}
-    class.fits={session.can_move and @open.has(session.held_note)}
+    class.hinted={remarks.hint?.beat == beat}
+    class.fits={session.can_move and @open.has(holding.note)}
     class.at-fault={
-      session.refusal is some(it) and (it.tried.beat == beat or it.placed.beat == beat)
+      remarks.conflict is some(it) and (it.tried.beat == beat or it.placed.beat == beat)
     }
     style.left="{@center.x}%"
     style.top="{@center.y}%"
@@ -96,7 +98,7 @@ view Pad(beat: Beat) {
       } else {
         <Lily beat={beat} open={@open} marked={@marked}/>
       }
-      if @preview?.beat == beat { <g class="preview"><Lantern note={session.held_note}/></g> }
+      if @preview?.beat == beat { <g class="preview"><Lantern note={holding.note}/></g> }
     </svg>
   </button>
 }
@@ -136,7 +138,7 @@ view Lily(beat: Beat, open: List<Note>, marked: List<Note>) {
     <g transform="rotate({angle})">
       <g
         class="petal {note.side.name}"
-        class.held={session.can_move and session.held_note == note}
+        class.held={session.can_move and holding.note == note}
         class.loose={open.has(note) and would_fall(Move { beat, note })}
         class.marked={marked.has(note)}
         class.fallen={not open.has(note)}

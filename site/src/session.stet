@@ -1,11 +1,12 @@
 // The game that's being played on this page, and all that the players can do to it.
 import ./background
-import ./chart { Note }
 import ./concert
 import ./game { OutOfTurn }
+import ./holding
 import ./keeping
 import ./links
 import ./lookback
+import ./remarks
 import ./rival { Rival }
 import ./round { Beat, Water }
 import ./score
@@ -18,18 +19,8 @@ const thinking_time = 1500ms
 // The tab that moved gets this long to answer, so that it's the one that sings. It may have closed.
 const head_start = 1s
 
-pub var refusal: Conflict? = none
-pub var hint: Move? = none
-
-// The water that was asked for, if that's what was refused.
-pub var refused_water: Water? = none
-
 // Whether the latest change to the game was made in another tab.
 var is_following = false
-
-// Each side keeps hold of the note that it last chose.
-var sun_note = Note.do
-var moon_note = Note.re
 
 live showing = links.shared_round else keeping.shelf.current
 
@@ -43,7 +34,6 @@ pub live shown = lookback.game else @current
 pub live is_guest = links.shared_round is not none
 pub live turn = @current.turn()
 pub live winner = @current.winner()
-pub live held_note = playable(if @turn == :sun { @sun_note } else { @moon_note })
 pub live can_move = @winner is none and @lineup.rival_on(@turn) is none
 pub live can_listen = not @shown.song.moves.is_empty()
 
@@ -55,23 +45,11 @@ pub live can_undo = not @is_guest
 
 live side_to_undo = if @lineup.rival is none { @turn.other() } else { @lineup.your_side }
 
-// Nobody is left holding a note that fits nowhere, if they have another that does.
-fn playable(wanted: Note) -> Note {
-  notes = @current.song.choices(wanted.side).map(move => move.note)
-  if notes.has(wanted) { wanted } else { notes.first() else wanted }
-}
-
-fn clear_remarks() {
-  @refusal = none
-  @refused_water = none
-  @hint = none
-}
-
 // The game has been changed, so all that was about the old one ends.
 fn fall_quiet() {
   lookback.close()
   suggest.stop()
-  clear_remarks()
+  remarks.clear()
   concert.hush()
 }
 
@@ -128,9 +106,7 @@ pub fn change_water(water: Water) {
   had_missed_a_save = keeping.catch_up()
   if had_missed_a_save or not @can_move or water == @water { return }
   next = keeping.shelf.after_changing_water(water) catch conflict {
-    clear_remarks()
-    @refused_water = water
-    return refuse(conflict)
+    return remarks.make(:refused_water(water, conflict))
   }
 
   if not save(next, new_seed()) { return }
@@ -147,12 +123,9 @@ pub action suggest() {
 
   // A save may have been missed while Loon thought, too.
   if keeping.catch_up() { return }
-  if @current == asked_about and @can_move { advise(move) }
-}
-
-fn advise(move: Move) {
-  hold(move.note)
-  @hint = move
+  if @current != asked_about or not @can_move { return }
+  holding.hold(move.note)
+  remarks.make(:hint(move))
 }
 
 task answer {
@@ -181,25 +154,18 @@ fn think(rival: Rival, seed: Int) -> Move? {
   (await background.ask(() => rival.choose(position, seed))) else rival.choose(position, seed)
 }
 
-pub fn hold(note: Note) {
-  if not @can_move or playable(note) != note { return }
-  if note.side == :sun { @sun_note = note } else { @moon_note = note }
-  clear_remarks()
-  concert.perform(score.single(note))
-}
-
 pub fn place(beat: Beat) {
   // In a tab that has missed a save, any lily only brings it up to date.
   if keeping.catch_up() { return }
-  if @can_move { attempt(Move { beat, note: @held_note }, new_seed()) }
+  if @can_move { attempt(Move { beat, note: holding.note }, new_seed()) }
 }
 
 fn attempt(move: Move, next_seed: Int) {
-  clear_remarks()
+  remarks.clear()
   var game = copy @current
   game.play(move) catch error {
     match error {
-      Conflict(conflict) => return refuse(conflict)
+      Conflict(conflict) => return remarks.make(:refused_note(conflict))
       OutOfTurn(_) => panic("a side played the other's note")
     }
   }
@@ -215,18 +181,13 @@ pub fn sing_arrival(move: Move) {
   }
 }
 
-fn refuse(conflict: Conflict) {
-  @refusal = conflict
-  concert.perform(score.refusal(@refused_water else @water, conflict))
-}
-
 pub fn toggle_listening() {
   if not @can_listen { return }
   if concert.round_tick is none { sing_round() } else { concert.hush() }
 }
 
 pub fn sing_round() {
-  clear_remarks()
+  remarks.clear()
   occasion: concert.Occasion = if @shown.winner() is none { :rehearsal } else { :finale }
   concert.perform(score.whole_round(@shown.song, occasion.laps), occasion: occasion)
 }

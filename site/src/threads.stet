@@ -1,6 +1,7 @@
 // Threads across the water join the beats that are sung at the same time.
 import ./concert
 import ./geometry { point_at }
+import ./remarks
 import ./round { Beat, all_beats, are_neighbors }
 import ./session
 
@@ -12,7 +13,7 @@ pub view Threads(aim: Beat?) {
       <path class="thread" class.lit={is_lit([from, to], aim)} d={curve(from, to)}/>
     }
   }
-  if session.refusal is some(conflict) and conflict.trouble != :taken {
+  if remarks.conflict is some(conflict) and conflict.trouble != :taken {
     <path class="snag" d={curve(conflict.tried.beat, conflict.placed.beat)}/>
   }
 }
@@ -25,7 +26,7 @@ fn is_lit(ends: [Beat], aim: Beat?) -> Bool {
   }
 
   beat = if aim is none { session.shown.song.moves.last()?.beat } else { aim }
-  session.refusal is none and ends.any(end => beat == end)
+  remarks.conflict is none and ends.any(end => beat == end)
 }
 
 pub fn curve(from: Beat, to: Beat) -> Text {
