@@ -1,4 +1,5 @@
 import widgets/toasts { ToastList }
+import ./answers
 import ./chart_view { Chart }
 import ./commands
 import ./commentary { Commentary }
@@ -17,7 +18,7 @@ import ./toolbar { Toolbar }
 with Speaker = BrowserSpeaker {}
 
 // Every save of a game goes through the check that it isn't replacing a newer one.
-claim never uses Storage.set except [keeping.save, keeping.ask_others_to_wait]
+claim never uses Storage.set except [keeping.save, answers.ask_others_to_wait]
 
 // Nothing is refused or hinted unless the tab has looked for a newer save, and found none.
 claim before remarks.make(_) { keeping.catch_up() returned false }

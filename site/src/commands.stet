@@ -4,6 +4,7 @@ import ./concert
 import ./holding
 import ./lookback
 import ./session
+import ./singing
 
 pub type Action = choose(Size) | listen | hint | undo | mute | done
 
@@ -33,7 +34,7 @@ pub fn press(key: KeyEvent) {
   if key.repeat { return }
   match command {
     :choose(index) => holding.choose(session.turn.notes()[index])
-    :listen => session.toggle_listening()
+    :listen => singing.toggle_listening()
     :hint => session.suggest()
     :undo => session.undo()
     :mute => concert.toggle_mute()

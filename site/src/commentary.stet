@@ -5,6 +5,7 @@ import ./lookback_view { LookBackButton }
 import ./remarks { Remark }
 import ./session
 import ./share { ShareButton }
+import ./singing
 import ./wording
 
 pub view Commentary() {
@@ -94,6 +95,6 @@ view Actions() {
 
 view GuestActions() {
   <LookBackButton/>
-  <button class="small primary" on.click={session.sing_round()}>"Hear it"</button>
+  <button class="small primary" on.click={singing.sing_round()}>"Hear it"</button>
   <button class="small go-home" on.click={session.go_home()}>"Play your own"</button>
 }

@@ -40,7 +40,7 @@ data Outdated {}
 live saved = storage.slot(
   "game",
   Saved { rival: none, your_side: :sun, game: "" },
-  on.outside_change: session.follow(),
+  on.outside_change: follow(),
 )
 
 // The games that were last saved here, by any tab, or else a new one.
@@ -50,14 +50,26 @@ pub live shelf = unpack(@saved.value)
 // answer at the same moment, and then they have to save the same thing.
 pub live seed = @saved.value.seed
 
+pub fn new_seed() -> Int { Random.below(1_000_000) }
+
+// Whether the latest change to the game was made in another tab.
+pub var is_following = false
+
+fn follow() {
+  @is_following = true
+  session.follow()
+}
+
 // A tab that's been frozen may have missed a save. Then this saves nothing, takes the newer games
 // and returns false.
 pub fn save(next: Shelf, next_seed: Int) -> Bool {
   (seen, wanted) = (copy @saved.value, pack(next, next_seed))
   @saved.change(it => if it == seen { it = copy wanted } else { fail Outdated {} }) catch _ {
+    @is_following = true
     return false
   }
 
+  @is_following = false
   true
 }
 
@@ -67,14 +79,6 @@ pub fn catch_up() -> ignorable Bool {
   @saved.read_again()
   @saved.value != seen
 }
-
-// One tab flips this to ask the others to wait, and they count how often they've been asked.
-live flag = storage.slot("wait", false, shows_notice: false, on.outside_change: note_request())
-pub var requests_to_wait = 0
-
-fn note_request() { @requests_to_wait += 1 }
-
-pub fn ask_others_to_wait() { @flag.set(not @flag.value) }
 
 fn pack(shelf: Shelf, seed: Int) -> Saved {
   claim unpack(result) == shelf and result.seed == seed

@@ -3,8 +3,8 @@ import ./background
 import ./concert
 import ./game { Game }
 import ./review { Review, Verdict }
-import ./session
 import ./shelf { Contest }
+import ./singing
 
 const pause = 20ms
 
@@ -86,7 +86,7 @@ pub fn later() {
   Look { contest, step } = @look else return
   move = contest.game.song.moves.get(step) else return
   go_to(step + 1)
-  session.sing_arrival(move)
+  singing.sing_arrival(move)
 }
 
 pub fn leave() {

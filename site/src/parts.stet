@@ -3,6 +3,7 @@ import icons { Icon }
 import ./concert
 import ./round { Voice, all_beats }
 import ./session
+import ./singing
 import ./water_menu { WaterMenu }
 
 const column_width = 16
@@ -13,7 +14,7 @@ pub view Parts() {
     <header>
       <h2>"The round"</h2>
       <WaterMenu/>
-      <button class="small" disabled={not session.can_listen} on.click={session.toggle_listening()}>
+      <button class="small" disabled={not singing.can_listen} on.click={singing.toggle_listening()}>
         <Icon name={if concert.round_tick is none { icons.play } else { icons.square }}/>
         if concert.round_tick is none { "Listen" } else { "Stop" }
       </button>

@@ -7,22 +7,12 @@ import ./keeping
 import ./links
 import ./lookback
 import ./remarks
-import ./rival { Rival }
 import ./round { Beat, Water }
-import ./score
 import ./shelf { Contest, Shelf }
+import ./singing
 import ./song { Conflict, Move }
 
-// The rival leaves time for the last note to be heard.
-const thinking_time = 1500ms
-
-// The tab that moved gets this long to answer, so that it's the one that sings. It may have closed.
-const head_start = 1s
-
-// Whether the latest change to the game was made in another tab.
-var is_following = false
-
-live showing = links.shared_round else keeping.shelf.current
+pub live showing = links.shared_round else keeping.shelf.current
 
 pub live lineup = @showing.lineup
 pub live current = @showing.game
@@ -35,8 +25,6 @@ pub live is_guest = links.shared_round is not none
 pub live turn = @current.turn()
 pub live winner = @current.winner()
 pub live can_move = @winner is none and @lineup.rival_on(@turn) is none
-pub live can_listen = not @shown.song.moves.is_empty()
-
 pub live can_bring_back = not @is_guest and keeping.shelf.last is not none
 
 pub live can_undo = not @is_guest
@@ -55,14 +43,7 @@ fn fall_quiet() {
 
 // Another tab has changed the game.
 pub fn follow() {
-  @is_following = true
   if not @is_guest { fall_quiet() }
-}
-
-fn save(next: Shelf, next_seed: Int) -> Bool {
-  is_saved = keeping.save(next, next_seed)
-  @is_following = not is_saved
-  is_saved
 }
 
 // Puts the saved game on the lake, and drops all that's being said or sung.
@@ -72,7 +53,7 @@ fn show_own_game() {
 }
 
 fn switch_to(next: Shelf) {
-  if save(next, new_seed()) { show_own_game() }
+  if keeping.save(next, keeping.new_seed()) { show_own_game() }
 }
 
 // A new game or a try is wanted whatever has been played meanwhile, so it replaces the newest.
@@ -109,9 +90,9 @@ pub fn change_water(water: Water) {
     return remarks.make(:refused_water(water, conflict))
   }
 
-  if not save(next, new_seed()) { return }
+  if not keeping.save(next, keeping.new_seed()) { return }
   fall_quiet()
-  if @winner is not none { sing_round() }
+  if @winner is not none { singing.sing_round() }
 }
 
 pub action suggest() {
@@ -119,7 +100,7 @@ pub action suggest() {
 
   if keeping.catch_up() { return }
   asked_about = copy @current
-  move = await think(:loon, new_seed()) else return
+  move = await background.think(:loon, asked_about, keeping.new_seed()) else return
 
   // A save may have been missed while Loon thought, too.
   if keeping.catch_up() { return }
@@ -128,39 +109,15 @@ pub action suggest() {
   remarks.make(:hint(move))
 }
 
-task answer {
-  restart on @showing, keeping.seed, keeping.requests_to_wait
-
-  rival = @lineup.rival_on(@turn) else return
-  await sleep(if @is_following { thinking_time + head_start } else { thinking_time })
-  move = await think(rival, keeping.seed) else return
-  await until concert.round_tick is none
-  if not keeping.catch_up() { attempt(move, keeping.seed) }
-}
-
-// The rival doesn't interrupt the round from another tab either. This asks again at every tick, so
-// the wait ends soon after this tab is closed.
-task delay_other_answers {
-  run while concert.round_tick is not none and not @is_following
-  restart on concert.round_tick
-
-  if @lineup.rival_on(@turn) is not none and @winner is none { keeping.ask_others_to_wait() }
-}
-
-fn new_seed() -> Int { Random.below(1_000_000) }
-
-fn think(rival: Rival, seed: Int) -> Move? {
-  position = copy @current
-  (await background.ask(() => rival.choose(position, seed))) else rival.choose(position, seed)
-}
-
 pub fn place(beat: Beat) {
   // In a tab that has missed a save, any lily only brings it up to date.
   if keeping.catch_up() { return }
-  if @can_move { attempt(Move { beat, note: holding.note }, new_seed()) }
+  if @can_move {
+    attempt(Move { beat, note: holding.note }, keeping.new_seed())
+  }
 }
 
-fn attempt(move: Move, next_seed: Int) {
+pub fn attempt(move: Move, next_seed: Int) {
   remarks.clear()
   var game = copy @current
   game.play(move) catch error {
@@ -170,24 +127,5 @@ fn attempt(move: Move, next_seed: Int) {
     }
   }
 
-  if save(keeping.shelf.continued(game), next_seed) { sing_arrival(move) }
-}
-
-pub fn sing_arrival(move: Move) {
-  if @shown.winner() is none {
-    concert.perform(score.arrival(@shown.song, move))
-  } else {
-    sing_round()
-  }
-}
-
-pub fn toggle_listening() {
-  if not @can_listen { return }
-  if concert.round_tick is none { sing_round() } else { concert.hush() }
-}
-
-pub fn sing_round() {
-  remarks.clear()
-  occasion: concert.Occasion = if @shown.winner() is none { :rehearsal } else { :finale }
-  concert.perform(score.whole_round(@shown.song, occasion.laps), occasion: occasion)
+  if keeping.save(keeping.shelf.continued(game), next_seed) { singing.sing_arrival(move) }
 }
