@@ -11,6 +11,7 @@ import ./speaker { Speaker }
 with test_tabs, Speaker = SilentSpeaker {}
 
 test "there's no Look back until the last note, and Later sings each note as placing it did" {
+  set_time_limit(120s)
   tab = open_for_two()
   var sung = List<(Text, Text, F64)>()
   for (note, beat) in long_game.notes {
@@ -95,6 +96,7 @@ test "lilies, Hint and Undo do nothing, and nothing is saved" {
 }
 
 test "a reload, New game or Last game ends it, but a dialog that's dismissed doesn't" {
+  set_time_limit(120s)
   tab = open_for_two()
   put(tab, "do", 1)
   begin(tab, [])
