@@ -4,6 +4,7 @@ import storage
 import ./background
 import ./concert
 import ./keeping
+import ./playing
 import ./session
 
 // The rival leaves time for the last note to be heard.
@@ -27,7 +28,7 @@ task answer {
   await sleep(if keeping.is_following { thinking_time + head_start } else { thinking_time })
   move = await background.think(rival, session.current, keeping.seed) else return
   await until concert.round_tick is none
-  if not keeping.catch_up() { session.attempt(move, keeping.seed) }
+  if not keeping.catch_up() { playing.attempt(move, keeping.seed) }
 }
 
 // The rival doesn't interrupt the round from another tab either. This asks again at every tick, so

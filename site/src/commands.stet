@@ -1,8 +1,10 @@
 // The keyboard's shortcuts.
 import widgets/shortcuts { Command, Listener }
 import ./concert
+import ./hints
 import ./holding
 import ./lookback
+import ./playing
 import ./session
 import ./singing
 
@@ -35,8 +37,8 @@ pub fn press(key: KeyEvent) {
   match command {
     :choose(index) => holding.choose(session.turn.notes()[index])
     :listen => singing.toggle_listening()
-    :hint => session.suggest()
-    :undo => session.undo()
+    :hint => hints.suggest()
+    :undo => playing.undo()
     :mute => concert.toggle_mute()
     :done => lookback.leave()
   }

@@ -1,7 +1,9 @@
 // Says what has just happened, and what to do next.
 import ./chart { Side }
 import ./concert
+import ./hints
 import ./lookback_view { LookBackButton }
+import ./playing
 import ./remarks { Remark }
 import ./session
 import ./share { ShareButton }
@@ -77,24 +79,22 @@ fn whose_turn() -> Text {
 
 view Actions() {
   if session.winner is none {
-    <button class="small" disabled={not session.can_move} on.click={session.suggest()}>
-      "Hint"
-    </button>
+    <button class="small" disabled={not session.can_move} on.click={hints.suggest()}>"Hint"</button>
   } else {
     <LookBackButton/>
-    <button class="small primary play-again" on.click={session.play_again()}>"Play again"</button>
+    <button class="small primary play-again" on.click={playing.play_again()}>"Play again"</button>
   }
-  <button class="small undo" disabled={not session.can_undo} on.click={session.undo()}>
+  <button class="small undo" disabled={not playing.can_undo} on.click={playing.undo()}>
     "Undo"
   </button>
   if session.winner is not none { <ShareButton/> }
-  if session.can_bring_back {
-    <button class="small last-game" on.click={session.bring_back()}>"Last game"</button>
+  if playing.can_bring_back {
+    <button class="small last-game" on.click={playing.bring_back()}>"Last game"</button>
   }
 }
 
 view GuestActions() {
   <LookBackButton/>
   <button class="small primary" on.click={singing.sing_round()}>"Hear it"</button>
-  <button class="small go-home" on.click={session.go_home()}>"Play your own"</button>
+  <button class="small go-home" on.click={playing.go_home()}>"Play your own"</button>
 }

@@ -4,8 +4,8 @@ import storage
 import ./chart { Side }
 import ./lineup { Lineup }
 import ./notation
+import ./playing
 import ./rival { Rival }
-import ./session
 import ./shelf { Contest, Shelf }
 
 data SavedContest { rival: Rival?, your_side: Side, game: Text, copied: Int = 0 }
@@ -57,11 +57,25 @@ pub var is_following = false
 
 fn follow() {
   @is_following = true
-  session.follow()
+  playing.follow()
 }
 
-// A tab that's been frozen may have missed a save. Then this saves nothing, takes the newer games
-// and returns false.
+// A tab that's been frozen may have missed a save. This takes the newer games, and returns whether
+// there were any. Whatever changes the game or judges by it calls this first, and then does one of
+// two things.
+//
+// - New game, Try from here and Play your own go on, since they're wanted whatever has been played
+//   meanwhile.
+// - A lily, Hint, Undo, Play again, Last game, a choice of water and the rival's answer stop, since
+//   they were meant for a game that's gone.
+pub fn catch_up() -> ignorable Bool {
+  seen = copy @saved.value
+  @saved.read_again()
+  @saved.value != seen
+}
+
+// Another tab may save even after `catch_up` has looked. Then this saves nothing, takes the newer
+// games and returns false.
 pub fn save(next: Shelf, next_seed: Int) -> Bool {
   (seen, wanted) = (copy @saved.value, pack(next, next_seed))
   @saved.change(it => if it == seen { it = copy wanted } else { fail Outdated {} }) catch _ {
@@ -71,13 +85,6 @@ pub fn save(next: Shelf, next_seed: Int) -> Bool {
 
   @is_following = false
   true
-}
-
-// Returns whether this tab had missed a save.
-pub fn catch_up() -> ignorable Bool {
-  seen = copy @saved.value
-  @saved.read_again()
-  @saved.value != seen
 }
 
 fn pack(shelf: Shelf, seed: Int) -> Saved {

@@ -30,6 +30,7 @@ pub live verdict: Verdict? = if @review is some(it) and @look is some(now) {
 pub fn open(contest: Contest) {
   claim never uses Storage
 
+  if contest.game.winner() is none { return }
   concert.hush()
   @look = Look { contest, step: contest.game.song.moves.size }
   @review = none

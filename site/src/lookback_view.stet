@@ -2,12 +2,15 @@
 import ./game
 import ./lineup { Lineup }
 import ./lookback { Look }
+import ./playing
 import ./review { Review, Verdict }
 import ./session
 import ./wording
 
 pub view LookBackButton() {
-  <button id="look-back" class="small" on.click={session.look_back()}>"Look back"</button>
+  <button id="look-back" class="small" on.click={lookback.open(session.showing)}>
+    "Look back"
+  </button>
 }
 
 pub view Stepper(look: Look) {
@@ -34,12 +37,12 @@ pub view Stepper(look: Look) {
         "Later"
       </button>
       if look.step < last_step {
-        <button class="small primary" on.click={session.start(look.contest.tried_from(look.step))}>
+        <button class="small primary" on.click={playing.start(look.contest.tried_from(look.step))}>
           "Try from here"
         </button>
       }
-      if session.can_bring_back {
-        <button class="small last-game" on.click={session.bring_back()}>"Last game"</button>
+      if playing.can_bring_back {
+        <button class="small last-game" on.click={playing.bring_back()}>"Last game"</button>
       }
     </div>
     <div class="findings" role="status">

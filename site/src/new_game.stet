@@ -1,6 +1,7 @@
 // The dialog that sets up a game. Nothing changes until it's submitted.
 import widgets/dialog { Dialog }
 import ./chart { Side }
+import ./playing
 import ./rival { Rival }
 import ./round { Water }
 import ./session
@@ -20,7 +21,7 @@ pub view NewGame(on.close) {
   <Dialog aria-label="New game" on.close={on.close()}>
     <form
       on.submit={
-        session.start(Contest(@lineup, @water))
+        playing.start(Contest(@lineup, @water))
         on.close()
       }
     >

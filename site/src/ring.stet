@@ -7,6 +7,7 @@ import ./concert
 import ./geometry { lily_radius, point_at }
 import ./holding
 import ./lookback
+import ./playing
 import ./remarks
 import ./round { Beat, Voice, all_beats }
 import ./session
@@ -82,7 +83,7 @@ view Pad(beat: Beat) {
     aria-label={describe(beat, @placed, @open, @marked)}
     aria-disabled={not session.can_move}
     on.click={
-      session.place(beat)
+      playing.place(beat)
       if @placed is not none or event.touch { @aim = none }
     }
     on.pointerenter={if not event.touch { @aim = beat }}

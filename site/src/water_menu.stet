@@ -2,6 +2,7 @@
 // keys can pass over a water without choosing it, which might lose the game.
 import icons { Icon }
 import widgets/menus { Menu, RadioItem }
+import ./playing
 import ./round { Water }
 import ./session
 import ./wording
@@ -24,7 +25,7 @@ pub view WaterMenu() {
             aria-label={water.label}
             aria-description={wording.describe_water(water)}
             checked={water == session.water}
-            on.click={session.change_water(water)}
+            on.click={playing.change_water(water)}
           >
             <span class="choice">
               {water.label}
