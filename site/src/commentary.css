@@ -8,9 +8,6 @@ p { margin: 0.25rem 0 0; color: var(--mist); font-size: 0.86rem; line-height: 1.
 
 .result { color: var(--side); font-size: 1.9rem; font-style: italic; text-shadow: 0 0 18px var(--side-deep); }
 
-/* Its middle is in the fourth column. */
-.go-home { grid-column: 3 / -1; }
-
 @media (max-width: 780px) { .commentary { min-height: 8.8rem; } }
 
 /* On a phone, the buttons of a finished game are as high as they can be. */
@@ -26,5 +23,5 @@ p { margin: 0.25rem 0 0; color: var(--mist); font-size: 0.86rem; line-height: 1.
 /* Above the words, the buttons stay where they are whatever is said. */
 @media (width > 1000px) {
   .commentary { align-content: start; }
-  .button-row { order: -1; }
+  .commentary > :global(.button-row) { order: -1; }
 }

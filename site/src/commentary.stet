@@ -1,13 +1,9 @@
 // Says what has just happened, and what to do next.
+import ./button_row { ButtonRow }
 import ./chart { Side }
 import ./concert
-import ./hints
-import ./lookback_view { LookBackButton }
-import ./playing
 import ./remarks { Remark }
 import ./session
-import ./share { ShareButton }
-import ./singing
 import ./wording
 
 pub view Commentary() {
@@ -24,9 +20,7 @@ pub view Commentary() {
         <Prompt/>
       }
     </div>
-    <div class="button-row">
-      if session.is_guest { <GuestActions/> } else { <Actions/> }
-    </div>
+    <ButtonRow/>
   </section>
 }
 
@@ -75,26 +69,4 @@ fn whose_turn() -> Text {
   if session.lineup.is_you(session.turn) { return "Your turn" }
   if session.can_move { return "{name}'s turn" }
   if concert.round_tick is none { "{name} is thinking…" } else { "{name} is listening…" }
-}
-
-view Actions() {
-  if session.winner is none {
-    <button class="small" disabled={not session.can_move} on.click={hints.suggest()}>"Hint"</button>
-  } else {
-    <LookBackButton/>
-    <button class="small primary play-again" on.click={playing.play_again()}>"Play again"</button>
-  }
-  <button class="small undo" disabled={not playing.can_undo} on.click={playing.undo()}>
-    "Undo"
-  </button>
-  if session.winner is not none { <ShareButton/> }
-  if playing.can_bring_back {
-    <button class="small last-game" on.click={playing.bring_back()}>"Last game"</button>
-  }
-}
-
-view GuestActions() {
-  <LookBackButton/>
-  <button class="small primary" on.click={singing.sing_round()}>"Hear it"</button>
-  <button class="small go-home" on.click={playing.go_home()}>"Play your own"</button>
 }

@@ -1,7 +1,7 @@
 .stepper { display: grid; gap: 0.5rem; }
 
 /* Above the words, the buttons stay where they are at every step. */
-.button-row { order: -1; }
+.stepper > :global(.button-row) { order: -1; }
 
 h2 { color: var(--side, inherit); font-size: 1.25rem; outline: none; }
 p { margin: 0.15rem 0 0; color: var(--mist); font-size: 0.86rem; line-height: 1.4; }

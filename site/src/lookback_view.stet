@@ -1,17 +1,10 @@
 // The panels that take the commentary's place while you look back at a game.
+import ./button_row { ButtonRow }
 import ./game
 import ./lineup { Lineup }
 import ./lookback { Look }
-import ./playing
 import ./review { Review, Verdict }
-import ./session
 import ./wording
-
-pub view LookBackButton() {
-  <button id="look-back" class="small" on.click={lookback.open(session.showing)}>
-    "Look back"
-  </button>
-}
 
 pub view Stepper(look: Look) {
   last_step = look.contest.game.song.moves.size
@@ -26,25 +19,7 @@ pub view Stepper(look: Look) {
         <p>{describe_step(look.step, last_step)}</p>
       </div>
     </header>
-    <div class="button-row">
-      <button class="small" on.click={lookback.leave()}>"Done"</button>
-
-      // At the ends these aren't `disabled`, which would drop the keyboard's focus.
-      <button class="small" aria-disabled={look.step == 0} on.click={lookback.earlier()}>
-        "Earlier"
-      </button>
-      <button class="small" aria-disabled={look.step == last_step} on.click={lookback.later()}>
-        "Later"
-      </button>
-      if look.step < last_step {
-        <button class="small primary" on.click={playing.start(look.contest.tried_from(look.step))}>
-          "Try from here"
-        </button>
-      }
-      if playing.can_bring_back {
-        <button class="small last-game" on.click={playing.bring_back()}>"Last game"</button>
-      }
-    </div>
+    <ButtonRow/>
     <div class="findings" role="status">
       if lookback.review is some(review) { <p>{describe_turn(review, look.contest.lineup)}</p> }
       if lookback.verdict is some(verdict) { <p class="marks">{describe_marks(verdict)}</p> }

@@ -42,6 +42,26 @@ fn click_at(tab: BrowserTab, spot: (F64, F64)) {
   wait(1s)
 }
 
+// The column of each button in the row, by where its middle is.
+fn columns(tab: BrowserTab) -> List<Text> {
+  row = tab.bounding_box(css(".button-row"))
+  tab.texts(css(".button-row > button")).map(name => {
+    box = tab.bounding_box(name)
+    "{name} {(5.0 * (box.x + box.width / 2.0 - row.x) / row.width).ceil().to_fixed(0)}"
+  })
+}
+
+test "each button keeps to its own column, in every row" {
+  tab = open_both((1366, 768))
+  expect columns(tab) == ["Look back 1", "Play again 2", "Undo 3", "Share 4", "Last game 5"]
+  look_back(tab)
+  expect columns(tab) == ["Done 1", "Earlier 2", "Later 3", "Try from here 4", "Last game 5"]
+  tab.click("Last game")
+  expect columns(tab) == ["Hint 1", "Undo 3", "Last game 5"]
+  tab.visit(long_game.link())
+  expect columns(tab) == ["Look back 1", "Hear it 2", "Play your own 4"]
+}
+
 test "on a large screen, each click on the spot of Last game swaps the games" {
   set_time_limit(120s)
   tab = open_both(large_sizes[each(0..large_sizes.size)])

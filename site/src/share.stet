@@ -3,7 +3,7 @@ import widgets/toasts
 import ./links
 import ./session
 
-pub view ShareButton() {
+pub view ShareButton(...button) {
   // If the browser won't copy the link, it's shown instead.
   var uncopied: Text? = none
 
@@ -16,7 +16,7 @@ pub view ShareButton() {
     }
   }
 
-  <button class="small" on.click={await share()}>"Share"</button>
+  <button on.click={await share()} ...>"Share"</button>
   if @uncopied is some(link) {
     <Dialog aria-label="Share this round" on.close={@uncopied = none}>
       <form on.submit={@uncopied = none}>
