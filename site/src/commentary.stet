@@ -31,8 +31,8 @@ view RemarkWords(remark: Remark) {
       <p>{wording.explain(conflict)}</p>
     }
     :refused_water(water, conflict) => {
-      <h2>"{wording.name_trouble(conflict.trouble)} on {water.label}"</h2>
-      <p>"{wording.explain(conflict)} The water stays {session.water.label}."</p>
+      <h2>{wording.name_trouble(conflict.trouble)} " on {water.label}"</h2>
+      <p>{wording.explain(conflict)} " The water stays {session.water.label}."</p>
     }
     :hint(move) => {
       <h2>"Loon whispers"</h2>
