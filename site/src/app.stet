@@ -35,11 +35,15 @@ task forget_scrolling {
   }
 }
 
+// `y` is measured from the top of the lake, which is the top of the page, and `client_y` from the
+// top of the window. So they differ by how far the page is scrolled.
+fn note_scrolling(press: PointerEvent) { @scrolled = press.y - press.client_y }
+
 view Page() {
   <div
     class="lake dark"
     style.min-height="calc(100dvh + {@scrolled}px)"
-    on.pointerdown={@scrolled = event.y - event.client_y}
+    on.pointerdown={note_scrolling(event)}
     on.keydown={commands.press(event)}
   >
     <Scenery is_celebrating={concert.is_finale}/>
