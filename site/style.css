@@ -1,4 +1,5 @@
 @import "stet/look";
+@import "./layouts.css";
 
 @palette { color: #8f9bff }
 
@@ -50,8 +51,6 @@ dialog { width: min(36rem, 100vw - 1rem); max-width: none; border: 1px solid #ff
   border-radius: 14px;
   background: #0b1334e6;
 }
-
-@media (width > 780px) and (height > 500px) { .button-row > button { min-height: 2.4rem; } }
 
 @media (prefers-reduced-motion: reduce) {
   *, ::before, ::after { animation: none !important; transition: none !important; }

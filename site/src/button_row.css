@@ -1,6 +1,6 @@
 /* A press may replace a row of buttons, or move it up or down. So every row has the same five
    columns, and no press leaves another button that changes a game in the column that was pressed.
-   A label wraps, and the row never does.
+   A label wraps, and the row never does. layouts.css puts the row above or below the words.
 
      playing       Hint       -           Undo   -              Last game
      finished      Look back  Play again  Undo   Share          Last game

@@ -25,26 +25,6 @@ button[aria-pressed="true"] { background: var(--side); color: var(--ink); }
 b { font: 700 1.4rem/1.15 var(--font-heading); }
 small { color: inherit; font-size: 0.7rem; }
 
-/* The buttons below don't move as the counts change. */
-@media (width > 1000px) {
-  .hand { white-space: nowrap; }
-  header { flex-wrap: nowrap; }
-}
-
-@media (max-width: 600px), (max-width: 1000px) and (max-height: 500px) {
-  .hand { padding: 0.5rem; }
-  .notes { gap: 0.25rem; }
-  .left { flex-basis: 100%; }
-  small { font-size: 0.62rem; }
-}
-
-@media (max-width: 600px) and (max-height: 760px), (max-width: 1000px) and (max-height: 500px) {
-  header { gap: 0.2rem; }
-  h2 { font-size: 0.95rem; }
-  .left { flex-basis: auto; font-size: 0.68rem; }
-  small { display: none; }
-}
-
 @media (forced-colors: active) {
   .up { outline: 3px solid; outline-offset: -3px; }
   button[aria-pressed="true"] { background: CanvasText; color: Canvas; }

@@ -1,8 +1,5 @@
 .stepper { display: grid; gap: 0.5rem; }
 
-/* Above the words, the buttons stay where they are at every step. */
-.stepper > :global(.button-row) { order: -1; }
-
 h2 { color: var(--side, inherit); font-size: 1.25rem; outline: none; }
 p { margin: 0.15rem 0 0; color: var(--mist); font-size: 0.86rem; line-height: 1.4; }
 .caption { margin-top: 0.4rem; font-size: 0.75rem; }

@@ -24,8 +24,6 @@ input { position: absolute; inset: 0; width: 100%; height: 100%; margin: 0; opac
 b { font: 600 1.1rem var(--font-heading); }
 small { color: var(--mist); font-size: 0.75rem; }
 
-@media (max-width: 520px) { fieldset:first-of-type { grid-template-columns: 1fr 1fr; } }
-
 @media (forced-colors: active) {
   label:has(:checked) { padding: calc(0.55rem - 4px) calc(0.7rem - 4px); border: 5px solid Highlight; }
 }

@@ -26,7 +26,7 @@ pub view NewGame(on.close) {
       }
     >
       <h2>"A new round"</h2>
-      <fieldset>
+      <fieldset class="rivals">
         <legend>"Play against"</legend>
         for rival in Rival.all {
           <Option

@@ -73,10 +73,6 @@ text { text-anchor: middle; dominant-baseline: central; }
 @keyframes spread { from { opacity: 0.8; } to { scale: var(--reach); } }
 @keyframes kindle { from { opacity: 0; scale: 0.3; } 70% { scale: 1.1; } }
 
-@media (max-width: 600px), (max-width: 1000px) and (max-height: 500px) {
-  .beat-number { font-size: 2.8px; }
-}
-
 /* A high-contrast theme leaves a drawing's colors alone, and they were chosen for dark water. */
 @media (forced-colors: active) {
   .beat-number { fill: CanvasText; }

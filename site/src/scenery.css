@@ -46,9 +46,5 @@ svg { display: block; width: 100%; height: var(--horizon); }
 @keyframes rise { 20%, 70% { opacity: 0.9; } to { translate: 30px -32vh; } }
 @keyframes drift { from { translate: -14px; } to { translate: 14px; } }
 
-/* On a narrow screen, the moon keeps clear of the buttons. */
-@media (max-width: 1100px) { .crescent { translate: -16px 32px; } }
-@media (max-width: 600px) { .crescent { translate: -44px 44px; } }
-
 /* A high-contrast theme's words and buttons need its own plain background. */
 @media (forced-colors: active) { .scenery { display: none; } }
