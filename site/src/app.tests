@@ -1,8 +1,9 @@
 // Page tests of placing a note, and of having one refused.
 import test_tabs { css }
-import ./helpers/opening { open_for_two }
-import ./helpers/pressing { put }
-import ./helpers/reading { lanterns, pad, said }
+import ./helpers/games { long_game }
+import ./helpers/opening { open_for_two, open_three_notes }
+import ./helpers/pressing { play, put }
+import ./helpers/reading { lanterns, pad, said, tune }
 
 with test_tabs
 
@@ -48,4 +49,22 @@ test "each refusal names its pair, and costs no turn" {
   put(tab, "mi", 2)
   expect said(tab)[1] == "You can't have “mi” on beat 2 next to “mi” on beat 1."
   expect lanterns(tab) == ["mi", "la"]
+}
+
+test "README.md's example runs as it's shown" {
+  set_time_limit(120s)
+  tab = open_three_notes()
+  expect tab.texts(css(".left")) == ["27 petals left", "27 petals left"]
+  put(tab, "re", 13)
+  expect said(tab) == [
+    "Those two clash",
+    "One voice would sing “re” on beat 13 while another sings “mi” on beat 1.",
+  ]
+  play(tab, long_game.notes[3..])
+  expect said(tab)[0] == "Moon wins" and tab.is_visible("Stop")
+  tab.click("Share")
+  expect (tab.copied() else "").ends_with(long_game.link())
+  tab.visit(long_game.link())
+  tab.click("Hear it")
+  expect tune(tab) == long_game.tune and tab.is_visible("Stop")
 }
