@@ -110,7 +110,7 @@ Each beat of the ring is a water lily, and **each petal is a note that still fit
 - A try has the same rival, side and water, and just the notes up to its step. Those copies don't count as a person's, but a note that a person places where one was undone does. So a try that no person has added to never becomes the last game, whatever a rival has added.
 - Playing again keeps the rival and the water, and swaps your side exactly when there's a rival.
 - A game that's written as text reads back the same, and no other text reads as that game. The game and the last game read back the same from the record that's saved, including which notes were copied.
-- The page never refuses a note or a water, or gives a hint, without having looked for a newer save and found none. The compiler also checks that a game is saved only by the function that won't replace a newer one.
+- The page never refuses a note or a water, or gives a hint, without having looked for a newer save and found none. The step that replaces a saved record fails unless that's the one that the tab last saw, and the compiler checks that only `keeping.save` saves a game.
 
 **Looking back**
 

@@ -37,6 +37,14 @@ fn Saved.current(self) -> SavedContest {
 
 data Outdated {}
 
+fn Saved.replace_if_seen(edit self, seen: Saved, wanted: Saved) {
+  claim succeeds == (old self == seen)
+  claim if succeeds { self == wanted } else { identical(self, old self) }
+
+  if self != seen { fail Outdated {} }
+  self = copy wanted
+}
+
 live saved = storage.slot(
   "game",
   Saved { rival: none, your_side: :sun, game: "" },
@@ -78,7 +86,7 @@ pub fn catch_up() -> ignorable Bool {
 // games and returns false.
 pub fn save(next: Shelf, next_seed: Int) -> Bool {
   (seen, wanted) = (copy @saved.value, pack(next, next_seed))
-  @saved.change(it => if it == seen { it = copy wanted } else { fail Outdated {} }) catch _ {
+  @saved.change(it => it.replace_if_seen(seen, wanted)) catch _ {
     @is_following = true
     return false
   }
