@@ -79,7 +79,7 @@ Each beat of the ring is a water lily, and **each petal is a note that still fit
 ### Several tabs
 
 - Tabs share one game and one last game. After a move, an Undo, or a change of game or water in one, the others show it, end any look back, drop any refusal or hint, and fall silent. A tab that shows a shared round goes on as it was.
-- No tab saves an older game over a newer one, and none that follows the others answers by one. If a tab has missed a save, as a frozen one may, New game and Try from here replace the newest game. Any lily, Hint, Undo, Play again, Last game or choice of water only brings the tab up to date, and nothing is placed, refused, hinted or sung. That holds even if the save comes while a hint is being worked out.
+- No tab saves an older game over a newer one, and none that follows the others answers a lily or Hint by the older one. If a tab has missed a save, as a frozen one may, New game and Try from here replace the newest game. Any lily, Hint, Undo, Play again, Last game or choice of water only brings the tab up to date, and nothing is placed, refused, hinted or sung. That holds even if the save comes while a hint is being worked out.
 - A rival answers each turn once, the same in every tab. The tab that you moved in sings the answer, and while you listen there, the rival waits. If that tab is closed, another answers about a second later than it would have.
 
 ### The screen and the keys
